@@ -1,0 +1,30 @@
+// These tests break each rule in `State.rules` on purpose. The routes never do, so nothing else
+// would notice if a rule were weakened or removed.
+
+// Whether the rules let `user_id` make this edit, when Ann has one database, whose id is "0".
+fn is_allowed(user_id: Str, make_edit: fn(edit State)) -> Bool {
+  var before = State {}
+  put_database(edit before, "ann", 0)
+  var after = copy before, tx = saved_state.fake_tx(user_id, Moment.epoch())
+  make_edit(edit after)
+  saved_state.run_rules(before, after, edit tx)
+  tx.broken_rule is none
+}
+
+fn put_database(edit state: State, owner: Str, id: Int, take name: Name = "shop") {
+  database = Database { name, plan: Plan { size: :nano, overdraft: false } }
+  state.databases.put("{id}", Private(owner, database))
+}
+
+test "a customer changes only their own databases, and removes none" {
+  expect is_allowed("ann", state => put_database(edit state, "ann", 0, "renamed"))
+  expect not is_allowed("bo", state => put_database(edit state, "ann", 0, "renamed"))
+  expect not is_allowed("bo", state => put_database(edit state, "bo", 0))
+  expect not is_allowed("bo", state => put_database(edit state, "ann", 1))
+  expect not is_allowed("ann", state => state.databases.remove("0"))
+}
+
+test "a customer has at most 10,000 databases" {
+  expect is_allowed("ann", state => for id in 1..10_000 { put_database(edit state, "ann", id) })
+  expect not is_allowed("ann", state => for id in 1..10_001 { put_database(edit state, "ann", id) })
+}
