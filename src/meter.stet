@@ -1,0 +1,150 @@
+// One balance of burst credits, for a processor or a disk.
+//
+// A credit is one unit of speed for one second: a millicore for a second, or one disk operation.
+// Time is in whole seconds, so all of the arithmetic is exact, and nothing is rounded.
+
+// Millicores, or disk operations per second.
+pub type Speed = Int where 0 <= it <= 10_000_000
+pub type Credits = Int where it >= 0
+pub type Seconds = Int where it >= 0
+
+pub data Terms { baseline: Speed, peak: Speed, cap: Credits, may_borrow: Bool }
+  where baseline <= peak
+
+pub type Meter {
+  pub readonly terms: Terms,
+  pub readonly starter: Credits,  // Spent first, never earned back, and outside the cap.
+  pub readonly savings: Credits = 0,
+  pub readonly due_tonight: Credits = 0,   // Borrowed yesterday.
+  pub readonly due_tomorrow: Credits = 0,  // Borrowed today.
+  pub readonly charged: Credits = 0,
+  pub readonly unserved: Credits = 0,  // Work that was asked for, and held back.
+  pub readonly slowed_seconds: Seconds = 0,
+}
+  // Savings never pass their cap.
+  claim @savings <= @terms.cap
+  // Nobody owes credits while they have some.
+  claim if @due_tonight > 0 or @due_tomorrow > 0 { @starter == 0 and @savings == 0 }
+
+pub fn Meter.new(terms: Terms, starter: Credits) -> Meter { Meter { terms, starter } }
+
+pub fn Meter.credits(self) -> Credits { @starter + @savings }
+
+pub fn Meter.overdraft(self) -> Credits { @due_tonight + @due_tomorrow }
+
+spec fn Meter.owed(self) -> Int { @due_tonight + @due_tomorrow }
+
+// All that the database has, less all that it has borrowed and not earned back.
+spec fn Meter.worth(self) -> Int { @starter + @savings - @owed() - @charged }
+
+// The meter after the database has asked for a steady `load` for some seconds of one day.
+pub fn Meter.after(self, load: Speed, seconds: Seconds) -> Meter {
+  spec served = load * seconds - (result.unserved - @unserved)
+
+  claim result.terms == @terms and result.charged == @charged
+
+  // Earnings repay the overdraft, oldest first, before they build savings.
+  claim if load <= @terms.baseline {
+    result.owed() == max(@owed() - (@terms.baseline - load) * seconds, 0)
+  }
+
+  claim if result.due_tomorrow < @due_tomorrow { result.due_tonight == 0 }
+
+  // The database gets its baseline, or all that it asked for if that's less.
+  claim min(load, @terms.baseline) * seconds <= served <= min(load, @terms.peak) * seconds
+
+  // No credit is made up, and none is lost unless savings are at their cap.
+  claim result.worth() <= @worth() + @terms.baseline * seconds - served
+  claim result.worth() == @worth() + @terms.baseline * seconds - served
+    or result.savings == @terms.cap
+
+  // Only a customer who chose to may borrow, and what's borrowed today isn't due tonight.
+  claim if not @terms.may_borrow { result.owed() <= @owed() }
+  claim result.due_tonight <= @due_tonight
+
+  if load <= @terms.baseline {
+    @after_earning((@terms.baseline - load) * seconds)
+  } else {
+    @after_bursting(load, seconds)
+  }
+}
+
+fn Meter.after_earning(self, earned: Credits) -> Meter {
+  to_older = min(earned, @due_tonight)
+  to_newer = min(earned - to_older, @due_tomorrow)
+  Meter {
+    ..self,
+    due_tonight: @due_tonight - to_older,
+    due_tomorrow: @due_tomorrow - to_newer,
+    savings: min(@savings + (earned - to_older - to_newer), @terms.cap),
+  }
+}
+
+fn Meter.after_bursting(self, load: Speed, seconds: Seconds) -> Meter {
+  rate = @spending_rate(load)
+  wanted = rate * seconds
+  from_starter = min(wanted, @starter)
+  from_savings = min(wanted - from_starter, @savings)
+  short = wanted - from_starter - from_savings
+  (borrowed, throttled) = if @terms.may_borrow { (short, 0) } else { (0, short) }
+  slowed = if load > @terms.peak {
+    seconds
+  } else if throttled > 0 {
+    seconds - @credits() / rate
+  } else {
+    0
+  }
+
+  Meter {
+    ..self,
+    starter: @starter - from_starter,
+    savings: @savings - from_savings,
+    due_tomorrow: @due_tomorrow + borrowed,
+    unserved: @unserved + throttled + max(load - @terms.peak, 0) * seconds,
+    slowed_seconds: @slowed_seconds + slowed,
+  }
+}
+
+// The credits that each second at `load` costs. Nothing is served above the peak, so that's free.
+fn Meter.spending_rate(self, load: Speed) -> Speed {
+  max(min(load, @terms.peak) - @terms.baseline, 0)
+}
+
+// Two runs at one load leave the meter exactly as a single run would. Runs stop at midnight, so
+// none is longer than a day.
+pub proof fn splitting_changes_nothing(meter: Meter, load: Speed, first: Seconds, second: Seconds) {
+  require first + second <= 86_400
+
+  claim meter.after(load, first).after(load, second) == meter.after(load, first + second)
+
+  if load <= meter.terms.baseline {
+    earning_splits(meter, load, first, second)
+  } else {
+    bursting_splits(meter, load, first, second)
+  }
+}
+
+proof fn earning_splits(meter: Meter, load: Speed, first: Seconds, second: Seconds) {
+  require first + second <= 86_400, load <= meter.terms.baseline
+
+  claim meter.after(load, first).after(load, second) == meter.after(load, first + second)
+}
+
+proof fn bursting_splits(meter: Meter, load: Speed, first: Seconds, second: Seconds) {
+  require first + second <= 86_400, load > meter.terms.baseline
+
+  claim meter.after_bursting(load, first).after_bursting(load, second)
+    == meter.after_bursting(load, first + second)
+
+  rate = meter.spending_rate(load)
+  if rate > 0 {
+    paid_seconds_split(meter.starter + meter.savings, rate, first, second)
+  }
+}
+
+proof fn paid_seconds_split(credits: Int, rate: Int, first: Int, second: Int) {
+  require credits >= 0, rate > 0, first >= 0, second >= 0
+
+  claim rate * (first + second) == rate * first + rate * second
+  claim (credits - rate * first) / rate == credits / rate - first or credits < rate * first
+}

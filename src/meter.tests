@@ -1,0 +1,34 @@
+fn small_meter(starter: Credits, may_borrow: Bool) -> Meter {
+  Meter(Terms { baseline: 10, peak: 50, cap: 300, may_borrow }, starter)
+}
+
+test "idle time earns savings, up to a cap that starter credits don't count toward" {
+  meter = small_meter(starter: 1_000, may_borrow: false)
+  expect meter.after(4, 10).savings == 60
+  expect meter.after(10, 10) == meter
+  expect meter.after(0, 1_000).savings == 300 and meter.after(0, 1_000).starter == 1_000
+}
+
+test "starter credits are spent before savings" {
+  saved = small_meter(starter: 100, may_borrow: false).after(0, 10)
+  expect saved.after(30, 4).starter == 20 and saved.after(30, 4).savings == 100
+  expect saved.after(30, 6).starter == 0 and saved.after(30, 6).savings == 80
+}
+
+test "with no overdraft, a database drops to its baseline when its credits run out" {
+  meter = small_meter(starter: 50, may_borrow: false).after(30, 10)
+  expect meter.credits() == 0 and meter.overdraft() == 0
+  expect meter.slowed_seconds == 8 and meter.unserved == 150
+}
+
+test "an overdraft is repaid before savings grow" {
+  owing = small_meter(starter: 50, may_borrow: true).after(30, 10)
+  expect owing.overdraft() == 150 and owing.slowed_seconds == 0
+  expect owing.after(0, 14).overdraft() == 10 and owing.after(0, 14).savings == 0
+  expect owing.after(0, 16).overdraft() == 0 and owing.after(0, 16).savings == 10
+}
+
+test "load above the peak isn't served, and costs nothing" {
+  meter = small_meter(starter: 0, may_borrow: true).after(80, 10)
+  expect meter.overdraft() == 400 and meter.unserved == 300 and meter.slowed_seconds == 10
+}
