@@ -110,6 +110,14 @@ fn Meter.spending_rate(self, load: Speed) -> Speed {
   max(min(load, @terms.peak) - @terms.baseline, 0)
 }
 
+// Yesterday's debt becomes a charge, and today's has one more day.
+pub fn Meter.at_midnight(self) -> Meter {
+  claim result.charged == @charged + @due_tonight
+  claim result.due_tonight == @due_tomorrow and result.worth() == @worth()
+
+  Meter { ..self, charged: @charged + @due_tonight, due_tonight: @due_tomorrow, due_tomorrow: 0 }
+}
+
 // Two runs at one load leave the meter exactly as a single run would. Runs stop at midnight, so
 // none is longer than a day.
 pub proof fn splitting_changes_nothing(meter: Meter, load: Speed, first: Seconds, second: Seconds) {

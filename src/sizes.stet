@@ -1,9 +1,10 @@
 // The sizes on offer. Processor speed is in millicores, and disk speed in operations per second.
 import json { Json }
+import ./meter { Credits, Speed, Terms }
 
 // From the cheapest to the largest.
-pub table DatabaseSize | cents_per_hour: Int | cpu_baseline: Int | cpu_peak: Int
-    | disk_baseline: Int | disk_peak: Int {
+pub table DatabaseSize | cents_per_hour: Int | cpu_baseline: Speed | cpu_peak: Speed
+    | disk_baseline: Speed | disk_peak: Speed {
   nano   | 1  | 100   | 1_000 | 100   | 1_000
   micro  | 2  | 200   | 2_000 | 250   | 3_000
   small  | 4  | 400   | 2_000 | 500   | 3_000
@@ -16,3 +17,29 @@ pub DatabaseSize is Json
 
 // What a customer has chosen for a database.
 pub data Plan { size: DatabaseSize, overdraft: Bool }
+
+// Savings hold up to a day of processor earnings.
+pub fn Plan.cpu_terms(self) -> Terms {
+  baseline = @size.cpu_baseline
+  Terms { baseline, peak: @size.cpu_peak, cap: baseline * 24 * 3_600, may_borrow: @overdraft }
+}
+
+// Savings hold up to six hours of disk earnings.
+pub fn Plan.disk_terms(self) -> Terms {
+  baseline = @size.disk_baseline
+  Terms { baseline, peak: @size.disk_peak, cap: baseline * 6 * 3_600, may_borrow: @overdraft }
+}
+
+// These are the same for every size, so nothing is gained by starting large and shrinking.
+pub const cpu_starter: Credits = 1_800_000  // a whole core for half an hour
+pub const disk_starter: Credits = 1_000_000
+
+pub const cpu_credits_per_cent = 240_000   // 15 cents for a whole core for an hour
+pub const disk_credits_per_cent = 200_000  // 5 cents for a million operations
+
+pub type Cents = Int where it >= 0
+
+// The price of borrowed credits. A part of a cent is dropped.
+pub fn overdraft_price(cpu: Credits, disk: Credits) -> Cents {
+  cpu / cpu_credits_per_cent + disk / disk_credits_per_cent
+}
