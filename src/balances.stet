@@ -1,4 +1,5 @@
 // A database's two meters, and what its overdrafts have cost.
+import server/store
 import ./meter { Credits, Meter, Seconds, Speed }
 import ./sizes { Cents, Plan }
 
@@ -11,6 +12,8 @@ pub type Balances {
   pub readonly disk: Meter,
   pub readonly charged_cents: Cents = 0,
 }
+
+pub Balances is store.Row
 
 pub fn Balances.new(plan: Plan) -> Balances {
   Balances {
@@ -45,7 +48,12 @@ pub fn Balances.charge_since(self, earlier: Balances) -> Charge? {
   if charge.cpu_credits > 0 or charge.disk_credits > 0 { charge } else { none }
 }
 
-pub proof fn splitting_changes_nothing(start: Balances, load: Load, first: Seconds, second: Seconds) {
+pub proof fn splitting_changes_nothing(
+  start: Balances,
+  load: Load,
+  first: Seconds,
+  second: Seconds,
+) {
   require first + second <= 86_400
 
   claim start.after(load, first).after(load, second) == start.after(load, first + second)

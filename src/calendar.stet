@@ -1,5 +1,7 @@
 // Times, as whole seconds since the start of 1970 in UTC.
 
+import time { Timestamp }
+
 pub const day = 86_400
 
 // Up to the end of the year 9999.
@@ -8,3 +10,10 @@ pub type Time = Int where 0 <= it < 253_402_300_800
 pub fn is_midnight(at: Time) -> Bool { at % day == 0 }
 
 pub fn next_midnight(after: Time) -> Int { (after / day + 1) * day }
+
+// The second that the server's clock is in.
+pub fn second_of(now: Moment) -> Time {
+  Time.of(now.seconds()) else panic("the clock is between 1970 and 9999")
+}
+
+pub fn timestamp(at: Time) -> Timestamp { Timestamp.of(Moment.from_seconds(at)) }

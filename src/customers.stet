@@ -3,19 +3,46 @@ import json { Json }
 import server/http { Created, Reply, Request, Response, SignedIn }
 import server/private_rows { Private }
 import server/verbs { Verbs }
+import ./access
+import ./calendar
+import ./ledger { Ledger }
 import ./sizes { DatabaseSize, Plan }
 import ./state { storage, Database, Name }
+import ./views { DatabaseView, PageWanted }
 
-pub fn add_routes(edit router: http.Router<Text>) { router.write("POST /databases", create) }
+pub fn add_routes(edit router: http.Router<Text>) {
+  router.write("POST /databases", create)
+  router.read("GET /databases", list)
+  router.read("GET /databases/:id", show)
+}
 
 data NewDatabase is Json { name: Name, size: DatabaseSize, overdraft: Bool = false }
-data DatabaseView is Json { id: Text, name: Text, size: DatabaseSize, overdraft: Bool }
 
 fn create(caller: SignedIn<Text>, request: Request, new: NewDatabase) -> Response {
   storage.write(request, caller, (state, tx) => {
     id = tx.new_id()
-    database = Database { name: new.name, plan: Plan { size: new.size, overdraft: new.overdraft } }
+    plan = Plan { size: new.size, overdraft: new.overdraft }
+    database = Database { name: new.name, ledger: Ledger(plan, calendar.second_of(tx.now)) }
     state.databases.insert(id, Private(tx.user_id, database))
-    Created(DatabaseView { id, name: new.name, size: new.size, overdraft: new.overdraft }).respond()
+    Created(views.database_view(id, database)).respond()
   })
+}
+
+data DatabasePage { databases: List<DatabaseView>, next: Text? }
+DatabasePage is Json { writes_null = true }
+
+fn list(caller: SignedIn<Text>, request: Request, wanted: PageWanted) -> DatabasePage {
+  storage.read(request, state => {
+    customer = access.customer(caller)
+    rows = state.databases.all_with_key(it => it.customer, caller.id)
+    page = rows.page(wanted.from, wanted.limit, (id, stored) => {
+      views.database_view(id, try customer.read(stored))
+    })
+
+    DatabasePage { databases: page.items, next: page.next }
+  })
+}
+
+fn show(caller: SignedIn<Text>, request: Request, id: Str) -> DatabaseView {
+  storage.read(request, state => views.database_view(id, access.customer(caller).open(state, id)))
 }

@@ -1,4 +1,5 @@
 // A database's balances through time. Only reported load moves them: the server's clock never does.
+import server/store
 import ./balances { Balances, Load }
 import ./calendar { Time }
 import ./sizes { Plan }
@@ -7,6 +8,8 @@ pub type Ledger {
   pub readonly balances: Balances,
   pub readonly until: Time,  // The balances are as of this time.
 }
+
+pub Ledger is store.Row
 
 pub fn Ledger.new(plan: Plan, start: Time) -> Ledger {
   Ledger { balances: Balances(plan), until: start }

@@ -8,10 +8,15 @@ import server/auth
 import server/config
 import server/http
 import server/members
+import server/private_rows
 import server/saved_state
+import ./access
 import ./accounts
 import ./customers
 import ./state { storage }
+
+// Only access.stet opens a customer's rows.
+claim never uses private_rows.read_as except [access.customer]
 
 fn add_routes(edit router: http.Router<Text>) {
   accounts.add_routes(edit router)

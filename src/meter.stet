@@ -3,6 +3,8 @@
 // A credit is one unit of speed for one second: a millicore for a second, or one disk operation.
 // Time is in whole seconds, so all of the arithmetic is exact, and nothing is rounded.
 
+import server/store
+
 // Millicores, or disk operations per second.
 pub type Speed = Int where 0 <= it <= 10_000_000
 pub type Credits = Int where it >= 0
@@ -25,6 +27,8 @@ pub type Meter {
   claim @savings <= @terms.cap
   // Nobody owes credits while they have some.
   claim if @due_tonight > 0 or @due_tomorrow > 0 { @starter == 0 and @savings == 0 }
+
+pub Meter is store.Row
 
 pub fn Meter.new(terms: Terms, starter: Credits) -> Meter { Meter { terms, starter } }
 

@@ -2,11 +2,11 @@
 import server/private_rows { Private }
 import server/saved_state { Tx }
 import server/store
-import ./sizes { Plan }
+import ./ledger { Ledger }
 
 pub type Name = Text where 1 <= it.char_count() <= 100
 
-pub data Database { name: Name, plan: Plan }
+pub data Database { name: Name, ledger: Ledger }
 
 pub type State {
   // By id. A row's owner is its customer.

@@ -1,6 +1,8 @@
 // These tests break each rule in `State.rules` on purpose. The routes never do, so nothing else
 // would notice if a rule were weakened or removed.
 
+import ./sizes { Plan }
+
 // Whether the rules let `user_id` make this edit, when Ann has one database, whose id is "0".
 fn is_allowed(user_id: Str, make_edit: fn(edit State)) -> Bool {
   var before = State {}
@@ -12,7 +14,7 @@ fn is_allowed(user_id: Str, make_edit: fn(edit State)) -> Bool {
 }
 
 fn put_database(edit state: State, owner: Str, id: Int, take name: Name = "shop") {
-  database = Database { name, plan: Plan { size: :nano, overdraft: false } }
+  database = Database { name, ledger: Ledger(Plan { size: :nano, overdraft: false }, 0) }
   state.databases.put("{id}", Private(owner, database))
 }
 

@@ -1,0 +1,63 @@
+// What callers are shown. These types are apart from the stored ones, so that a new stored field
+// isn't sent by accident.
+import json { Json }
+import server/http
+import ./meter { Meter }
+import ./sizes { DatabaseSize }
+import ./state { Database }
+
+type PageSize = Int where 1 <= it <= 200
+pub data PageWanted is http.Query { from: Text = "", limit: PageSize = 50 }
+
+pub data MeterView {
+  baseline: Int,
+  peak: Int,
+  cap: Int,
+  starter: Int,
+  savings: Int,
+  overdraft: Int,
+  due_at_midnight: Int,
+  charged: Int,
+  slowed_seconds: Int,
+  unserved: Int,
+}
+
+fn meter_view(meter: Meter) -> MeterView {
+  MeterView {
+    baseline: meter.terms.baseline,
+    peak: meter.terms.peak,
+    cap: meter.terms.cap,
+    starter: meter.starter,
+    savings: meter.savings,
+    overdraft: meter.overdraft(),
+    due_at_midnight: meter.due_tonight,
+    charged: meter.charged,
+    slowed_seconds: meter.slowed_seconds,
+    unserved: meter.unserved,
+  }
+}
+
+pub data DatabaseView {
+  id: Text,
+  name: Text,
+  size: DatabaseSize,
+  overdraft: Bool,
+  cpu: MeterView,
+  disk: MeterView,
+  charged_cents: Int,
+}
+
+pub DatabaseView is Json { writes_null = true }
+
+pub fn database_view(id: Str, database: Database) -> DatabaseView {
+  balances = database.ledger.balances
+  DatabaseView {
+    id,
+    name: database.name,
+    size: balances.plan.size,
+    overdraft: balances.plan.overdraft,
+    cpu: meter_view(balances.cpu),
+    disk: meter_view(balances.disk),
+    charged_cents: balances.charged_cents,
+  }
+}
