@@ -1,6 +1,6 @@
 // Who may see which database. Handlers look inside rows only through these functions.
 import error
-import server/http { SignedIn }
+import server/http { SignedIn, Staff }
 import server/private_rows { Private, Reader }
 import ./state { Database, State }
 
@@ -10,8 +10,11 @@ pub check Customer { reader: Reader }
 pub fn customer(caller: SignedIn<Text>) -> Customer {
   claim if succeeds { result.reader.owner == caller.id }
 
+  if caller.role >= state.host_role { fail error.forbidden(code: "not_a_customer") }
   Customer { reader: private_rows.read_as(caller.id) }
 }
+
+pub fn Customer.id(self) -> Str { @reader.owner }
 
 pub fn Customer.read(self, stored: Private<Database>) -> Database? {
   claim (result is not none) == (stored.owner == @reader.owner)
@@ -20,6 +23,12 @@ pub fn Customer.read(self, stored: Private<Database>) -> Database? {
 }
 
 // Someone else's database gets 404, as if it didn't exist.
-pub fn Customer.open(self, state: State, id: Str) -> Database {
-  error.found(@read(error.found(state.databases.get(id))))
+pub fn Customer.open(self, saved: State, id: Str) -> Database {
+  error.found(@read(error.found(saved.databases.get(id))))
+}
+
+// Hosts are the provider's own machines, and a database may move between them, so any host may see
+// any database.
+pub fn read_as_host(_host: Staff<Text>, stored: Private<Database>) -> Database {
+  stored.read(private_rows.read_as(stored.owner)) else panic("an owner can read their row")
 }

@@ -16,4 +16,10 @@ pub fn second_of(now: Moment) -> Time {
   Time.of(now.seconds()) else panic("the clock is between 1970 and 9999")
 }
 
+// Returns none for a time before 1970, or with a fraction of a second.
+pub fn from_timestamp(stamp: Timestamp) -> Time? {
+  (seconds, nanos) = stamp.to_parts()
+  if nanos == 0 { Time.of(seconds) } else { none }
+}
+
 pub fn timestamp(at: Time) -> Timestamp { Timestamp.of(Moment.from_seconds(at)) }

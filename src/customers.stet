@@ -16,14 +16,19 @@ pub fn add_routes(edit router: http.Router<Text>) {
   router.read("GET /databases/:id", show)
 }
 
+// A database may have been running before it's registered, and its host can report that load too.
+const max_backfill = 90 * calendar.day
+
 data NewDatabase is Json { name: Name, size: DatabaseSize, overdraft: Bool = false }
 
 fn create(caller: SignedIn<Text>, request: Request, new: NewDatabase) -> Response {
   storage.write(request, caller, (state, tx) => {
+    customer = access.customer(caller)
     id = tx.new_id()
     plan = Plan { size: new.size, overdraft: new.overdraft }
-    database = Database { name: new.name, ledger: Ledger(plan, calendar.second_of(tx.now)) }
-    state.databases.insert(id, Private(tx.user_id, database))
+    earliest = calendar.second_of(tx.now) - max_backfill
+    database = Database { name: new.name, ledger: Ledger(plan, earliest) }
+    state.databases.insert(id, Private(customer.id(), database))
     Created(views.database_view(id, database)).respond()
   })
 }
@@ -34,7 +39,7 @@ DatabasePage is Json { writes_null = true }
 fn list(caller: SignedIn<Text>, request: Request, wanted: PageWanted) -> DatabasePage {
   storage.read(request, state => {
     customer = access.customer(caller)
-    rows = state.databases.all_with_key(it => it.customer, caller.id)
+    rows = state.databases.all_with_key(it => it.customer, customer.id())
     page = rows.page(wanted.from, wanted.limit, (id, stored) => {
       views.database_view(id, try customer.read(stored))
     })

@@ -6,13 +6,26 @@ import ./sizes { Plan }
 
 pub type Ledger {
   pub readonly balances: Balances,
-  pub readonly until: Time,  // The balances are as of this time.
+  pub readonly since: Time? = none,  // When the first report started, if there has been one.
+  pub readonly until: Time,  // When the last report ended, or else the earliest that one may start.
 }
 
 pub Ledger is store.Row
 
-pub fn Ledger.new(plan: Plan, start: Time) -> Ledger {
-  Ledger { balances: Balances(plan), until: start }
+pub fn Ledger.new(plan: Plan, earliest: Time) -> Ledger {
+  Ledger { balances: Balances(plan), until: earliest }
+}
+
+// Moves to the start of the first report. Nothing is earned before that.
+pub fn Ledger.begin(edit self, start: Time) {
+  require @since is none, @until <= start
+
+  @since = start
+  @until = start
+}
+
+pub fn Ledger.reported_until(self) -> Time? {
+  if @since is none { none } else { @until }
 }
 
 // The ledger after a steady `load` up to `end`, or up to midnight if that comes first. A caller
@@ -25,7 +38,7 @@ pub fn Ledger.after_step(self, load: Load, end: Time) -> Ledger {
   stop = min(end, calendar.next_midnight(@until))
   var next = @balances.after(load, stop - @until)
   if calendar.is_midnight(stop) { next = next.at_midnight() }
-  Ledger { balances: next, until: stop }
+  Ledger { ..self, balances: next, until: stop }
 }
 
 // A report that's cut in two at `cut` either takes the same first step as the whole report, or

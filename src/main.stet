@@ -13,18 +13,28 @@ import server/saved_state
 import ./access
 import ./accounts
 import ./customers
+import ./hosts
 import ./state { storage }
 
-// Only access.stet opens a customer's rows.
-claim never uses private_rows.read_as except [access.customer]
+// Only access.stet and the store's rules open a customer's rows.
+claim never uses private_rows.read_as except [
+  access.customer,
+  access.read_as_host,
+  state.State.rules,
+]
 
 fn add_routes(edit router: http.Router<Text>) {
   accounts.add_routes(edit router)
   customers.add_routes(edit router)
+  hosts.add_routes(edit router)
   router.health("/healthz", () => true)
 }
 
-fn sign_in(request: http.SignInRequest) -> auth.SignIn<Text> {
+fn sign_in(host_tokens: config.Tokens, request: http.SignInRequest) -> auth.SignIn<Text> {
+  if auth.verify_token(request.bearer(), host_tokens) is some(proof) {
+    return auth.by_proof(proof, state.host_role)
+  }
+
   members.identify_caller(request, storage.members())
 }
 
@@ -32,7 +42,8 @@ fn main() {
   system.private_file_modes()  // so that this machine's other users can't read what it saves
   host = settings.host("HOST") else "127.0.0.1"
   port = settings.port("PORT") else 8080
-  http_config = http.Config { max_body: 65_536, logged_params: ["id"] }
+  host_tokens = config.tokens_from_env("HOST_TOKENS")
+  http_config = http.Config { max_body: 65_536, staff_role: state.host_role, logged_params: ["id"] }
 
   // Check the settings first, since opening the data may upgrade it, and that can't be undone.
   http_config.validate(host)
@@ -42,7 +53,7 @@ fn main() {
         host,
         port,
         http_config,
-        sign_in,
+        request => sign_in(host_tokens, request),
         http.coded_errors,
         add_routes,
         store: storage.upkeep(),

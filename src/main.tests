@@ -2,11 +2,21 @@
 import json
 import server/access_test { Customer }
 import server/request_search
-import server/scenarios { TestClient, anonymous, as_user, kill, start }
+import server/scenarios { Reply, TestClient, anonymous, as_user, kill, start }
+
+import ./calendar { day }
 
 with scenarios
 
-fn with_server(scene: fn()) { scenarios.run(main, scene) }
+const host_token = "a-token-for-the-first-host"
+
+fn with_server(scene: fn()) {
+  scenarios.run(main, settings: ["HOST_TOKENS=rack1:{host_token}"], scene)
+}
+
+fn host() -> TestClient {
+  as_user("rack1").with_header("authorization", "Bearer {host_token}")
+}
 
 fn enter(route: Str, name: Str) -> TestClient {
   as_user(name).with_login(anonymous().post(route, "name={name}&password={name}+password", :form))
@@ -63,11 +73,94 @@ test "databases are listed in pages" {
   })
 }
 
+const hour = 3_600
+
+// A scene starts just after 09:00 on 2027-03-01. Its times count seconds from midnight 28 days
+// earlier, which is the start of February.
+const origin = 1_801_440_000
+const opening = 28 * day + 9 * hour
+
+fn at(seconds: Int) -> Text { "{calendar.timestamp(origin + seconds)}" }
+
+fn interval(start: Int, end: Int, cpu: Int, disk: Int) -> Text {
+  json.object()
+    .put("start", at(start))
+    .put("end", at(end))
+    .put("cpu", cpu)
+    .put("disk", disk)
+    .finish()
+}
+
+fn report_all(id: Str, intervals: List<Text>) -> Reply {
+  host().post("/host/databases/{id}/reports", `{"intervals":[` + intervals.join(",") + "]}")
+}
+
+fn report(id: Str, start: Int, end: Int, cpu: Int, disk: Int) -> Reply {
+  report_all(id, [interval(start, end, cpu, disk)])
+}
+
+test "reports move both balances, and survive a crash" {
+  with_server(() => {
+    ann = sign_up("ann")
+    id = create(ann, "micro", overdraft: false)
+    expect ann.get("/databases/{id}").json_at("reported_until") == "null"
+    expect report_all(id, [interval(0, 60, 50, 1_250), interval(60, 120, 1_200, 50)]).status()
+      == 200
+
+    kill()
+    start([])
+    shown = ann.get("/databases/{id}")
+    expect shown.text_at("reported_until") == "2027-02-01T00:02:00Z"
+    expect shown.int_at("cpu.savings") == 9_000 and shown.int_at("cpu.starter") == 1_740_000
+    expect shown.int_at("disk.savings") == 12_000 and shown.int_at("disk.starter") == 940_000
+  })
+}
+
+test "a report that's refused changes nothing" {
+  with_server(() => {
+    ann = sign_up("ann")
+    id = create(ann, "micro", overdraft: true)
+    expect report(id, -63 * day, 0, 0, 0).text_at("error") == "too_old"
+    _ = report(id, 0, 60, 0, 0)
+    before = ann.get("/databases/{id}").body
+
+    expect report(id, 61, 120, 0, 0).text_at("error") == "gap"
+    expect report(id, 30, 120, 1, 0).text_at("error") == "overlap"
+    expect report(id, 60, opening + hour, 0, 0).text_at("error") == "in_the_future"
+    expect report(id, 60, 60, 0, 0).status() == 400 and report(id, 60, 59, 0, 0).status() == 400
+    expect report(id, 60, 120, -1, 0).status() == 400
+    expect report(id, 60, 120, 0, 10_000_001).status() == 400
+    expect report_all(id, []).status() == 400
+    expect report_all(id, [interval(60, 70, 0, 0), interval(80, 90, 0, 0)]).status() == 400
+    expect report_all(id, [interval(60, 70, 0, 0).replace(":10Z", ":10.5Z")]).status() == 400
+    expect report("unknown", 60, 120, 0, 0).status() == 404
+    expect ann.get("/databases/{id}").body == before
+  })
+}
+
+test "only a host reports, and only a customer has databases" {
+  with_server(() => {
+    ann = sign_up("ann")
+    id = create(ann, "micro", overdraft: false)
+    body = `{"intervals":[` + interval(0, 60, 0, 0) + "]}"
+    expect ann.post("/host/databases/{id}/reports", body).status() == 403
+    expect anonymous().post("/host/databases/{id}/reports", body).status() == 401
+    expect host().post("/databases", `{"name":"shop","size":"micro"}`).status() == 403
+    expect host().get("/host/databases").text_at("databases.0.id") == id
+  })
+}
+
 // The next tests find each route by themselves.
 fn set_up_customer(name: Str) -> Customer {
   (owner, spare) = (sign_up(name), enter("/login", name))
-  _ = create(owner, "nano", overdraft: true)
-  Customer { people: [owner], leavers: [(spare, spare.new_request("POST", "/logout", ""))] }
+  id = create(owner, "nano", overdraft: true)
+  _ = report(id, 25 * day, 28 * day, 500, 500)
+  Customer {
+    people: [owner],
+    staff: [host()],
+    staff_only: ["/host/*"],
+    leavers: [(spare, spare.new_request("POST", "/logout", ""))],
+  }
 }
 
 test "each route keeps customers apart" {

@@ -24,6 +24,9 @@ DatabaseIndexes is store.Indexes<Text, Private<Database>> {
   fn add_keys(edit self, _id: Text, stored: Private<Database>) { @customer.add(stored.owner) }
 }
 
+// The role of a caller who has one of HOST_TOKENS. No customer is ever given a role.
+pub const host_role = 1
+
 const max_databases = 10_000
 
 pub State is saved_state.Stored {
@@ -33,11 +36,30 @@ pub State is saved_state.Stored {
     // A new table won't compile until it's listed here.
     State { databases } = after
 
-    only_own = databases.all_changes(before.databases, (_, was, now) => {
-      now?.owner == tx.user_id and (was is none or was?.owner == tx.user_id)
+    is_host = tx.role >= host_role
+
+    keeps_owner = databases.all_changes(before.databases, (_, was, now) => {
+      was is none or now?.owner == was?.owner
     })
 
-    tx.guard_rule("a customer changes only their own databases, and removes none", only_own)
+    tx.guard_rule("a database is never removed, and never changes hands", keeps_owner)
+
+    only_own = databases.all_changes(before.databases, (_, was, now) => {
+      if is_host { was is not none } else { now?.owner == tx.user_id }
+    })
+
+    tx.guard_rule("a customer changes only their own databases, and a host adds none", only_own)
+
+    only_reports = databases.all_changes(before.databases, (_, was, now) => {
+      (some(old_row), some(new_row)) = (was, now) else return true
+      reader = private_rows.read_as(old_row.owner)
+      (some(earlier), some(later)) = (old_row.read(reader), new_row.read(reader)) else return true
+      if is_host { return earlier.ledger.until <= later.ledger.until }
+      earlier.ledger.until == later.ledger.until
+        and earlier.ledger.balances == later.ledger.balances
+    })
+
+    tx.guard_rule("only a host moves a ledger, and only forward", only_reports)
 
     count = databases.count_by(it => it.customer, tx.user_id)
     tx.guard_rule(

@@ -1,20 +1,22 @@
 // These tests break each rule in `State.rules` on purpose. The routes never do, so nothing else
 // would notice if a rule were weakened or removed.
 
+import ./calendar
 import ./sizes { Plan }
 
 // Whether the rules let `user_id` make this edit, when Ann has one database, whose id is "0".
 fn is_allowed(user_id: Str, make_edit: fn(edit State)) -> Bool {
   var before = State {}
   put_database(edit before, "ann", 0)
-  var after = copy before, tx = saved_state.fake_tx(user_id, Moment.epoch())
+  role = if user_id == "host" { host_role } else { 0 }
+  var after = copy before, tx = saved_state.fake_tx(user_id, Moment.epoch(), role)
   make_edit(edit after)
   saved_state.run_rules(before, after, edit tx)
   tx.broken_rule is none
 }
 
 fn put_database(edit state: State, owner: Str, id: Int, take name: Name = "shop") {
-  database = Database { name, ledger: Ledger(Plan { size: :nano, overdraft: false }, 0) }
+  database = Database { name, ledger: Ledger(Plan { size: :nano, overdraft: false }, 100) }
   state.databases.put("{id}", Private(owner, database))
 }
 
@@ -24,6 +26,23 @@ test "a customer changes only their own databases, and removes none" {
   expect not is_allowed("bo", state => put_database(edit state, "bo", 0))
   expect not is_allowed("bo", state => put_database(edit state, "ann", 1))
   expect not is_allowed("ann", state => state.databases.remove("0"))
+}
+
+test "a host adds no database, and gives none away" {
+  expect not is_allowed("host", state => put_database(edit state, "host", 1))
+  expect not is_allowed("host", state => put_database(edit state, "bo", 0))
+}
+
+fn put_ledger(edit state: State, size: sizes.DatabaseSize, until: calendar.Time) {
+  ledger = Ledger(Plan { size, overdraft: false }, until)
+  state.databases.put("0", Private("ann", Database { name: "shop", ledger }))
+}
+
+test "only a host moves a ledger, and only forward" {
+  expect is_allowed("host", state => put_ledger(edit state, :nano, 101))
+  expect not is_allowed("host", state => put_ledger(edit state, :nano, 99))
+  expect not is_allowed("ann", state => put_ledger(edit state, :nano, 101))
+  expect not is_allowed("ann", state => put_ledger(edit state, :large, 100))
 }
 
 test "a customer has at most 10,000 databases" {

@@ -1,7 +1,9 @@
 // What callers are shown. These types are apart from the stored ones, so that a new stored field
 // isn't sent by accident.
 import json { Json }
+import time { Timestamp }
 import server/http
+import ./calendar
 import ./meter { Meter }
 import ./sizes { DatabaseSize }
 import ./state { Database }
@@ -42,6 +44,7 @@ pub data DatabaseView {
   name: Text,
   size: DatabaseSize,
   overdraft: Bool,
+  reported_until: Timestamp?,
   cpu: MeterView,
   disk: MeterView,
   charged_cents: Int,
@@ -56,6 +59,7 @@ pub fn database_view(id: Str, database: Database) -> DatabaseView {
     name: database.name,
     size: balances.plan.size,
     overdraft: balances.plan.overdraft,
+    reported_until: database.ledger.reported_until().map(at => calendar.timestamp(at)),
     cpu: meter_view(balances.cpu),
     disk: meter_view(balances.disk),
     charged_cents: balances.charged_cents,

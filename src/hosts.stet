@@ -1,0 +1,66 @@
+// The routes that the provider's hosts call.
+import error
+import json { Json }
+import time { Timestamp }
+import server/http { Request, Response, Staff }
+import server/private_rows { Private }
+import server/verbs { Verbs }
+import ./access
+import ./calendar
+import ./reports { Report }
+import ./sizes { DatabaseSize }
+import ./state { storage, Database }
+import ./views { PageWanted }
+
+pub fn add_routes(edit router: http.Router<Text>) {
+  router.read("GET /host/databases", list)
+  router.read("GET /host/databases/:id", show)
+  router.with(http.Options { max_body: 256 << 10 }, group => {
+    group.write("POST /host/databases/:id/reports", take_report)
+  })
+}
+
+data HostView { id: Text, customer: Text, size: DatabaseSize, reported_until: Timestamp? }
+HostView is Json { writes_null = true }
+
+fn host_view(id: Str, customer: Str, database: Database) -> HostView {
+  HostView {
+    id,
+    customer,
+    size: database.ledger.balances.plan.size,
+    reported_until: database.ledger.reported_until().map(at => calendar.timestamp(at)),
+  }
+}
+
+data HostPage { databases: List<HostView>, next: Text? }
+HostPage is Json { writes_null = true }
+
+fn list(host: Staff<Text>, request: Request, wanted: PageWanted) -> HostPage {
+  storage.read(request, state => {
+    page = state.databases.all().page(wanted.from, wanted.limit, (id, stored) => {
+      some(host_view(id, stored.owner, access.read_as_host(host, stored)))
+    })
+
+    HostPage { databases: page.items, next: page.next }
+  })
+}
+
+fn show(host: Staff<Text>, request: Request, id: Str) -> HostView {
+  storage.read(request, state => {
+    stored = error.found(state.databases.get(id))
+    host_view(id, stored.owner, access.read_as_host(host, stored))
+  })
+}
+
+fn take_report(host: Staff<Text>, request: Request, id: Str, report: Report) -> Response {
+  storage.write(request, host, (state, tx) => {
+    stored = error.found(state.databases.get(id))
+    var database = access.read_as_host(host, stored)
+    for interval in report.checked(calendar.second_of(tx.now)) {
+      reports.apply(edit database.ledger, interval)
+    }
+
+    state.databases.put(id, Private(stored.owner, database))
+    http.json_of(200, host_view(id, stored.owner, database))
+  })
+}
