@@ -57,7 +57,7 @@ fn take_report(host: Staff<Text>, request: Request, id: Str, report: Report) -> 
     stored = error.found(state.databases.get(id))
     var database = access.read_as_host(host, stored)
     for interval in report.checked(calendar.second_of(tx.now)) {
-      reports.apply(edit database.ledger, interval)
+      reports.apply(edit database.ledger, edit state.history, id, interval)
     }
 
     state.databases.put(id, Private(stored.owner, database))

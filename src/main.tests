@@ -1,5 +1,6 @@
 // These tests run the real server on a simulated network, disk and clock.
 import json
+import tasks
 import server/access_test { Customer }
 import server/request_search
 import server/scenarios { Reply, TestClient, anonymous, as_user, kill, start }
@@ -135,6 +136,46 @@ test "a report that's refused changes nothing" {
     expect report_all(id, [interval(60, 70, 0, 0).replace(":10Z", ":10.5Z")]).status() == 400
     expect report("unknown", 60, 120, 0, 0).status() == 404
     expect ann.get("/databases/{id}").body == before
+  })
+}
+
+test "a repeated report counts once, however it's cut up" {
+  with_server(() => {
+    ann = sign_up("ann")
+    id = create(ann, "micro", overdraft: false)
+    _ = report_all(id, [interval(day - 60, day + 60, 0, 0), interval(day + 60, day + 90, 100, 0)])
+    before = ann.get("/databases/{id}").body
+    expect report(id, day - 60, day + 60, 0, 0).status() == 200
+    expect report(id, day + 10, day + 20, 0, 0).status() == 200
+    expect report(id, day + 10, day + 61, 0, 0).text_at("error") == "overlap"
+    expect report(id, day - 61, day, 0, 0).text_at("error") == "overlap"
+    expect ann.get("/databases/{id}").body == before
+
+    // Only the last ten seconds are new.
+    expect report(id, day + 60, day + 100, 100, 0).status() == 200
+    expect ann.get("/databases/{id}").int_at("cpu.savings") == 120 * 200 + 40 * 100
+  })
+}
+
+test "a batch that fails partway is saved not at all" {
+  with_server(() => {
+    id = create(sign_up("ann"), "micro", overdraft: false)
+    _ = report_all(id, [interval(0, 60, 0, 0), interval(60, 120, 1, 0)])
+    batch = [interval(0, 60, 0, 0), interval(60, 120, 2, 0), interval(120, 180, 0, 0)]
+    expect report_all(id, batch).status() == 409
+    expect host().get("/host/databases/{id}").text_at("reported_until") == at(120)
+  })
+}
+
+test "when two hosts report different loads for one minute, only one counts" {
+  with_server(() => {
+    ann = sign_up("ann")
+    id = create(ann, "micro", overdraft: false)
+    statuses =
+      simulate(only: [], () => tasks.map_index(2, i => report(id, 0, 60, i * 100, 0).status()))
+    expect statuses.has(200) and statuses.has(409)
+    expected = if statuses[0] == 200 { 12_000 } else { 6_000 }
+    expect ann.get("/databases/{id}").int_at("cpu.savings") == expected
   })
 }
 

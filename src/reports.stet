@@ -4,6 +4,7 @@ import json { Json }
 import time { Timestamp }
 import ./balances { Load }
 import ./calendar { Time }
+import ./history { History, Interval }
 import ./ledger { Ledger }
 import ./meter { Speed }
 
@@ -11,9 +12,6 @@ pub data SentInterval { start: Timestamp, end: Timestamp, cpu: Speed, disk: Spee
 pub type SentIntervals = List<SentInterval> where 1 <= it.size <= 1_000
 pub data Report { intervals: SentIntervals }
 pub Report is Json
-
-// A steady load, from `start` up to `end`.
-pub data Interval { start: Time, end: Time, load: Load } where start < end
 
 // How far a host's clock may be ahead of the server's, in seconds.
 const max_clock_skew = 30
@@ -46,7 +44,9 @@ pub fn Report.checked(self, now: Time) -> List<Interval> {
   intervals
 }
 
-pub fn apply(edit ledger: Ledger, interval: Interval) {
+// Applies the part of `interval` that's new. The rest has to repeat what was reported before, so a
+// host may safely send anything again, however it cuts it up.
+pub fn apply(edit ledger: Ledger, edit past: History, id: Str, interval: Interval) {
   if ledger.since is none {
     if interval.start < ledger.until {
       fail error.conflict("that's too long before the database was registered", code: "too_old")
@@ -61,8 +61,15 @@ pub fn apply(edit ledger: Ledger, interval: Interval) {
   }
 
   if interval.start < ledger.until {
-    fail error.conflict("that time has already been reported", code: "overlap")
+    repeated = Interval { ..interval, end: min(interval.end, ledger.until) }
+    if not past.has(id, repeated) {
+      fail error.conflict("that differs from what has been reported", code: "overlap")
+    }
   }
 
-  while ledger.until < interval.end { ledger = ledger.after_step(interval.load, interval.end) }
+  while ledger.until < interval.end {
+    next = ledger.after_step(interval.load, interval.end)
+    past.add(id, Interval { start: ledger.until, end: next.until, load: interval.load })
+    ledger = next
+  }
 }

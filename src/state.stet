@@ -2,6 +2,7 @@
 import server/private_rows { Private }
 import server/saved_state { Tx }
 import server/store
+import ./history { History }
 import ./ledger { Ledger }
 
 pub type Name = Text where 1 <= it.char_count() <= 100
@@ -12,6 +13,7 @@ pub type State {
   // By id. A row's owner is its customer.
   pub databases: store.Table<Text, Private<Database>, store.InMemory, DatabaseIndexes> =
     store.Table(),
+  pub history: History = History.new(),
 }
 
 pub State is store.Tables
@@ -34,7 +36,7 @@ pub State is saved_state.Stored {
 
   fn rules(before: State, after: State, edit tx: Tx) {
     // A new table won't compile until it's listed here.
-    State { databases } = after
+    State { databases, history: _ } = after
 
     is_host = tx.role >= host_role
 
