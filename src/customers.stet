@@ -8,12 +8,13 @@ import ./calendar
 import ./ledger { Ledger }
 import ./sizes { DatabaseSize, Plan }
 import ./state { storage, Database, Name }
-import ./views { DatabaseView, PageWanted }
+import ./views { ChargePage, DatabaseView, PageWanted }
 
 pub fn add_routes(edit router: http.Router<Text>) {
   router.write("POST /databases", create)
   router.read("GET /databases", list)
   router.read("GET /databases/:id", show)
+  router.read("GET /databases/:id/charges", charges)
 }
 
 // A database may have been running before it's registered, and its host can report that load too.
@@ -50,4 +51,11 @@ fn list(caller: SignedIn<Text>, request: Request, wanted: PageWanted) -> Databas
 
 fn show(caller: SignedIn<Text>, request: Request, id: Str) -> DatabaseView {
   storage.read(request, state => views.database_view(id, access.customer(caller).open(state, id)))
+}
+
+fn charges(caller: SignedIn<Text>, request: Request, id: Str, wanted: PageWanted) -> ChargePage {
+  storage.read(request, state => {
+    _ = access.customer(caller).open(state, id)
+    views.charge_page(state.history, id, wanted)
+  })
 }

@@ -1,7 +1,9 @@
-// The load that has been reported for each database. It only grows, so it's kept on disk.
+// Each database's load and charges. These only grow, so they're kept on disk. Callers have to check
+// first that whoever is asking may see the database.
 import server/store
-import ./balances { Load }
+import ./balances { Charge, Load }
 import ./calendar { Time }
+import ./ledger { Ledger }
 
 // A steady load, from `start` up to `end`.
 pub data Interval { start: Time, end: Time, load: Load } where start < end
@@ -12,14 +14,24 @@ pub type History {
   // By database and start. A span never crosses midnight, and a steady load within a day is one
   // span, however many reports it came in.
   spans: store.Table<(Text, Int), Span, store.OnDisk> = store.Table(),
+  // By database and time.
+  pub readonly charges: store.Table<(Text, Int), Charge, store.OnDisk> = store.Table(),
 }
 
 pub History is store.Tables
 
 pub fn History.new() -> History { History {} }
 
+// Records one step of a ledger, which `load` took from `before` to `after`.
+pub fn History.add_step(edit self, id: Str, load: Load, before: Ledger, after: Ledger) {
+  @add_span(id, Interval { start: before.until, end: after.until, load })
+  if after.balances.charge_since(before.balances) is some(charge) {
+    @charges.insert((id, after.until), charge)
+  }
+}
+
 // Adds an interval that starts where the last one ended, and doesn't cross midnight.
-pub fn History.add(edit self, id: Str, interval: Interval) {
+fn History.add_span(edit self, id: Str, interval: Interval) {
   var start: Int = interval.start
   if not calendar.is_midnight(interval.start)
       and @span_at(id, interval.start - 1) is some((earlier_start, earlier))

@@ -10,11 +10,12 @@ import ./calendar
 import ./reports { Report }
 import ./sizes { DatabaseSize }
 import ./state { storage, Database }
-import ./views { PageWanted }
+import ./views { ChargePage, PageWanted }
 
 pub fn add_routes(edit router: http.Router<Text>) {
   router.read("GET /host/databases", list)
   router.read("GET /host/databases/:id", show)
+  router.read("GET /host/databases/:id/charges", charges)
   router.with(http.Options { max_body: 256 << 10 }, group => {
     group.write("POST /host/databases/:id/reports", take_report)
   })
@@ -49,6 +50,14 @@ fn show(host: Staff<Text>, request: Request, id: Str) -> HostView {
   storage.read(request, state => {
     stored = error.found(state.databases.get(id))
     host_view(id, stored.owner, access.read_as_host(host, stored))
+  })
+}
+
+// The provider's billing collects charges from here.
+fn charges(_: Staff<Text>, request: Request, id: Str, wanted: PageWanted) -> ChargePage {
+  storage.read(request, state => {
+    if not state.databases.has(id) { fail error.not_found() }
+    views.charge_page(state.history, id, wanted)
   })
 }
 

@@ -179,6 +179,39 @@ test "when two hosts report different loads for one minute, only one counts" {
   })
 }
 
+test "each midnight's charge is listed for the customer and for the provider" {
+  with_server(() => {
+    ann = sign_up("ann")
+    id = create(ann, "nano", overdraft: true)
+    _ = report(id, 0, 3 * day, 200, 100)
+    listed = ann.get("/databases/{id}/charges")
+    expect listed.json_at("charges")
+      == `[`
+        + `{"at":"2027-02-04T00:00:00Z","cpu_credits":8640000,"disk_credits":0,"cents":36},`
+        + `{"at":"2027-02-03T00:00:00Z","cpu_credits":6840000,"disk_credits":0,"cents":28}]`
+    expect host().get("/host/databases/{id}/charges").body == listed.body
+    expect ann.get("/databases/{id}").int_at("charged_cents") == 64
+    expect sign_up("bo").get("/databases/{id}/charges").status() == 404
+  })
+}
+
+// This runs many times, with a crash, a power loss or a disk fault at each write in turn.
+test "whatever fails, an acknowledged report is kept and a retry isn't charged twice" {
+  set_time_limit(5m)
+  with_server(() => {
+    ann = sign_up("ann")
+    id = create(ann, "nano", overdraft: true)
+    replies = simulate(() => tasks.map_index(2, _ => report(id, 0, 3 * day, 200, 100)))
+    if replies.any(reply => reply.end is :status(200)) {
+      expect ann.get("/databases/{id}").text_at("reported_until") == at(3 * day)
+    }
+
+    expect report(id, 0, 3 * day, 200, 100).status() == 200
+    expect ann.get("/databases/{id}").int_at("charged_cents") == 64
+    expect ann.get("/databases/{id}/charges").int_at("charges.size") == 2
+  })
+}
+
 test "only a host reports, and only a customer has databases" {
   with_server(() => {
     ann = sign_up("ann")

@@ -69,7 +69,7 @@ pub fn apply(edit ledger: Ledger, edit past: History, id: Str, interval: Interva
 
   while ledger.until < interval.end {
     next = ledger.after_step(interval.load, interval.end)
-    past.add(id, Interval { start: ledger.until, end: next.until, load: interval.load })
+    past.add_step(id, interval.load, ledger, next)
     ledger = next
   }
 }

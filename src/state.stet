@@ -36,7 +36,7 @@ pub State is saved_state.Stored {
 
   fn rules(before: State, after: State, edit tx: Tx) {
     // A new table won't compile until it's listed here.
-    State { databases, history: _ } = after
+    State { databases, history: past } = after
 
     is_host = tx.role >= host_role
 
@@ -62,6 +62,20 @@ pub State is saved_state.Stored {
     })
 
     tx.guard_rule("only a host moves a ledger, and only forward", only_reports)
+
+    tx.guard_rule(
+      "a charge is never changed",
+      past.charges.all_old_rows(before.history.charges, _ => false),
+    )
+
+    listed = past.charges.total_change(before.history.charges, charge => charge.cents)
+    totaled = databases.total_change(before.databases, stored => {
+      database =
+        stored.read(private_rows.read_as(stored.owner)) else panic("an owner can read their row")
+      database.ledger.balances.charged_cents
+    })
+
+    tx.guard_rule("the charges add up to the totals", listed == totaled)
 
     count = databases.count_by(it => it.customer, tx.user_id)
     tx.guard_rule(

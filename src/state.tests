@@ -1,6 +1,7 @@
 // These tests break each rule in `State.rules` on purpose. The routes never do, so nothing else
 // would notice if a rule were weakened or removed.
 
+import ./balances
 import ./calendar
 import ./sizes { Plan }
 
@@ -43,6 +44,20 @@ test "only a host moves a ledger, and only forward" {
   expect not is_allowed("host", state => put_ledger(edit state, :nano, 99))
   expect not is_allowed("ann", state => put_ledger(edit state, :nano, 101))
   expect not is_allowed("ann", state => put_ledger(edit state, :large, 100))
+}
+
+// Runs Ann's database into a charge at the second midnight, and records that if `is_listed`.
+fn run_into_charge(edit state: State, is_listed: Bool) {
+  load = balances.Load { cpu: 500, disk: 0 }
+  first = Ledger(Plan { size: :nano, overdraft: true }, 100).after_step(load, calendar.day)
+  ledger = first.after_step(load, 2 * calendar.day)
+  if is_listed { state.history.add_step("0", load, first, ledger) }
+  state.databases.put("0", Private("ann", Database { name: "shop", ledger }))
+}
+
+test "the charges add up to the totals" {
+  expect is_allowed("host", state => run_into_charge(edit state, is_listed: true))
+  expect not is_allowed("host", state => run_into_charge(edit state, is_listed: false))
 }
 
 test "a customer has at most 10,000 databases" {

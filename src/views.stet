@@ -3,7 +3,9 @@
 import json { Json }
 import time { Timestamp }
 import server/http
+import ./balances { Charge }
 import ./calendar
+import ./history { History }
 import ./meter { Meter }
 import ./sizes { DatabaseSize }
 import ./state { Database }
@@ -64,4 +66,19 @@ pub fn database_view(id: Str, database: Database) -> DatabaseView {
     disk: meter_view(balances.disk),
     charged_cents: balances.charged_cents,
   }
+}
+
+pub data ChargeView { at: Timestamp, cpu_credits: Int, disk_credits: Int, cents: Int }
+pub data ChargePage { charges: List<ChargeView>, next: Text? }
+pub ChargePage is Json { writes_null = true }
+
+// A database's charges, newest first.
+pub fn charge_page(past: History, id: Str, wanted: PageWanted) -> ChargePage {
+  rows = past.charges.all().under(id).reversed()
+  page = rows.page(wanted.from, wanted.limit, ((_, at), charge) => {
+    Charge { cpu_credits, disk_credits, cents } = charge
+    some(ChargeView { at: calendar.timestamp(at), cpu_credits, disk_credits, cents })
+  })
+
+  ChargePage { charges: page.items, next: page.next }
 }
