@@ -29,6 +29,17 @@ pub fn Balances.after(self, load: Load, seconds: Seconds) -> Balances {
 
 pub fn Balances.at_midnight(self) -> Balances { @billed(@cpu.at_midnight(), @disk.at_midnight()) }
 
+pub fn Balances.at_closing(self) -> Balances { @billed(@cpu.at_closing(), @disk.at_closing()) }
+
+pub fn Balances.on_plan(self, plan: Plan) -> Balances {
+  Balances {
+    ..self,
+    plan,
+    cpu: @cpu.on_terms(plan.cpu_terms()),
+    disk: @disk.on_terms(plan.disk_terms()),
+  }
+}
+
 // Takes on these meters, and prices what they have been charged since the present ones.
 fn Balances.billed(self, cpu: Meter, disk: Meter) -> Balances {
   cents = sizes.overdraft_price(cpu.charged - @cpu.charged, disk.charged - @disk.charged)

@@ -1,4 +1,5 @@
 // The routes that customers call.
+import error
 import json { Json }
 import server/http { Created, Reply, Request, Response, SignedIn }
 import server/private_rows { Private }
@@ -14,6 +15,8 @@ pub fn add_routes(edit router: http.Router<Text>) {
   router.write("POST /databases", create)
   router.read("GET /databases", list)
   router.read("GET /databases/:id", show)
+  router.write("PATCH /databases/:id", change)
+  router.write("DELETE /databases/:id", close)
   router.read("GET /databases/:id/charges", charges)
 }
 
@@ -51,6 +54,47 @@ fn list(caller: SignedIn<Text>, request: Request, wanted: PageWanted) -> Databas
 
 fn show(caller: SignedIn<Text>, request: Request, id: Str) -> DatabaseView {
   storage.read(request, state => views.database_view(id, access.customer(caller).open(state, id)))
+}
+
+data Choices is Json { name: Name, size: DatabaseSize, overdraft: Bool }
+
+// Changes of plan pile up only while a database's host isn't reporting.
+const max_waiting_changes = 100
+
+fn change(
+  caller: SignedIn<Text>,
+  request: Request,
+  id: Str,
+  patch: http.Patch<Choices>,
+) -> Response {
+  storage.write(request, caller, (state, tx) => {
+    customer = access.customer(caller)
+    var database = customer.open(state, id)
+    if database.ledger.closes_at is not none { fail error.conflict("it's closed", code: "closed") }
+
+    Plan { size, overdraft } = database.ledger.current().plan
+    chosen = patch.applied_to(Choices { name: database.name, size, overdraft })
+    database.name = chosen.name
+    plan = Plan { size: chosen.size, overdraft: chosen.overdraft }
+    database.ledger.change_plan(plan, calendar.second_of(tx.now))
+    if database.ledger.waiting_changes() > max_waiting_changes {
+      fail error.conflict("wait for its host to report", code: "too_many_changes")
+    }
+
+    state.databases.put(id, Private(customer.id(), database))
+    http.json_of(200, views.database_view(id, database))
+  })
+}
+
+// The database stays listed, with its history and its charges.
+fn close(caller: SignedIn<Text>, request: Request, id: Str) -> Response {
+  storage.write(request, caller, (state, tx) => {
+    customer = access.customer(caller)
+    var database = customer.open(state, id)
+    database.ledger.close(calendar.second_of(tx.now))
+    state.databases.put(id, Private(customer.id(), database))
+    http.json_of(200, views.database_view(id, database))
+  })
 }
 
 fn charges(caller: SignedIn<Text>, request: Request, id: Str, wanted: PageWanted) -> ChargePage {

@@ -21,15 +21,23 @@ pub fn add_routes(edit router: http.Router<Text>) {
   })
 }
 
-data HostView { id: Text, customer: Text, size: DatabaseSize, reported_until: Timestamp? }
+data HostView {
+  id: Text,
+  customer: Text,
+  size: DatabaseSize,
+  reported_until: Timestamp?,
+  closed_at: Timestamp?,
+}
+
 HostView is Json { writes_null = true }
 
 fn host_view(id: Str, customer: Str, database: Database) -> HostView {
   HostView {
     id,
     customer,
-    size: database.ledger.balances.plan.size,
+    size: database.ledger.current().plan.size,
     reported_until: database.ledger.reported_until().map(at => calendar.timestamp(at)),
+    closed_at: database.ledger.closes_at.map(at => calendar.timestamp(at)),
   }
 }
 

@@ -4,11 +4,20 @@ import ./balances { Balances, Load }
 import ./calendar { Time }
 import ./sizes { Plan }
 
+data PlanChange { at: Time, plan: Plan }
+
+// Reports run behind the clock, so what a customer asks for waits here until the reports reach the
+// time that they asked. If it applied to the next report, it would matter where reports were cut.
 pub type Ledger {
   pub readonly balances: Balances,
   pub readonly since: Time? = none,  // When the first report started, if there has been one.
   pub readonly until: Time,  // When the last report ended, or else the earliest that one may start.
+  changes: List<PlanChange> = [],
+  pub readonly closes_at: Time? = none,
 }
+  claim every change in @changes { change.at > @until }
+  claim every i in 1..@changes.size { @changes[i - 1].at < @changes[i].at }
+  claim if @closes_at is some(at) { at >= @until }
 
 pub Ledger is store.Row
 
@@ -20,31 +29,76 @@ pub fn Ledger.new(plan: Plan, earliest: Time) -> Ledger {
 pub fn Ledger.begin(edit self, start: Time) {
   require @since is none, @until <= start
 
-  @since = start
-  @until = start
+  @until = min(start, @closes_at else start)
+  @since = @until
+  while @changes.first() is some(change) and change.at <= @until {
+    @balances = @balances.on_plan(change.plan)
+    _ = @changes.remove(0)
+  }
 }
 
 pub fn Ledger.reported_until(self) -> Time? {
   if @since is none { none } else { @until }
 }
 
-// The ledger after a steady `load` up to `end`, or up to midnight if that comes first. A caller
-// repeats this until it reaches `end`.
+// Whether the reports have reached the closing time.
+pub fn Ledger.is_closed(self) -> Bool { @closes_at == @until }
+
+// The balances as of `until`, on the plan that the customer has chosen last.
+pub fn Ledger.current(self) -> Balances {
+  var current = @balances
+  for change in @changes { current = current.on_plan(change.plan) }
+  current
+}
+
+pub fn Ledger.waiting_changes(self) -> Size { @changes.size }
+
+// When something that's asked for at `now` takes effect. Reported time is never rewritten.
+fn Ledger.effective_time(self, now: Time) -> Time {
+  claim result > now and result > @until
+
+  max(max(now, @until) + 1, @changes.last()?.at else 0)
+}
+
+pub fn Ledger.change_plan(edit self, plan: Plan, now: Time) {
+  at = @effective_time(now)
+  if @changes.last()?.at == at { _ = @changes.pop() }
+  if plan != @current().plan { @changes.push(PlanChange { at, plan }) }
+}
+
+pub fn Ledger.close(edit self, now: Time) {
+  if @closes_at is none { @closes_at = @effective_time(now) }
+}
+
+// The next time at which something other than load affects the balances.
+fn Ledger.next_event(self) -> Int {
+  midnight = calendar.next_midnight(@until)
+  min(min(midnight, @changes.first()?.at else midnight), @closes_at else midnight)
+}
+
+// The ledger after a steady `load` up to `end`, or up to the next midnight, change of plan or
+// closing if that comes first. A caller repeats this until it reaches `end`, or is closed.
 pub fn Ledger.after_step(self, load: Load, end: Time) -> Ledger {
-  require @until < end
+  require @until < end, not @is_closed()
 
   claim @until < result.until <= end
 
-  stop = min(end, calendar.next_midnight(@until))
-  var next = @balances.after(load, stop - @until)
-  if calendar.is_midnight(stop) { next = next.at_midnight() }
-  Ledger { ..self, balances: next, until: stop }
+  stop = min(end, @next_event())
+  var next = Ledger { ..self, balances: @balances.after(load, stop - @until), until: stop }
+  if calendar.is_midnight(stop) { next.balances = next.balances.at_midnight() }
+  if @changes.first() is some(change) and change.at == stop {
+    next.balances = next.balances.on_plan(change.plan)
+    _ = next.changes.remove(0)
+  }
+
+  if next.is_closed() { next.balances = next.balances.at_closing() }
+  next
 }
 
 // A report that's cut in two at `cut` either takes the same first step as the whole report, or
 // takes it in two parts, the first of which charges nothing.
 pub proof fn splitting_changes_nothing(ledger: Ledger, load: Load, cut: Time, end: Time) {
-  require ledger.until < cut < end
+  require ledger.until < cut < end, not ledger.is_closed()
 
   claim if ledger.after_step(load, end) returns whole {
     if ledger.after_step(load, cut) returns part {
@@ -57,7 +111,7 @@ pub proof fn splitting_changes_nothing(ledger: Ledger, load: Load, cut: Time, en
     }
   }
 
-  stop = min(end, calendar.next_midnight(ledger.until))
+  stop = min(end, ledger.next_event())
   if cut < stop {
     prove not calendar.is_midnight(cut)
       and calendar.next_midnight(cut) == calendar.next_midnight(ledger.until)

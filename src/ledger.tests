@@ -10,7 +10,7 @@ fn nano(start: Time, overdraft: Bool = true) -> Ledger {
 }
 
 fn Ledger.run(edit self, load: Load, end: Time) {
-  while @until < end { self = @after_step(load, end) }
+  while @until < end and not @is_closed() { self = @after_step(load, end) }
 }
 
 test "an overdraft is charged at the end of the day after it was borrowed" {
@@ -51,11 +51,71 @@ test "with no overdraft, nothing is ever charged" {
   expect ledger.balances.cpu.charged == 0 and ledger.balances.charged_cents == 0
 }
 
+test "a change of plan applies from the second after it's made, however late the reports are" {
+  var ledger = nano(0)
+  ledger.change_plan(Plan { size: :micro, overdraft: true }, now: 99)
+  ledger.run(idle, 150)
+  expect ledger.balances.cpu.savings == 100 * 100 + 50 * 200
+}
+
+test "a smaller size keeps only the savings that fit, and no size brings new starter credits" {
+  var ledger = Ledger(Plan { size: :large, overdraft: false }, 0)
+  ledger.run(Load { cpu: 1_700, disk: 0 }, 10)
+  ledger.change_plan(Plan { size: :nano, overdraft: false }, now: day)
+  ledger.run(idle, day + 1)
+  expect ledger.balances.cpu.savings == 8_640_000 and ledger.balances.cpu.starter == 1_799_000
+}
+
+test "turning the overdraft off stops the borrowing, and the debt still falls due" {
+  var ledger = nano(0)
+  ledger.change_plan(Plan { size: :nano, overdraft: false }, now: hour - 1)
+  ledger.run(flat_out, 3 * day)
+  expect ledger.balances.cpu.charged == 1_440_000 and ledger.balances.cpu.overdraft() == 0
+}
+
+test "closing charges what's still owed, and later load is ignored" {
+  var ledger = nano(0)
+  ledger.close(now: hour - 1)
+  ledger.run(flat_out, day)
+  expect ledger.until == hour and ledger.balances.charged_cents == 6 + 11
+}
+
+test "the first report starts on the plan that was chosen by then" {
+  var ledger = nano(0)
+  ledger.change_plan(Plan { size: :micro, overdraft: true }, now: 10)
+  ledger.change_plan(Plan { size: :small, overdraft: true }, now: 19)
+  ledger.change_plan(Plan { size: :large, overdraft: true }, now: 20)
+  ledger.begin(20)
+  expect ledger.balances.plan.size == :small and ledger.current().plan.size == :large
+}
+
+test "a clock that's set back changes no reported time, and the last choice wins" {
+  var ledger = nano(500)
+  ledger.change_plan(Plan { size: :micro, overdraft: true }, now: 600)
+  ledger.change_plan(Plan { size: :small, overdraft: true }, now: 10)
+  ledger.run(idle, 602)
+  expect ledger.balances.cpu.savings == 101 * 100 + 400
+}
+
 type Gap = Int where 1 <= it <= 200_000
 
-test "splitting a report anywhere changes nothing" (plan: Plan, load: Load, gaps: List<Gap>) {
-  var split = Ledger(plan, 1_000), whole = Ledger(plan, 1_000)
-  for gap in gaps { split.run(load, split.until + gap) }
-  whole.run(load, split.until)
+test "splitting a report anywhere changes nothing" (
+  plan: Plan,
+  load: Load,
+  changes: List<(Gap, Plan)>,
+  closing: Gap?,
+  gaps: List<Gap>,
+) {
+  var split = Ledger(plan, 0)
+  for (at, chosen) in changes.sorted_by(change => change.0) { split.change_plan(chosen, at) }
+  if closing is some(at) { split.close(at) }
+
+  var whole = copy split, end = 0
+  for gap in gaps {
+    end += gap
+    split.run(load, end)
+  }
+
+  whole.run(load, end)
   expect split == whole
 }

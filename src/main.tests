@@ -3,7 +3,7 @@ import json
 import tasks
 import server/access_test { Customer }
 import server/request_search
-import server/scenarios { Reply, TestClient, anonymous, as_user, kill, start }
+import server/scenarios { Reply, TestClient, anonymous, as_user, kill, start, wait }
 
 import ./calendar { day }
 
@@ -209,6 +209,61 @@ test "whatever fails, an acknowledged report is kept and a retry isn't charged t
     expect report(id, 0, 3 * day, 200, 100).status() == 200
     expect ann.get("/databases/{id}").int_at("charged_cents") == 64
     expect ann.get("/databases/{id}/charges").int_at("charges.size") == 2
+  })
+}
+
+// When a scene's clock is, in its own seconds.
+fn clock() -> Int { Clock.now().seconds() - origin }
+
+test "turning the overdraft off doesn't reach back to load that hasn't been reported yet" {
+  with_server(() => {
+    ann = sign_up("ann")
+    id = create(ann, "nano", overdraft: true)
+    changed = ann.patch("/databases/{id}", `{"overdraft":false}`)
+    expect changed.json_at("overdraft") == "false" and changed.text_at("size") == "nano"
+
+    off_at = clock() + 1
+    wait(2h)
+    expect report(id, off_at - hour, off_at + hour, 1_000, 0).status() == 200
+    shown = ann.get("/databases/{id}")
+    expect shown.int_at("cpu.overdraft") == 1_440_000 and shown.int_at("cpu.slowed_seconds") == hour
+  })
+}
+
+test "a closed database is charged what it owes once its last load is reported" {
+  with_server(() => {
+    ann = sign_up("ann")
+    id = create(ann, "nano", overdraft: true)
+    closed = ann.delete("/databases/{id}")
+    closed_at = clock() + 1
+    expect closed.text_at("closed_at") == at(closed_at)
+    expect ann.patch("/databases/{id}", `{"size":"large"}`).text_at("error") == "closed"
+
+    wait(2h)
+    expect ann.delete("/databases/{id}").text_at("closed_at") == at(closed_at)
+    for _ in 0..2 {
+      expect report(id, closed_at - hour, closed_at + 60, 1_000, 0).status() == 200
+    }
+
+    expect report(id, closed_at + 60, closed_at + 120, 1_000, 0).status() == 200
+    listed = ann.get("/databases/{id}/charges")
+    expect listed.int_at("charges.size") == 1 and listed.int_at("charges.0.cents") == 6
+    expect listed.text_at("charges.0.at") == at(closed_at)
+  })
+}
+
+test "at most 100 changes of plan wait for a report" {
+  with_server(() => {
+    ann = sign_up("ann")
+    id = create(ann, "nano", overdraft: false)
+    for i in 0..=100 {
+      changed = ann.patch("/databases/{id}", json.object().put("overdraft", i % 2 == 0).finish())
+      expect changed.status() == if i < 100 { 200 } else { 409 }
+      wait(1s)
+    }
+
+    _ = report(id, opening, clock(), 0, 0)
+    expect ann.patch("/databases/{id}", `{"overdraft":true}`).status() == 200
   })
 }
 

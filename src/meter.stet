@@ -122,6 +122,20 @@ pub fn Meter.at_midnight(self) -> Meter {
   Meter { ..self, charged: @charged + @due_tonight, due_tonight: @due_tomorrow, due_tomorrow: 0 }
 }
 
+// Nothing more can be earned back, so all of the debt becomes a charge.
+pub fn Meter.at_closing(self) -> Meter {
+  claim result.charged == @charged + @owed() and result.worth() == @worth()
+
+  Meter { ..self, charged: @charged + @overdraft(), due_tonight: 0, due_tomorrow: 0 }
+}
+
+// Savings above the new cap are lost. A debt stays, and can still be earned back.
+pub fn Meter.on_terms(self, terms: Terms) -> Meter {
+  claim result.charged == @charged and result.owed() == @owed() and result.worth() <= @worth()
+
+  Meter { ..self, terms, savings: min(@savings, terms.cap) }
+}
+
 // Two runs at one load leave the meter exactly as a single run would. Runs stop at midnight, so
 // none is longer than a day.
 pub proof fn splitting_changes_nothing(meter: Meter, load: Speed, first: Seconds, second: Seconds) {

@@ -56,7 +56,7 @@ pub fn apply(edit ledger: Ledger, edit past: History, id: Str, interval: Interva
   }
 
   // Guessing at a gap would make the balances depend on the order in which reports arrive.
-  if interval.start > ledger.until {
+  if interval.start > ledger.until and not ledger.is_closed() {
     fail error.conflict("the time from reported_until has to be reported first", code: "gap")
   }
 
@@ -67,7 +67,9 @@ pub fn apply(edit ledger: Ledger, edit past: History, id: Str, interval: Interva
     }
   }
 
-  while ledger.until < interval.end {
+  // Load after the closing time is ignored. Refusing it would also refuse the load before that
+  // time.
+  while ledger.until < interval.end and not ledger.is_closed() {
     next = ledger.after_step(interval.load, interval.end)
     past.add_step(id, interval.load, ledger, next)
     ledger = next

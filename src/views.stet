@@ -47,6 +47,7 @@ pub data DatabaseView {
   size: DatabaseSize,
   overdraft: Bool,
   reported_until: Timestamp?,
+  closed_at: Timestamp?,
   cpu: MeterView,
   disk: MeterView,
   charged_cents: Int,
@@ -55,13 +56,14 @@ pub data DatabaseView {
 pub DatabaseView is Json { writes_null = true }
 
 pub fn database_view(id: Str, database: Database) -> DatabaseView {
-  balances = database.ledger.balances
+  balances = database.ledger.current()
   DatabaseView {
     id,
     name: database.name,
     size: balances.plan.size,
     overdraft: balances.plan.overdraft,
     reported_until: database.ledger.reported_until().map(at => calendar.timestamp(at)),
+    closed_at: database.ledger.closes_at.map(at => calendar.timestamp(at)),
     cpu: meter_view(balances.cpu),
     disk: meter_view(balances.disk),
     charged_cents: balances.charged_cents,
