@@ -7,6 +7,8 @@ import server/private_rows { Private }
 import server/verbs { Verbs }
 import ./access
 import ./calendar
+import ./ledger { Ledger }
+import ./meter { Meter, Speed }
 import ./reports { Report }
 import ./sizes { DatabaseSize }
 import ./state { storage, Database }
@@ -21,23 +23,54 @@ pub fn add_routes(edit router: http.Router<Text>) {
   })
 }
 
+// What a host should do about a processor or a disk.
+data Advice {
+  throttle: Bool,
+  limit: Int,
+  baseline: Int,
+  credits: Int,
+  throttle_at: Timestamp?,  // When to drop to the baseline, if the latest load goes on.
+}
+
+Advice is Json { writes_null = true }
+
+fn advice(ledger: Ledger, meter: Meter, load: Speed) -> Advice {
+  claim result.limit >= meter.terms.baseline and result.baseline == meter.terms.baseline
+
+  limit = meter.speed_limit()
+  throttle_at = if meter.terms.may_borrow { none } else { ledger.runs_out_at(meter, load) }
+  Advice {
+    throttle: limit < meter.terms.peak,
+    limit,
+    baseline: meter.terms.baseline,
+    credits: meter.credits(),
+    throttle_at: throttle_at.map(at => calendar.timestamp(at)),
+  }
+}
+
 data HostView {
   id: Text,
   customer: Text,
   size: DatabaseSize,
   reported_until: Timestamp?,
   closed_at: Timestamp?,
+  cpu: Advice,
+  disk: Advice,
 }
 
 HostView is Json { writes_null = true }
 
 fn host_view(id: Str, customer: Str, database: Database) -> HostView {
+  ledger = database.ledger
+  current = ledger.current()
   HostView {
     id,
     customer,
-    size: database.ledger.current().plan.size,
-    reported_until: database.ledger.reported_until().map(at => calendar.timestamp(at)),
-    closed_at: database.ledger.closes_at.map(at => calendar.timestamp(at)),
+    size: current.plan.size,
+    reported_until: ledger.reported_until().map(at => calendar.timestamp(at)),
+    closed_at: ledger.closes_at.map(at => calendar.timestamp(at)),
+    cpu: advice(ledger, current.cpu, ledger.latest_load.cpu),
+    disk: advice(ledger, current.disk, ledger.latest_load.disk),
   }
 }
 

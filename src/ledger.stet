@@ -2,6 +2,7 @@
 import server/store
 import ./balances { Balances, Load }
 import ./calendar { Time }
+import ./meter { Meter, Speed }
 import ./sizes { Plan }
 
 data PlanChange { at: Time, plan: Plan }
@@ -12,6 +13,7 @@ pub type Ledger {
   pub readonly balances: Balances,
   pub readonly since: Time? = none,  // When the first report started, if there has been one.
   pub readonly until: Time,  // When the last report ended, or else the earliest that one may start.
+  pub readonly latest_load: Load = Load { cpu: 0, disk: 0 },
   changes: List<PlanChange> = [],
   pub readonly closes_at: Time? = none,
 }
@@ -51,6 +53,13 @@ pub fn Ledger.current(self) -> Balances {
   current
 }
 
+// When the credits of one of the `current` meters will no longer pay for a steady `load`. Returns
+// none if they won't run out, or if the database isn't running.
+pub fn Ledger.runs_out_at(self, meter: Meter, load: Speed) -> Time? {
+  if @since is none or @closes_at is not none { return none }
+  @until + try meter.seconds_left(load)
+}
+
 pub fn Ledger.waiting_changes(self) -> Size { @changes.size }
 
 // When something that's asked for at `now` takes effect. Reported time is never rewritten.
@@ -84,7 +93,13 @@ pub fn Ledger.after_step(self, load: Load, end: Time) -> Ledger {
   claim @until < result.until <= end
 
   stop = min(end, @next_event())
-  var next = Ledger { ..self, balances: @balances.after(load, stop - @until), until: stop }
+  var next = Ledger {
+    ..self,
+    balances: @balances.after(load, stop - @until),
+    until: stop,
+    latest_load: load,
+  }
+
   if calendar.is_midnight(stop) { next.balances = next.balances.at_midnight() }
   if @changes.first() is some(change) and change.at == stop {
     next.balances = next.balances.on_plan(change.plan)

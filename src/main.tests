@@ -267,6 +267,28 @@ test "at most 100 changes of plan wait for a report" {
   })
 }
 
+test "a host is told when to throttle, and when to stop" {
+  with_server(() => {
+    ann = sign_up("ann")
+    id = create(ann, "nano", overdraft: false)
+    busy = report(id, 0, 1_000, 1_000, 100)
+    expect busy.json_at("cpu")
+      == `{"throttle":false,"limit":1000,"baseline":100,"credits":900000,"throttle_at":"2027-02-01T00:33:20Z"}`
+    expect busy.json_at("disk.throttle_at") == "null"
+
+    spent = report(id, 1_000, 3_000, 1_000, 100)
+    expect spent.json_at("cpu.throttle") == "true" and spent.int_at("cpu.limit") == 100
+    expect spent.json_at("disk.throttle") == "false" and spent.int_at("disk.limit") == 1_000
+
+    expect report(id, 3_000, 3_060, 0, 100).json_at("cpu.throttle") == "false"
+    expect report(id, 3_060, 4_000, 1_000, 100).json_at("cpu.throttle") == "true"
+
+    _ = ann.patch("/databases/{id}", `{"overdraft":true}`)
+    expect host().get("/host/databases/{id}").json_at("cpu")
+      == `{"throttle":false,"limit":1000,"baseline":100,"credits":0,"throttle_at":null}`
+  })
+}
+
 test "only a host reports, and only a customer has databases" {
   with_server(() => {
     ann = sign_up("ann")

@@ -114,6 +114,21 @@ fn Meter.spending_rate(self, load: Speed) -> Speed {
   max(min(load, @terms.peak) - @terms.baseline, 0)
 }
 
+// The most that the database may be served in the next second.
+pub fn Meter.speed_limit(self) -> Speed {
+  // A database is never throttled below its baseline.
+  claim @terms.baseline <= result <= @terms.peak
+
+  if @terms.may_borrow { return @terms.peak }
+  @terms.baseline + min(@credits(), @terms.peak - @terms.baseline)
+}
+
+// How many whole seconds at `load` the credits pay for. Returns none if that load spends none.
+pub fn Meter.seconds_left(self, load: Speed) -> Seconds? {
+  rate = @spending_rate(load)
+  if rate == 0 { none } else { @credits() / rate }
+}
+
 // Yesterday's debt becomes a charge, and today's has one more day.
 pub fn Meter.at_midnight(self) -> Meter {
   claim result.charged == @charged + @due_tonight
@@ -134,6 +149,21 @@ pub fn Meter.on_terms(self, terms: Terms) -> Meter {
   claim result.charged == @charged and result.owed() == @owed() and result.worth() <= @worth()
 
   Meter { ..self, terms, savings: min(@savings, terms.cap) }
+}
+
+// A host that's told to throttle holds back just the load that the meter wouldn't serve.
+pub proof fn the_limit_is_exact(meter: Meter, load: Speed) {
+  claim meter.after(load, 1).unserved - meter.unserved == max(load - meter.speed_limit(), 0)
+}
+
+// A database is throttled or starts to borrow just when the forecast says, and not before.
+pub proof fn the_forecast_is_exact(meter: Meter, load: Speed, seconds: Seconds) {
+  require load <= meter.terms.peak
+
+  claim if meter.after(load, seconds) returns later {
+    (later.unserved > meter.unserved or later.owed() > meter.owed())
+      == (meter.seconds_left(load) is some(left) and seconds > left)
+  }
 }
 
 // Two runs at one load leave the meter exactly as a single run would. Runs stop at midnight, so

@@ -32,3 +32,10 @@ test "load above the peak isn't served, and costs nothing" {
   meter = small_meter(starter: 0, may_borrow: true).after(80, 10)
   expect meter.overdraft() == 400 and meter.unserved == 300 and meter.slowed_seconds == 10
 }
+
+test "the speed limit falls to the baseline as the credits run out, unless there's an overdraft" {
+  expect small_meter(starter: 40, may_borrow: false).speed_limit() == 50
+  expect small_meter(starter: 7, may_borrow: false).speed_limit() == 17
+  expect small_meter(starter: 0, may_borrow: false).speed_limit() == 10
+  expect small_meter(starter: 0, may_borrow: true).speed_limit() == 50
+}
