@@ -6,6 +6,7 @@ import server/private_rows { Private }
 import server/verbs { Verbs }
 import ./access
 import ./calendar
+import ./forecast { Forecast }
 import ./ledger { Ledger }
 import ./sizes { DatabaseSize, Plan }
 import ./state { storage, Database, Name }
@@ -18,6 +19,7 @@ pub fn add_routes(edit router: http.Router<Text>) {
   router.write("PATCH /databases/:id", change)
   router.write("DELETE /databases/:id", close)
   router.read("GET /databases/:id/charges", charges)
+  router.read("GET /databases/:id/forecast", show_forecast)
 }
 
 // A database may have been running before it's registered, and its host can report that load too.
@@ -101,5 +103,12 @@ fn charges(caller: SignedIn<Text>, request: Request, id: Str, wanted: PageWanted
   storage.read(request, state => {
     _ = access.customer(caller).open(state, id)
     views.charge_page(state.history, id, wanted)
+  })
+}
+
+fn show_forecast(caller: SignedIn<Text>, request: Request, id: Str) -> Forecast {
+  storage.read(request, state => {
+    database = access.customer(caller).open(state, id)
+    forecast.for_database(database.ledger, state.history, id)
   })
 }

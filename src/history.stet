@@ -8,6 +8,8 @@ import ./ledger { Ledger }
 // A steady load, from `start` up to `end`.
 pub data Interval { start: Time, end: Time, load: Load } where start < end
 
+pub fn Interval.seconds(self) -> Int { @end - @start }
+
 data Span { end: Time, load: Load }
 
 pub type History {
@@ -61,4 +63,13 @@ pub fn History.has(self, id: Str, interval: Interval) -> Bool {
   }
 
   false
+}
+
+// Visits the load from `from` on, in order. `from` has to be a time that has been reported.
+pub fn History.each_interval(self, id: Str, from: Time, visit: fn(Interval)) {
+  (first_start, _) = @span_at(id, from) else panic("the history has every reported second")
+  for row in @spans.all().under(id).from((id, first_start)) {
+    span = row.value()
+    visit(Interval { start: max(row.key().1, from), end: span.end, load: span.load })
+  }
 }

@@ -289,6 +289,29 @@ test "a host is told when to throttle, and when to stop" {
   })
 }
 
+test "a forecast says when credits run out at the latest, the average and the highest load" {
+  with_server(() => {
+    ann = sign_up("ann")
+    id = create(ann, "nano", overdraft: false)
+    expect ann.get("/databases/{id}/forecast").json_at("cpu.at_peak.runs_out_at") == "null"
+
+    // The average is over the last 24 hours, and counts the spike only up to the peak.
+    end = 2 * day + 864
+    _ = report_all(id, [interval(0, 2 * day, 100, 0), interval(2 * day, end, 5_000, 40)])
+    shown = ann.get("/databases/{id}/forecast")
+    expect shown.text_at("as_of") == at(end) and shown.int_at("cpu.credits") == 1_022_400
+    expect shown.text_at("cpu.at_latest_load.runs_out_at") == at(end + 1_136)
+    expect shown.int_at("cpu.at_average_load.load") == 109
+    expect shown.text_at("cpu.at_average_load.runs_out_at") == at(end + 113_600)
+    expect shown.json_at("disk.at_latest_load") == `{"load":40,"runs_out_at":null}`
+    expect shown.int_at("disk.at_average_load.load") == 1
+    expect shown.text_at("disk.at_peak.runs_out_at") == at(end + 3_511)
+
+    _ = ann.delete("/databases/{id}")
+    expect ann.get("/databases/{id}/forecast").json_at("cpu.at_peak.runs_out_at") == "null"
+  })
+}
+
 test "only a host reports, and only a customer has databases" {
   with_server(() => {
     ann = sign_up("ann")

@@ -1,0 +1,62 @@
+// When a database's credits will run out.
+import json { Json }
+import time { Timestamp }
+import ./balances { Load }
+import ./calendar { day }
+import ./history { History }
+import ./ledger { Ledger }
+import ./meter { Meter, Speed }
+
+pub data Outlook { load: Int, runs_out_at: Timestamp? }
+pub Outlook is Json { writes_null = true }
+
+pub data MeterForecast {
+  credits: Int,
+  at_latest_load: Outlook,
+  at_average_load: Outlook,  // The average is over the last 24 hours that were reported.
+  at_peak: Outlook,
+}
+
+pub data Forecast { id: Text, as_of: Timestamp?, cpu: MeterForecast, disk: MeterForecast }
+pub Forecast is Json { writes_null = true }
+
+pub fn for_database(ledger: Ledger, past: History, id: Str) -> Forecast {
+  current = ledger.current()
+  average = average_load(ledger, past, id)
+  Forecast {
+    id,
+    as_of: ledger.reported_until().map(at => calendar.timestamp(at)),
+    cpu: for_meter(ledger, current.cpu, ledger.latest_load.cpu, average.cpu),
+    disk: for_meter(ledger, current.disk, ledger.latest_load.disk, average.disk),
+  }
+}
+
+fn for_meter(ledger: Ledger, meter: Meter, latest: Speed, average: Speed) -> MeterForecast {
+  MeterForecast {
+    credits: meter.credits(),
+    at_latest_load: outlook(ledger, meter, latest),
+    at_average_load: outlook(ledger, meter, average),
+    at_peak: outlook(ledger, meter, meter.terms.peak),
+  }
+}
+
+fn outlook(ledger: Ledger, meter: Meter, load: Speed) -> Outlook {
+  Outlook { load, runs_out_at: ledger.runs_out_at(meter, load).map(at => calendar.timestamp(at)) }
+}
+
+// Load above the peak spends nothing, so it's left out. The average is rounded up, so that a slow
+// drain isn't shown as none.
+fn average_load(ledger: Ledger, past: History, id: Str) -> Load {
+  from = max(ledger.since else ledger.until, ledger.until - day)
+  seconds = ledger.until - from
+  if seconds == 0 { return Load { cpu: 0, disk: 0 } }
+
+  size = ledger.current().plan.size
+  var cpu = 0, disk = 0
+  past.each_interval(id, from, interval => {
+    cpu += min(interval.load.cpu, size.cpu_peak) * interval.seconds()
+    disk += min(interval.load.disk, size.disk_peak) * interval.seconds()
+  })
+
+  Load { cpu: cpu.ceil_div(seconds), disk: disk.ceil_div(seconds) }
+}
