@@ -1,0 +1,101 @@
+// How one workload fares on one plan, and which plan to recommend.
+import json { Json }
+import ./balances { Balances }
+import ./calendar
+import ./history { Interval }
+import ./meter { Meter }
+import ./sizes { DatabaseSize, Plan }
+
+pub type Trial {
+  opening: Balances,
+  balances: Balances,
+  seconds: Int = 0,
+  cpu_wanted: Int = 0,  // These two leave out load above the peak.
+  disk_wanted: Int = 0,
+}
+
+// Starts as if a database with these balances had been moved to `plan`.
+pub fn Trial.new(actual: Balances, plan: Plan) -> Trial {
+  opening = actual.on_plan(plan)
+  Trial { opening, balances: opening }
+}
+
+// Runs the next interval, which doesn't cross midnight.
+pub fn Trial.run(edit self, interval: Interval) {
+  seconds = interval.seconds()
+  @balances = @balances.after(interval.load, seconds)
+  if calendar.is_midnight(interval.end) { @balances = @balances.at_midnight() }
+  @seconds += seconds
+  @cpu_wanted += min(interval.load.cpu, @balances.cpu.terms.peak) * seconds
+  @disk_wanted += min(interval.load.disk, @balances.disk.terms.peak) * seconds
+}
+
+pub data MeterOutcome {
+  slowed_seconds: Int,
+  unserved: Int,
+  charged: Int,
+  credits_left: Int,
+  overdraft_left: Int,
+  shortfall: Int,  // How much more the workload wanted than the baseline could earn.
+}
+
+pub data Outcome {
+  size: DatabaseSize,
+  keeps_up: Bool,
+  size_cents: Int,
+  charged_cents: Int,
+  long_run_cents: Int,
+  cpu: MeterOutcome,
+  disk: MeterOutcome,
+}
+
+pub Outcome is Json
+
+fn meter_outcome(opening: Meter, closing: Meter, wanted: Int, seconds: Int) -> MeterOutcome {
+  MeterOutcome {
+    slowed_seconds: closing.slowed_seconds - opening.slowed_seconds,
+    unserved: closing.unserved - opening.unserved,
+    charged: closing.charged - opening.charged,
+    credits_left: closing.credits(),
+    overdraft_left: closing.overdraft(),
+    shortfall: max(wanted - closing.terms.baseline * seconds, 0),
+  }
+}
+
+// Starter credits and old savings can hide a shortfall for a while, but not for good. In the end
+// it's either throttled or charged for, so it counts against a size now.
+pub fn Trial.outcome(self, allowed_slow_seconds: Int) -> Outcome {
+  claim if result.keeps_up {
+    max(result.cpu.slowed_seconds, result.disk.slowed_seconds) <= allowed_slow_seconds
+  }
+
+  Plan { size, overdraft } = @balances.plan
+  cpu = meter_outcome(@opening.cpu, @balances.cpu, @cpu_wanted, @seconds)
+  disk = meter_outcome(@opening.disk, @balances.disk, @disk_wanted, @seconds)
+  is_fast_enough = max(cpu.slowed_seconds, disk.slowed_seconds) <= allowed_slow_seconds
+  can_last = overdraft or (cpu.shortfall == 0 and disk.shortfall == 0)
+
+  size_cents = size.cents_per_hour * @seconds / 3_600
+  charged_cents = @balances.charged_cents - @opening.charged_cents
+  shortfall_cents = if overdraft { sizes.overdraft_price(cpu.shortfall, disk.shortfall) } else { 0 }
+  Outcome {
+    size,
+    keeps_up: is_fast_enough and can_last,
+    size_cents,
+    charged_cents,
+    long_run_cents: size_cents + max(charged_cents, shortfall_cents),
+    cpu,
+    disk,
+  }
+}
+
+pub fn cheapest_that_keeps_up(outcomes: [Outcome]) -> Outcome? {
+  claim (result is not none) == outcomes.any(outcome => outcome.keeps_up)
+  claim if result is some(chosen) {
+    chosen.keeps_up and outcomes.has(chosen) and every other in outcomes {
+      if other.keeps_up { chosen.long_run_cents <= other.long_run_cents }
+    }
+  }
+
+  outcomes.filter(outcome => outcome.keeps_up).min_by(outcome => outcome.long_run_cents)
+}
