@@ -1,13 +1,14 @@
 // The routes that customers call.
 import error
 import json { Json }
-import server/http { Created, Reply, Request, Response, SignedIn }
+import server/http { Anyone, Created, Reply, Request, Response, SignedIn }
 import server/private_rows { Private }
 import server/verbs { Verbs }
 import ./access
 import ./calendar
 import ./forecast { Forecast }
 import ./ledger { Ledger }
+import ./replay { Comparison, Question }
 import ./sizes { DatabaseSize, Plan }
 import ./state { storage, Database, Name }
 import ./views { ChargePage, DatabaseView, PageWanted }
@@ -20,6 +21,8 @@ pub fn add_routes(edit router: http.Router<Text>) {
   router.write("DELETE /databases/:id", close)
   router.read("GET /databases/:id/charges", charges)
   router.read("GET /databases/:id/forecast", show_forecast)
+  router.read("GET /databases/:id/replay", show_replay)
+  router.read("GET /sizes", (_: Anyone) => views.catalog())
 }
 
 // A database may have been running before it's registered, and its host can report that load too.
@@ -109,6 +112,18 @@ fn charges(caller: SignedIn<Text>, request: Request, id: Str, wanted: PageWanted
 fn show_forecast(caller: SignedIn<Text>, request: Request, id: Str) -> Forecast {
   storage.read(request, state => {
     database = access.customer(caller).open(state, id)
-    forecast.for_database(database.ledger, state.history, id)
+    forecast.for_database(id, database, state.history)
+  })
+}
+
+fn show_replay(
+  caller: SignedIn<Text>,
+  request: Request,
+  id: Str,
+  question: Question,
+) -> Comparison {
+  storage.read(request, state => {
+    database = access.customer(caller).open(state, id)
+    replay.compare_sizes(id, database, state.history, question)
   })
 }

@@ -6,6 +6,7 @@ import ./calendar { day }
 import ./history { History }
 import ./ledger { Ledger }
 import ./meter { Meter, Speed }
+import ./state { Database }
 
 pub data Outlook { load: Int, runs_out_at: Timestamp? }
 pub Outlook is Json { writes_null = true }
@@ -17,14 +18,23 @@ pub data MeterForecast {
   at_peak: Outlook,
 }
 
-pub data Forecast { id: Text, as_of: Timestamp?, cpu: MeterForecast, disk: MeterForecast }
+pub data Forecast {
+  id: Text,
+  name: Text,
+  as_of: Timestamp?,
+  cpu: MeterForecast,
+  disk: MeterForecast,
+}
+
 pub Forecast is Json { writes_null = true }
 
-pub fn for_database(ledger: Ledger, past: History, id: Str) -> Forecast {
+pub fn for_database(id: Str, database: Database, past: History) -> Forecast {
+  ledger = database.ledger
   current = ledger.current()
   average = average_load(ledger, past, id)
   Forecast {
     id,
+    name: database.name,
     as_of: ledger.reported_until().map(at => calendar.timestamp(at)),
     cpu: for_meter(ledger, current.cpu, ledger.latest_load.cpu, average.cpu),
     disk: for_meter(ledger, current.disk, ledger.latest_load.disk, average.disk),

@@ -1,7 +1,7 @@
 // Each database's load and charges. These only grow, so they're kept on disk. Callers have to check
 // first that whoever is asking may see the database.
 import server/store
-import ./balances { Charge, Load }
+import ./balances { Balances, Charge, Load }
 import ./calendar { Time }
 import ./ledger { Ledger }
 
@@ -16,6 +16,8 @@ pub type History {
   // By database and start. A span never crosses midnight, and a steady load within a day is one
   // span, however many reports it came in.
   spans: store.Table<(Text, Int), Span, store.OnDisk> = store.Table(),
+  // The balances at the start of the first report and of each later day, where a replay can begin.
+  openings: store.Table<(Text, Int), Balances, store.OnDisk> = store.Table(),
   // By database and time.
   pub readonly charges: store.Table<(Text, Int), Charge, store.OnDisk> = store.Table(),
 }
@@ -26,6 +28,10 @@ pub fn History.new() -> History { History {} }
 
 // Records one step of a ledger, which `load` took from `before` to `after`.
 pub fn History.add_step(edit self, id: Str, load: Load, before: Ledger, after: Ledger) {
+  if before.since == before.until or calendar.is_midnight(before.until) {
+    @openings.insert((id, before.until), before.balances)
+  }
+
   @add_span(id, Interval { start: before.until, end: after.until, load })
   if after.balances.charge_since(before.balances) is some(charge) {
     @charges.insert((id, after.until), charge)
@@ -72,4 +78,13 @@ pub fn History.each_interval(self, id: Str, from: Time, visit: fn(Interval)) {
     span = row.value()
     visit(Interval { start: max(row.key().1, from), end: span.end, load: span.load })
   }
+}
+
+// The last opening balances at or before `at`, with their time. `at` has to have been reported.
+pub fn History.opening(self, id: Str, at: Time) -> (Time, Balances) {
+  for row in @openings.all().under(id).through((id, at)).reversed().limit(1) {
+    return (row.key().1, row.value())
+  }
+
+  panic("the first report saves its opening balances")
 }

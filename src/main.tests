@@ -312,6 +312,60 @@ test "a forecast says when credits run out at the latest, the average and the hi
   })
 }
 
+test "anyone can see the sizes" {
+  with_server(() => {
+    expect anonymous().get("/sizes").json_at("sizes.1.cpu")
+      == `{"baseline":200,"peak":2000,"cap":17280000,"starter":1800000,"overdraft_credits_per_cent":240000}`
+  })
+}
+
+test "a replay recommends nothing until it has a day of history" {
+  with_server(() => {
+    ann = sign_up("ann")
+    id = create(ann, "large", overdraft: false)
+    path = "/databases/{id}/replay"
+    expect ann.get(path).text_at("reason") == "too_little_history"
+
+    _ = report(id, hour, hour + day - 1, 300, 10)
+    expect ann.get(path).json_at("recommended") == "null"
+      and ann.get(path).int_at("sizes.size") == 6
+
+    _ = report(id, hour, hour + day, 300, 10)
+    expect ann.get(path).text_at("recommended") == "small"
+    expect ann.get(path).text_at("current") == "large" and ann.get(path).text_at("from") == at(hour)
+
+    _ = report(id, hour + day, hour + day + 1, 300, 20_000)
+    expect ann.get(path).text_at("reason") == "none_keeps_up"
+    expect ann.get(path).text_at("recommended") == "xlarge"
+    expect ann.get("{path}?allowed_slow_seconds=1").text_at("recommended") == "small"
+    expect ann.get("{path}?days=0").status() == 400 and ann.get("{path}?days=91").status() == 400
+  })
+}
+
+test "a replay of recent days starts at midnight, from the real balances" {
+  with_server(() => {
+    ann = sign_up("ann")
+    id = create(ann, "nano", overdraft: false)
+    _ = report_all(id, [
+      interval(0, day, 900, 0),
+      interval(day, 3 * day, 0, 0),
+      interval(3 * day, 3 * day + 2 * hour, 1_000, 0),
+      interval(3 * day + 2 * hour, 4 * day + 9 * hour, 0, 0),
+    ])
+
+    // Two idle days paid for the burst, though they're before the window.
+    recent = ann.get("/databases/{id}/replay?days=1")
+    expect recent.text_at("from") == at(3 * day) and recent.text_at("recommended") == "nano"
+    expect recent.int_at("sizes.0.cpu.credits_left")
+      == ann.get("/databases/{id}").int_at("cpu.savings")
+    expect ann.get("/databases/{id}/replay").text_at("recommended") == "large"
+
+    borrowing = ann.get("/databases/{id}/replay?overdraft=true")
+    expect borrowing.int_at("sizes.0.cpu.slowed_seconds") == 0
+    expect borrowing.int_at("sizes.0.charged_cents") == 244
+  })
+}
+
 test "only a host reports, and only a customer has databases" {
   with_server(() => {
     ann = sign_up("ann")

@@ -6,8 +6,8 @@ import server/http
 import ./balances { Charge }
 import ./calendar
 import ./history { History }
-import ./meter { Meter }
-import ./sizes { DatabaseSize }
+import ./meter { Meter, Terms }
+import ./sizes { DatabaseSize, Plan }
 import ./state { Database }
 
 type PageSize = Int where 1 <= it <= 200
@@ -83,4 +83,26 @@ pub fn charge_page(past: History, id: Str, wanted: PageWanted) -> ChargePage {
   })
 
   ChargePage { charges: page.items, next: page.next }
+}
+
+pub data Offer { baseline: Int, peak: Int, cap: Int, starter: Int, overdraft_credits_per_cent: Int }
+pub data SizeView { size: DatabaseSize, cents_per_hour: Int, cpu: Offer, disk: Offer }
+pub data Catalog { sizes: List<SizeView> }
+pub Catalog is Json
+
+pub fn catalog() -> Catalog { Catalog { sizes: DatabaseSize.all.map(size_view) } }
+
+fn size_view(size: DatabaseSize) -> SizeView {
+  plan = Plan { size, overdraft: false }
+  SizeView {
+    size,
+    cents_per_hour: size.cents_per_hour,
+    cpu: offer(plan.cpu_terms(), sizes.cpu_starter, sizes.cpu_credits_per_cent),
+    disk: offer(plan.disk_terms(), sizes.disk_starter, sizes.disk_credits_per_cent),
+  }
+}
+
+fn offer(terms: Terms, starter: Int, overdraft_credits_per_cent: Int) -> Offer {
+  Terms { baseline, peak, cap, .. } = terms
+  Offer { baseline, peak, cap, starter, overdraft_credits_per_cent }
 }

@@ -1,0 +1,67 @@
+// Replays a database's history on every size, and recommends one.
+import json { Json }
+import time { Timestamp }
+import server/http
+import ./calendar { day }
+import ./history { History }
+import ./sizes { DatabaseSize, Plan }
+import ./state { Database }
+import ./trial { Outcome, Trial }
+
+// A replay reads every interval, so this limits the work that one request can ask for.
+pub type Days = Int where 1 <= it <= 90
+pub type SlowSeconds = Int where it >= 0
+
+pub data Question is http.Query {
+  days: Days = 30,
+  overdraft: Bool? = none,  // The database's own setting, if it's left out.
+  allowed_slow_seconds: SlowSeconds = 0,
+}
+
+pub type Reason = cheapest_that_keeps_up | none_keeps_up | too_little_history
+
+pub data Comparison {
+  id: Text,
+  name: Text,
+  from: Timestamp? = none,
+  until: Timestamp? = none,
+  overdraft: Bool,
+  current: DatabaseSize,
+  recommended: DatabaseSize? = none,
+  reason: Reason = :too_little_history,
+  sizes: List<Outcome> = [],
+}
+
+pub Comparison is Json { writes_null = true }
+
+pub fn compare_sizes(id: Str, database: Database, past: History, question: Question) -> Comparison {
+  ledger = database.ledger
+  plan = ledger.current().plan
+  overdraft = question.overdraft else plan.overdraft
+  var answer = Comparison { id, name: database.name, overdraft, current: plan.size }
+  since = ledger.since else return answer
+  if since == ledger.until { return answer }
+
+  (from, opening) = past.opening(id, max(since, ledger.until - question.days * day))
+  var trials = DatabaseSize.all.map(size => Trial(opening, Plan { size, overdraft }))
+  past.each_interval(id, from, interval => {
+    for edit each_size in trials { each_size.run(interval) }
+  })
+
+  answer.from = calendar.timestamp(from)
+  answer.until = calendar.timestamp(ledger.until)
+  answer.sizes = trials.map(tried => tried.outcome(question.allowed_slow_seconds))
+
+  // Less than a day may have missed the busy hours.
+  if ledger.until - from < day { return answer }
+
+  if trial.cheapest_that_keeps_up(answer.sizes) is some(best) {
+    answer.recommended = best.size
+    answer.reason = :cheapest_that_keeps_up
+  } else {
+    answer.recommended = DatabaseSize.all.last()
+    answer.reason = :none_keeps_up
+  }
+
+  answer
+}
