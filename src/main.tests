@@ -5,6 +5,7 @@ import server/access_test { Customer }
 import server/request_search
 import server/scenarios { Reply, TestClient, anonymous, as_user, kill, start, wait }
 
+import server/two_worlds
 import ./calendar { day }
 
 with scenarios
@@ -398,4 +399,15 @@ test "each route keeps customers apart" {
 
 test "no sequence of requests breaks a rule" (seed: request_search.Seed) {
   request_search.run(with_server, seed, set_up_customer)
+}
+
+test "nobody else can tell that Ann has a database" {
+  two_worlds.run(with_server, worlds => {
+    (ann, bo) = (sign_up("ann"), set_up_customer("bo").people[0])
+    _ = worlds.secretly(
+      owner: ann,
+      outsiders: [bo, anonymous()],
+      () => ann.post("/databases", `{"name":"shop","size":"micro"}`),
+    )
+  })
 }

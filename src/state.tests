@@ -60,6 +60,14 @@ test "the charges add up to the totals" {
   expect not is_allowed("host", state => run_into_charge(edit state, is_listed: false))
 }
 
+test "a charge is never changed" {
+  var before = State {}, tx = saved_state.fake_tx("host", Moment.epoch(), host_role)
+  run_into_charge(edit before, is_listed: true)
+  after = State { ..copy before, history: History.new() }
+  saved_state.run_rules(before, after, edit tx)
+  expect tx.broken_rule?.text() == "a charge is never changed"
+}
+
 test "a customer has at most 10,000 databases" {
   expect is_allowed("ann", state => for id in 1..10_000 { put_database(edit state, "ann", id) })
   expect not is_allowed("ann", state => for id in 1..10_001 { put_database(edit state, "ann", id) })
