@@ -92,6 +92,17 @@ pub fn Ledger.after_step(self, load: Load, end: Time) -> Ledger {
 
   claim @until < result.until <= end
 
+  // Nothing is charged before the midnight when it's due, unless the database closes.
+  claim if not result.is_closed() {
+    is_fairly_charged(@balances.cpu, result.balances.cpu, result.until)
+      and is_fairly_charged(@balances.disk, result.balances.disk, result.until)
+  }
+
+  // A database that owes nothing and may not borrow pays nothing, even if it closes.
+  claim if can_never_owe(@balances.cpu) and can_never_owe(@balances.disk) {
+    result.balances.charged_cents == @balances.charged_cents
+  }
+
   stop = min(end, @next_event())
   var next = Ledger {
     ..self,
@@ -108,6 +119,14 @@ pub fn Ledger.after_step(self, load: Load, end: Time) -> Ledger {
 
   if next.is_closed() { next.balances = next.balances.at_closing() }
   next
+}
+
+spec fn is_fairly_charged(before: Meter, after: Meter, at: Int) -> Bool {
+  after.charged <= before.charged + if at % 86_400 == 0 { before.due_tonight } else { 0 }
+}
+
+spec fn can_never_owe(meter: Meter) -> Bool {
+  not meter.terms.may_borrow and meter.due_tonight == 0 and meter.due_tomorrow == 0
 }
 
 // A report that's cut in two at `cut` either takes the same first step as the whole report, or
