@@ -147,8 +147,6 @@ pub proof fn splitting_changes_nothing(ledger: Ledger, load: Load, cut: Time, en
 
   stop = min(end, ledger.next_event())
   if cut < stop {
-    prove not calendar.is_midnight(cut)
-      and calendar.next_midnight(cut) == calendar.next_midnight(ledger.until)
     balances.splitting_changes_nothing(ledger.balances, load, cut - ledger.until, stop - cut)
   }
 }

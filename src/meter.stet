@@ -173,17 +173,7 @@ pub proof fn splitting_changes_nothing(meter: Meter, load: Speed, first: Seconds
 
   claim meter.after(load, first).after(load, second) == meter.after(load, first + second)
 
-  if load <= meter.terms.baseline {
-    earning_splits(meter, load, first, second)
-  } else {
-    bursting_splits(meter, load, first, second)
-  }
-}
-
-proof fn earning_splits(meter: Meter, load: Speed, first: Seconds, second: Seconds) {
-  require first + second <= 86_400, load <= meter.terms.baseline
-
-  claim meter.after(load, first).after(load, second) == meter.after(load, first + second)
+  if load > meter.terms.baseline { bursting_splits(meter, load, first, second) }
 }
 
 proof fn bursting_splits(meter: Meter, load: Speed, first: Seconds, second: Seconds) {
