@@ -35,6 +35,7 @@ data Advice {
 Advice is Json { writes_null = true }
 
 fn advice(ledger: Ledger, meter: Meter, load: Speed) -> Advice {
+  claim result.limit == meter.speed_limit()
   claim result.limit >= meter.terms.baseline and result.baseline == meter.terms.baseline
 
   limit = meter.speed_limit()

@@ -122,7 +122,8 @@ pub fn Ledger.after_step(self, load: Load, end: Time) -> Ledger {
 }
 
 spec fn is_fairly_charged(before: Meter, after: Meter, at: Int) -> Bool {
-  after.charged <= before.charged + if at % 86_400 == 0 { before.due_tonight } else { 0 }
+  if at % 86_400 == 0 { return after.charged <= before.charged + before.due_tonight }
+  after.charged == before.charged and after.due_tonight <= before.due_tonight
 }
 
 spec fn can_never_owe(meter: Meter) -> Bool {
