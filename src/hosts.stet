@@ -53,6 +53,7 @@ data HostView {
   id: Text,
   customer: Text,
   size: DatabaseSize,
+  overdraft: Bool,
   reported_until: Timestamp?,
   closed_at: Timestamp?,
   cpu: Advice,
@@ -68,6 +69,7 @@ fn host_view(id: Str, customer: Str, database: Database) -> HostView {
     id,
     customer,
     size: current.plan.size,
+    overdraft: current.plan.overdraft,
     reported_until: ledger.reported_until().map(at => calendar.timestamp(at)),
     closed_at: ledger.closes_at.map(at => calendar.timestamp(at)),
     cpu: advice(ledger, current.cpu, ledger.latest_load.cpu),

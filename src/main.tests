@@ -285,6 +285,7 @@ test "a host is told when to throttle, and when to stop" {
     expect report(id, 3_060, 4_000, 1_000, 100).json_at("cpu.throttle") == "true"
 
     _ = ann.patch("/databases/{id}", `{"overdraft":true}`)
+    expect host().get("/host/databases/{id}").json_at("overdraft") == "true"
     expect host().get("/host/databases/{id}").json_at("cpu")
       == `{"throttle":false,"limit":1000,"baseline":100,"credits":0,"throttle_at":null}`
   })
