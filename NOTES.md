@@ -8,6 +8,9 @@ SPEC.md is a brief, so these were decided here. Each changes what a customer pay
 - **Does an overdraft have a limit?** No. With it on, a database is held only to its size's peak.
 - **Is a reported load what was used, or what was asked for?** What was asked for. Otherwise the
   history of a throttled database would hide its need for a larger size.
+- **Should a host confirm what it really served?** It doesn't, so the service assumes that its advice
+  is followed at once. Just after a customer turns the overdraft on, they may borrow for load that
+  the host was still holding back, until its next report.
 - **What are the sizes and prices?** Made up, in src/sizes.stet.
 
 ## Rules that must always hold
@@ -18,3 +21,34 @@ SPEC.md is a brief, so these were decided here. Each changes what a customer pay
 5. I'm charged only for credits that I chose to borrow and didn't earn back in time, and only once.
 6. A report that was acknowledged is never lost, and one that's sent again is never counted twice.
 7. No other customer can see or change my databases, and only a host can report their load.
+
+## Other rules
+- Only reports move balances. If a host goes quiet, nothing is earned and nothing falls due until it
+  catches up. A host that has lost its measurements reports that time as zero load.
+- Metering starts with the first report, which may begin up to 90 days before the database was
+  registered. That earlier time is on the plan that it was registered with, and can be charged.
+- A report may end at most 30 seconds ahead of the server's clock. A load is at most 10,000,000.
+- Load that isn't served is dropped. It isn't carried into later seconds, even in a replay.
+- A change of plan or a closing applies from the next second, or a second after `reported_until` if
+  that's later. Earlier load is metered on the old plan, however late it's reported. Balances, advice
+  and forecasts are shown on the new plan at once.
+- A resize keeps debts and starter credits, and trims savings to the new cap.
+- Turning the overdraft off stops new borrowing. The debt can still be earned back before it's due.
+- Closing is final. What's still owed is charged when the reports reach the closing time, and load
+  after that is accepted and ignored. The database, its history and its charges stay.
+- Each charge drops any part of a cent, for the processor and the disk separately.
+- A size's hourly price is used only to compare sizes. This service doesn't bill it or take payments.
+- A database keeps the baseline, peak and cap that it was given until its plan next changes, even if
+  the list of sizes is edited.
+- A replay goes back `days` from `reported_until`, and on to the midnight before, or to the first
+  report. Each size starts from the real balances then, as if the database had been resized.
+- A size keeps up if neither balance is slowed for more than `allowed_slow_seconds`, and, with no
+  overdraft, its baselines cover the average load. Its `long_run_cents` is its hourly price plus the
+  larger of its charges and the price of the load that its baselines couldn't earn back.
+- The cheapest size that keeps up is recommended, and the smaller on a tie. If none does, it's the
+  largest. Nothing is recommended from less than 24 hours of history.
+- A forecast's time is null if the credits don't run out, if nothing has been reported, or if the
+  database is closed. Times count from `reported_until`, so one may already be past.
+- Any host may report for any database. Hosts can't use the customers' routes for databases.
+- A customer has at most 10,000 databases, counting closed ones, and each may have 100 changes of
+  plan waiting for its reports. An account can't be deleted.
