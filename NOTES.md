@@ -36,7 +36,8 @@ SPEC.md is a brief, so these were decided here. Each changes what a customer pay
 - Turning the overdraft off stops new borrowing. The debt can still be earned back before it's due.
 - Closing is final. What's still owed is charged when the reports reach the closing time, and load
   after that is accepted and ignored. The database, its history and its charges stay.
-- Each charge drops any part of a cent, for the processor and the disk separately.
+- Each charge drops any part of a cent, for the processor and the disk separately. A closing at
+  midnight makes one charge, for both days' debt.
 - A size's hourly price is used only to compare sizes. This service doesn't bill it or take payments.
 - A database keeps the baseline, peak and cap that it was given until its plan next changes, even if
   the list of sizes is edited.

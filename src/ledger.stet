@@ -92,6 +92,19 @@ pub fn Ledger.after_step(self, load: Load, end: Time) -> Ledger {
 
   claim @until < result.until <= end
 
+  // A step skips no midnight and forgets no closing, so no debt misses its deadline.
+  claim (result.until - 1) / 86_400 == @until / 86_400 and result.closes_at == @closes_at
+
+  // Just what falls due is charged, and its price drops any part of a cent.
+  claim if @balances.after(load, result.until - @until) returns unsettled {
+    is_settled(unsettled.cpu, result.balances.cpu, result.until, result.is_closed())
+      and is_settled(unsettled.disk, result.balances.disk, result.until, result.is_closed())
+  }
+
+  claim result.balances.charged_cents - @balances.charged_cents
+    == (result.balances.cpu.charged - @balances.cpu.charged) / sizes.cpu_credits_per_cent
+      + (result.balances.disk.charged - @balances.disk.charged) / sizes.disk_credits_per_cent
+
   // Nothing is charged before the midnight when it's due, unless the database closes.
   claim if not result.is_closed() {
     is_fairly_charged(@balances.cpu, result.balances.cpu, result.until)
@@ -111,14 +124,32 @@ pub fn Ledger.after_step(self, load: Load, end: Time) -> Ledger {
     latest_load: load,
   }
 
-  if calendar.is_midnight(stop) { next.balances = next.balances.at_midnight() }
   if @changes.first() is some(change) and change.at == stop {
     next.balances = next.balances.on_plan(change.plan)
     _ = next.changes.remove(0)
   }
 
-  if next.is_closed() { next.balances = next.balances.at_closing() }
+  // A closing at midnight is a single charge, so it's priced only once.
+  if next.is_closed() {
+    next.balances = next.balances.at_closing()
+  } else if calendar.is_midnight(stop) {
+    next.balances = next.balances.at_midnight()
+  }
+
   next
+}
+
+// A closing charges all that's owed, a midnight charges yesterday's debt, and no other time charges
+// anything. What's charged is no longer owed, and the rest still is.
+spec fn is_settled(before: Meter, after: Meter, at: Int, is_closing: Bool) -> Bool {
+  charge = after.charged - before.charged
+  if after.owed() != before.owed() - charge { return false }
+  if is_closing { return charge == before.owed() }
+  if at % 86_400 == 0 {
+    return charge == before.due_tonight and after.due_tomorrow == 0
+  }
+
+  charge == 0 and after.due_tonight == before.due_tonight
 }
 
 spec fn is_fairly_charged(before: Meter, after: Meter, at: Int) -> Bool {

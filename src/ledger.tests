@@ -80,6 +80,17 @@ test "closing charges what's still owed, and later load is ignored" {
   expect ledger.until == hour and ledger.balances.charged_cents == 6 + 11
 }
 
+test "a closing at midnight is one charge, so it drops a part of a cent only once" {
+  // Each day borrows a cent and a half of each kind.
+  var ledger = nano(day - 5_000)
+  ledger.close(now: 2 * day - 1)
+  ledger.run(Load { cpu: 532, disk: 360 }, day)
+  ledger.run(Load { cpu: 460, disk: 400 }, day + 1_000)
+  ledger.run(baseline, 3 * day)
+  expect ledger.balances.cpu.charged == 720_000 and ledger.balances.disk.charged == 600_000
+  expect ledger.balances.charged_cents == 3 + 3
+}
+
 test "the first report starts on the plan that was chosen by then" {
   var ledger = nano(0)
   ledger.change_plan(Plan { size: :micro, overdraft: true }, now: 10)

@@ -36,7 +36,7 @@ pub fn Meter.credits(self) -> Credits { @starter + @savings }
 
 pub fn Meter.overdraft(self) -> Credits { @due_tonight + @due_tomorrow }
 
-spec fn Meter.owed(self) -> Int { @due_tonight + @due_tomorrow }
+pub spec fn Meter.owed(self) -> Int { @due_tonight + @due_tomorrow }
 
 // All that the database has, less all that it has borrowed and not earned back.
 spec fn Meter.worth(self) -> Int { @starter + @savings - @owed() - @charged }
@@ -53,6 +53,14 @@ pub fn Meter.after(self, load: Speed, seconds: Seconds) -> Meter {
   }
 
   claim if result.due_tomorrow < @due_tomorrow { result.due_tonight == 0 }
+  claim result.due_tonight == max(@due_tonight - max(@terms.baseline - load, 0) * seconds, 0)
+
+  // A burst is paid for by starter credits, then by savings, and only then by borrowing.
+  spec burst = max(min(load, @terms.peak) - @terms.baseline, 0) * seconds
+  claim result.starter == max(@starter - burst, 0)
+  claim if load > @terms.baseline and @terms.may_borrow {
+    result.owed() == @owed() + max(burst - @starter - @savings, 0)
+  }
 
   // The database gets its baseline, or all that it asked for if that's less.
   claim min(load, @terms.baseline) * seconds <= served <= min(load, @terms.peak) * seconds
