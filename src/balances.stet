@@ -12,10 +12,35 @@ pub type Balances {
   pub readonly disk: Meter,
   pub readonly charged_cents: Cents = 0,
 }
+  // A database may borrow just if its plan says so.
+  claim @cpu.terms.may_borrow == @plan.overdraft and @disk.terms.may_borrow == @plan.overdraft
 
 pub Balances is store.Row
 
+// Whether the meters have the baselines, peaks and caps of the plan's size. This can't be a claim
+// on the type, since saved balances keep their terms when the list of sizes is edited.
+pub spec fn Balances.fits_size(self) -> Bool {
+  (size, cpu, disk) = (@plan.size, @cpu.terms, @disk.terms)
+  cpu.baseline == size.cpu_baseline
+    and cpu.peak == size.cpu_peak
+    and disk.baseline == size.disk_baseline
+    and disk.peak == size.disk_peak
+    and cpu.cap == size.cpu_baseline * 86_400
+    and disk.cap == size.disk_baseline * 21_600
+}
+
+pub spec fn Balances.has_terms_of(self, other: Balances) -> Bool {
+  @plan == other.plan and @cpu.terms == other.cpu.terms and @disk.terms == other.disk.terms
+}
+
+// Terms either stay as they were, or become those of the size.
+pub spec fn Balances.may_follow(self, earlier: Balances) -> Bool {
+  @has_terms_of(earlier) or @fits_size()
+}
+
 pub fn Balances.new(plan: Plan) -> Balances {
+  claim result.plan == plan and result.fits_size()
+
   Balances {
     plan,
     cpu: Meter(plan.cpu_terms(), sizes.cpu_starter),
@@ -24,6 +49,9 @@ pub fn Balances.new(plan: Plan) -> Balances {
 }
 
 pub fn Balances.after(self, load: Load, seconds: Seconds) -> Balances {
+  claim result.cpu == @cpu.after(load.cpu, seconds)
+  claim result.disk == @disk.after(load.disk, seconds)
+
   Balances { ..self, cpu: @cpu.after(load.cpu, seconds), disk: @disk.after(load.disk, seconds) }
 }
 
@@ -32,6 +60,8 @@ pub fn Balances.at_midnight(self) -> Balances { @billed(@cpu.at_midnight(), @dis
 pub fn Balances.at_closing(self) -> Balances { @billed(@cpu.at_closing(), @disk.at_closing()) }
 
 pub fn Balances.on_plan(self, plan: Plan) -> Balances {
+  claim result.plan == plan and result.fits_size()
+
   Balances {
     ..self,
     plan,
@@ -42,6 +72,8 @@ pub fn Balances.on_plan(self, plan: Plan) -> Balances {
 
 // Takes on these meters, and prices what they have been charged since the present ones.
 fn Balances.billed(self, cpu: Meter, disk: Meter) -> Balances {
+  proved require cpu.terms == @cpu.terms and disk.terms == @disk.terms
+
   cents = sizes.overdraft_price(cpu.charged - @cpu.charged, disk.charged - @disk.charged)
   Balances { ..self, cpu, disk, charged_cents: @charged_cents + cents }
 }

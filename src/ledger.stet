@@ -23,7 +23,22 @@ pub type Ledger {
 
 pub Ledger is store.Row
 
+// The plan that the second starting at `at` is to be metered on, if it hasn't been reported yet.
+pub spec fn Ledger.plan_at(self, at: Int) -> Plan { last_plan(@balances.plan, @changes, at) }
+
+spec fn last_plan(first: Plan, changes: [PlanChange], at: Int) -> Plan {
+  claim if changes.all(change => change.at <= at) { result == (changes.last()?.plan else first) }
+
+  change = changes.first() else return first
+  if change.at <= at { last_plan(change.plan, changes[1..], at) } else { first }
+}
+
+// The plan that the customer has chosen last.
+pub spec fn Ledger.chosen_plan(self) -> Plan { @changes.last()?.plan else @balances.plan }
+
 pub fn Ledger.new(plan: Plan, earliest: Time) -> Ledger {
+  claim result.balances.fits_size() and every at: Int { result.plan_at(at) == plan }
+
   Ledger { balances: Balances(plan), until: earliest }
 }
 
@@ -31,9 +46,21 @@ pub fn Ledger.new(plan: Plan, earliest: Time) -> Ledger {
 pub fn Ledger.begin(edit self, start: Time) {
   require @since is none, @until <= start
 
+  claim @balances.plan == (old self).plan_at(@until) and @balances.may_follow(old @balances)
+  claim every at: Int {
+    if at >= @until { @plan_at(at) == (old self).plan_at(at) }
+  }
+
   @until = min(start, @closes_at else start)
   @since = @until
   while @changes.first() is some(change) and change.at <= @until {
+    invariant @balances.may_follow(old @balances)
+    invariant every at: Int {
+      if at >= @until {
+        last_plan(@balances.plan, @changes, at) == (old self).plan_at(at)
+      }
+    }
+
     @balances = @balances.on_plan(change.plan)
     _ = @changes.remove(0)
   }
@@ -48,6 +75,10 @@ pub fn Ledger.is_closed(self) -> Bool { @closes_at == @until }
 
 // The balances as of `until`, on the plan that the customer has chosen last.
 pub fn Ledger.current(self) -> Balances {
+  claim result.plan == @chosen_plan() and result.may_follow(@balances)
+  claim if @waiting_changes() == 0 { result == @balances }
+  claim result.cpu.is_resized(@balances.cpu) and result.disk.is_resized(@balances.disk)
+
   var current = @balances
   for change in @changes { current = current.on_plan(change.plan) }
   current
@@ -65,17 +96,47 @@ pub fn Ledger.waiting_changes(self) -> Size { @changes.size }
 // When something that's asked for at `now` takes effect. Reported time is never rewritten.
 fn Ledger.effective_time(self, now: Time) -> Time {
   claim result > now and result > @until
+  claim result == now + 1 or result == @until + 1 or result == @changes.last()?.at
 
   max(max(now, @until) + 1, @changes.last()?.at else 0)
 }
 
 pub fn Ledger.change_plan(edit self, plan: Plan, now: Time) {
+  // The plan applies from the effective time on, and not before.
+  claim every at: Int {
+    @plan_at(at) == if at >= (old self).effective_time(now) { plan } else { (old self).plan_at(at) }
+  }
+
+  claim @chosen_plan() == plan
+
   at = @effective_time(now)
-  if @changes.last()?.at == at { _ = @changes.pop() }
-  if plan != @current().plan { @changes.push(PlanChange { at, plan }) }
+  if @changes.last()?.at == at {
+    _ = @changes.pop()
+    proof last_change_wins(@balances.plan, old @changes)
+  }
+
+  if plan != @current().plan {
+    @changes.push(PlanChange { at, plan })
+    proof last_change_wins(@balances.plan, @changes)
+  }
+}
+
+proof fn last_change_wins(first: Plan, changes: [PlanChange]) {
+  require changes.size > 0, every change in changes { change.at <= changes[changes.size - 1].at }
+
+  spec last = changes[changes.size - 1]
+  claim every at: Int {
+    last_plan(first, changes, at)
+      == if last.at <= at { last.plan } else { last_plan(first, changes[..changes.size - 1], at) }
+  }
+
+  if changes.size > 1 { last_change_wins(changes[0].plan, changes[1..]) }
 }
 
 pub fn Ledger.close(edit self, now: Time) {
+  // Closing is final.
+  claim @closes_at == (old @closes_at else (old self).effective_time(now))
+
   if @closes_at is none { @closes_at = @effective_time(now) }
 }
 
@@ -94,6 +155,13 @@ pub fn Ledger.after_step(self, load: Load, end: Time) -> Ledger {
 
   // A step skips no midnight and forgets no closing, so no debt misses its deadline.
   claim (result.until - 1) / 86_400 == @until / 86_400 and result.closes_at == @closes_at
+
+  // Each second is metered on the plan that was chosen for it, and later choices go on waiting.
+  claim every at in @until..result.until { @plan_at(at) == @balances.plan }
+  claim result.balances.plan == @plan_at(result.until) and result.balances.may_follow(@balances)
+  claim every at: Int {
+    if at >= result.until { result.plan_at(at) == @plan_at(at) }
+  }
 
   // Just what falls due is charged, and its price drops any part of a cent.
   claim if @balances.after(load, result.until - @until) returns unsettled {
@@ -140,8 +208,13 @@ pub fn Ledger.after_step(self, load: Load, end: Time) -> Ledger {
 }
 
 // A closing charges all that's owed, a midnight charges yesterday's debt, and no other time charges
-// anything. What's charged is no longer owed, and the rest still is.
+// anything. What's charged is no longer owed, and the rest still is. No credits are touched, except
+// for savings that don't fit under a new cap.
 spec fn is_settled(before: Meter, after: Meter, at: Int, is_closing: Bool) -> Bool {
+  if after.starter != before.starter or after.savings != min(before.savings, after.terms.cap) {
+    return false
+  }
+
   charge = after.charged - before.charged
   if after.owed() != before.owed() - charge { return false }
   if is_closing { return charge == before.owed() }

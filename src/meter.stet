@@ -152,9 +152,19 @@ pub fn Meter.at_closing(self) -> Meter {
   Meter { ..self, charged: @charged + @overdraft(), due_tonight: 0, due_tomorrow: 0 }
 }
 
+// Whether this is `earlier`, apart from its terms and any savings that it has lost.
+pub spec fn Meter.is_resized(self, earlier: Meter) -> Bool {
+  @starter == earlier.starter
+    and @savings <= earlier.savings
+    and @charged == earlier.charged
+    and @due_tonight == earlier.due_tonight
+    and @due_tomorrow == earlier.due_tomorrow
+}
+
 // Savings above the new cap are lost. A debt stays, and can still be earned back.
 pub fn Meter.on_terms(self, terms: Terms) -> Meter {
   claim result.charged == @charged and result.owed() == @owed() and result.worth() <= @worth()
+  claim result.starter == @starter and result.savings == min(@savings, terms.cap)
 
   Meter { ..self, terms, savings: min(@savings, terms.cap) }
 }
