@@ -28,6 +28,18 @@ pub fn History.new() -> History { History {} }
 
 // Records one step of a ledger, which `load` took from `before` to `after`.
 pub fn History.add_step(edit self, id: Str, load: Load, before: Ledger, after: Ledger) {
+  // The step's charge is listed at its end, and no other charge changes.
+  claim every database: Text, at: Int {
+    @charges.row((database, at))
+      == if database == id
+          and at == after.until
+          and after.balances.charge_since(before.balances) is some(charge) {
+            some(charge)
+          } else {
+            (old self).charges.row((database, at))
+          }
+  }
+
   if before.since == before.until or calendar.is_midnight(before.until) {
     @openings.insert((id, before.until), before.balances)
   }

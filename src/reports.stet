@@ -1,8 +1,10 @@
 // Checks the load that a host reports, and applies it to a ledger.
+part splitting
+
 import error
 import json { Json }
 import time { Timestamp }
-import ./balances { Load }
+import ./balances { Charge, Load }
 import ./calendar { Time }
 import ./history { History, Interval }
 import ./ledger { Ledger }
@@ -21,8 +23,20 @@ fn whole_second(stamp: Timestamp) -> Time {
     else fail error.bad_request("times are whole seconds, from 1970 on", code: "bad_time")
 }
 
+spec fn is_read_as(sent: SentInterval, interval: Interval) -> Bool {
+  sent.start.to_parts() == (interval.start, 0)
+    and sent.end.to_parts() == (interval.end, 0)
+    and interval.load.cpu == sent.cpu
+    and interval.load.disk == sent.disk
+}
+
 // Fails unless the intervals follow one another, and are over by `now`.
 pub fn Report.checked(self, now: Time) -> List<Interval> {
+  // Each interval is the one that was sent.
+  claim if succeeds {
+    result.size == @intervals.size and every i, sent in @intervals { is_read_as(sent, result[i]) }
+  }
+
   var intervals = List<Interval>()
   for sent in @intervals {
     (start, end) = (whole_second(sent.start), whole_second(sent.end))
@@ -47,6 +61,30 @@ pub fn Report.checked(self, now: Time) -> List<Interval> {
 // Applies the part of `interval` that's new. The rest has to repeat what was reported before, so a
 // host may safely send anything again, however it cuts it up.
 pub fn apply(edit ledger: Ledger, edit past: History, id: Str, interval: Interval) {
+  // The result depends only on the load and the end, which splitting.stet builds on.
+  spec start = started(old ledger, interval.start)
+  claim if succeeds {
+    ledger_after(start, interval.load, interval.end) == some(ledger)
+  }
+
+  claim if succeeds { adds_charges(past, old past, id, start, interval) }
+
+  // All of an accepted interval has been counted, unless the database closed first.
+  claim if succeeds {
+    ledger.since is not none and (ledger.until >= interval.end or ledger.is_closed())
+  }
+
+  // Time that has been reported is never counted again.
+  claim if interval.end <= old ledger.until { ledger == old ledger and identical(past, old past) }
+
+  // New time is accepted unless it leaves a gap.
+  claim if interval.start >= old ledger.until {
+    succeeds
+      == (interval.start == old ledger.until
+        or (old ledger).since is none
+        or (old ledger).is_closed())
+  }
+
   if ledger.since is none {
     if interval.start < ledger.until {
       fail error.conflict("that's too long before the database was registered", code: "too_old")
@@ -67,11 +105,43 @@ pub fn apply(edit ledger: Ledger, edit past: History, id: Str, interval: Interva
     }
   }
 
-  // Load after the closing time is ignored. Refusing it would also refuse the load before that
-  // time.
-  while ledger.until < interval.end and not ledger.is_closed() {
-    next = ledger.after_step(interval.load, interval.end)
-    past.add_step(id, interval.load, ledger, next)
+  advance(edit ledger, edit past, id, interval)
+}
+
+// Load after the closing time is ignored. Refusing it would also refuse the load before that time.
+fn advance(edit ledger: Ledger, edit past: History, id: Str, interval: Interval) {
+  claim ledger_after(old ledger, interval.load, interval.end) == some(ledger)
+  claim adds_charges(past, old past, id, old ledger, interval)
+  claim ledger.since == old ledger.since and (ledger.until >= interval.end or ledger.is_closed())
+  claim if interval.end <= old ledger.until { ledger == old ledger and identical(past, old past) }
+
+  Interval { load, end, .. } = interval
+  while ledger.until < end and not ledger.is_closed() {
+    invariant ledger.since == old ledger.since
+    invariant if end <= old ledger.until { ledger == old ledger and identical(past, old past) }
+    invariant ledger_after(ledger, load, end) == ledger_after(old ledger, load, end)
+    invariant every at: Int {
+      charge_after(ledger, load, end, at, past.charges.row((id, at)))
+        == charge_after(old ledger, load, end, at, (old past).charges.row((id, at)))
+    }
+
+    invariant every database: Text, at: Int {
+      if database != id {
+        past.charges.row((database, at)) == (old past).charges.row((database, at))
+      }
+    }
+
+    next = ledger.after_step(load, end)
+    spec earlier = past
+    past.add_step(id, load, ledger, next)
+    prove step(ledger, load, end) is some(taken)
+      and taken.next == next
+      and taken.charge == next.balances.charge_since(ledger.balances)
+    prove every at: Int {
+      charge_after(next, load, end, at, past.charges.row((id, at)))
+        == charge_after(ledger, load, end, at, earlier.charges.row((id, at)))
+    }
+
     ledger = next
   }
 }
