@@ -22,4 +22,10 @@ pub fn from_timestamp(stamp: Timestamp) -> Time? {
   if nanos == 0 { Time.of(seconds) } else { none }
 }
 
-pub fn timestamp(at: Time) -> Timestamp { Timestamp.of(Moment.from_seconds(at)) }
+pub fn timestamp(at: Time) -> Timestamp {
+  claim result.to_parts() == (at, 0)
+
+  Timestamp.of(Moment.from_seconds(at))
+}
+
+pub spec fn seconds_of(stamp: Timestamp?) -> Int? { (try stamp).to_parts().0 }

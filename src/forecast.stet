@@ -28,7 +28,25 @@ pub data Forecast {
 
 pub Forecast is Json { writes_null = true }
 
+spec fn MeterForecast.is_right_for(self, ledger: Ledger, meter: Meter, latest: Speed) -> Bool {
+  @credits == meter.starter + meter.savings
+    and @at_latest_load.load == latest
+    and @at_latest_load.is_right_for(ledger, meter)
+    and @at_peak.load == meter.terms.peak
+    and @at_peak.is_right_for(ledger, meter)
+    and @at_average_load.is_right_for(ledger, meter)
+}
+
+spec fn Outlook.is_right_for(self, ledger: Ledger, meter: Meter) -> Bool {
+  ledger.credits_last_until(meter, @load, calendar.seconds_of(@runs_out_at))
+}
+
 pub fn for_database(id: Str, database: Database, past: History) -> Forecast {
+  // Each time is just when the credits run out, on the plan that the customer has chosen last.
+  spec shown = database.ledger.current()
+  claim result.cpu.is_right_for(database.ledger, shown.cpu, database.ledger.latest_load.cpu)
+  claim result.disk.is_right_for(database.ledger, shown.disk, database.ledger.latest_load.disk)
+
   ledger = database.ledger
   current = ledger.current()
   average = average_load(ledger, past, id)

@@ -8,7 +8,7 @@ import server/verbs { Verbs }
 import ./access
 import ./calendar
 import ./ledger { Ledger }
-import ./meter { Meter, Speed }
+import ./meter { Meter, Seconds, Speed, Terms }
 import ./reports { Report }
 import ./sizes { DatabaseSize }
 import ./state { storage, Database }
@@ -34,9 +34,38 @@ data Advice {
 
 Advice is Json { writes_null = true }
 
+// A host is told to throttle just when it can't be sure that the next second is paid for, and is
+// told to do so later just when the credits run out. One that may borrow is never told either.
+spec fn Advice.is_right_for(self, ledger: Ledger, meter: Meter, load: Speed) -> Bool {
+  Terms { baseline, peak, may_borrow, .. } = meter.terms
+  if @baseline != baseline or @credits != meter.starter + meter.savings { return false }
+  if may_borrow {
+    return @limit == peak and not @throttle and @throttle_at is none
+  }
+
+  @limit == min(baseline + @credits, peak)
+    and @throttle == (baseline + @credits < peak)
+    and ledger.credits_last_until(meter, load, calendar.seconds_of(@throttle_at))
+}
+
 fn advice(ledger: Ledger, meter: Meter, load: Speed) -> Advice {
   claim result.limit == meter.speed_limit()
   claim result.limit >= meter.terms.baseline and result.baseline == meter.terms.baseline
+  claim result.is_right_for(ledger, meter, load)
+
+  // A host that isn't told to throttle serves nothing that the meter would hold back.
+  claim if meter.after(meter.terms.peak, 1) returns later {
+    result.throttle == (later.unserved > meter.unserved)
+  }
+
+  // At a steady load, the meter holds nothing back before `throttle_at`, and does from then on.
+  claim if load <= meter.terms.peak and calendar.seconds_of(result.throttle_at) is some(at) {
+    every seconds: Seconds {
+      if meter.after(load, seconds) returns later {
+        (later.unserved > meter.unserved) == (ledger.until + seconds > at)
+      }
+    }
+  }
 
   limit = meter.speed_limit()
   throttle_at = if meter.terms.may_borrow { none } else { ledger.runs_out_at(meter, load) }
@@ -63,6 +92,17 @@ data HostView {
 HostView is Json { writes_null = true }
 
 fn host_view(id: Str, customer: Str, database: Database) -> HostView {
+  // Each meter's advice is for its own load, on the plan that the customer has chosen last.
+  spec shown = database.ledger.current()
+  claim result.cpu.is_right_for(database.ledger, shown.cpu, database.ledger.latest_load.cpu)
+  claim result.disk.is_right_for(database.ledger, shown.disk, database.ledger.latest_load.disk)
+  claim result.size == shown.plan.size and result.overdraft == shown.plan.overdraft
+
+  // No database is throttled below the baseline of its size.
+  claim if database.ledger.balances.fits_size() {
+    result.cpu.limit >= result.size.cpu_baseline and result.disk.limit >= result.size.disk_baseline
+  }
+
   ledger = database.ledger
   current = ledger.current()
   HostView {

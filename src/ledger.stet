@@ -87,8 +87,19 @@ pub fn Ledger.current(self) -> Balances {
 // When the credits of one of the `current` meters will no longer pay for a steady `load`. Returns
 // none if they won't run out, or if the database isn't running.
 pub fn Ledger.runs_out_at(self, meter: Meter, load: Speed) -> Time? {
+  claim @credits_last_until(meter, load, result)
+
   if @since is none or @closes_at is not none { return none }
   @until + try meter.seconds_left(load)
+}
+
+// Whether a running database's credits pay for every second of `load` before `end`, and not for the
+// next one. `end` is none just if the load spends nothing, or the database isn't running.
+pub spec fn Ledger.credits_last_until(self, meter: Meter, load: Int, end: Int?) -> Bool {
+  rate = min(load, meter.terms.peak) - meter.terms.baseline
+  if rate <= 0 or @since is none or @closes_at is not none { return end is none }
+  end is some(at)
+    and rate * (at - @until) <= meter.starter + meter.savings < rate * (at - @until + 1)
 }
 
 pub fn Ledger.waiting_changes(self) -> Size { @changes.size }
@@ -151,7 +162,7 @@ fn Ledger.next_event(self) -> Int {
 pub fn Ledger.after_step(self, load: Load, end: Time) -> Ledger {
   require @until < end, not @is_closed()
 
-  claim @until < result.until <= end
+  claim @until < result.until <= end and result.latest_load == load
 
   // A step skips no midnight and forgets no closing, so no debt misses its deadline.
   claim (result.until - 1) / 86_400 == @until / 86_400 and result.closes_at == @closes_at

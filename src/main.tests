@@ -314,6 +314,47 @@ test "a forecast says when credits run out at the latest, the average and the hi
   })
 }
 
+test "advice and forecasts are on a new plan at once, while it waits for late reports" {
+  with_server(() => {
+    ann = sign_up("ann")
+    id = create(ann, "micro", overdraft: false)
+    end = 2 * day + 1_000
+    _ = report_all(id, [interval(0, 2 * day, 0, 0), interval(2 * day, end, 1_200, 1_250)])
+    (forecast, advice) = ("/databases/{id}/forecast", "/host/databases/{id}")
+    expect ann.get(forecast).text_at("cpu.at_latest_load.runs_out_at") == at(end + 18_080)
+    expect host().get(advice).text_at("disk.throttle_at") == at(end + 5_400)
+
+    // Savings are trimmed to nano's caps, and no load counts above its peaks.
+    _ = ann.patch("/databases/{id}", `{"size":"nano"}`)
+    smaller = ann.get(forecast)
+    expect smaller.text_at("as_of") == at(end)
+    expect smaller.int_at("cpu.credits") == 9_440_000
+      and smaller.int_at("disk.credits") == 2_160_000
+    expect smaller.text_at("cpu.at_latest_load.runs_out_at") == at(end + 10_488)
+    expect smaller.text_at("disk.at_peak.runs_out_at") == at(end + 2_400)
+    expect smaller.int_at("cpu.at_average_load.load") == 12
+    expect smaller.int_at("disk.at_average_load.load") == 12
+    expect host().get(advice).text_at("cpu.throttle_at") == at(end + 10_488)
+    expect host().get(advice).text_at("disk.throttle_at") == at(end + 2_400)
+
+    // A second change waits behind the first, so what the first trims doesn't come back.
+    wait(1m)
+    _ = ann.patch("/databases/{id}", `{"size":"medium","overdraft":true}`)
+    larger = ann.get(forecast)
+    expect larger.text_at("cpu.at_latest_load.runs_out_at") == at(end + 23_600)
+    expect larger.text_at("disk.at_latest_load.runs_out_at") == at(end + 8_640)
+    expect larger.int_at("cpu.at_peak.load") == 4_000
+    expect larger.int_at("cpu.at_average_load.load") == 14
+    expect larger.int_at("disk.at_average_load.load") == 15
+    expect host().get(advice).json_at("cpu")
+      == `{"throttle":false,"limit":4000,"baseline":800,"credits":9440000,"throttle_at":null}`
+
+    // Late load is still metered on micro, where this spends 1,000 starter credits a second.
+    _ = report(id, end, end + 100, 1_200, 0)
+    expect ann.get(forecast).int_at("cpu.credits") == 9_340_000
+  })
+}
+
 test "anyone can see the sizes" {
   with_server(() => {
     expect anonymous().get("/sizes").json_at("sizes.1.cpu")
