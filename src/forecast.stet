@@ -79,11 +79,11 @@ fn average_load(ledger: Ledger, past: History, id: Str) -> Load {
   seconds = ledger.until - from
   if seconds == 0 { return Load { cpu: 0, disk: 0 } }
 
-  size = ledger.current().plan.size
+  current = ledger.current()
   var cpu = 0, disk = 0
   past.each_interval(id, from, interval => {
-    cpu += min(interval.load.cpu, size.cpu_peak) * interval.seconds()
-    disk += min(interval.load.disk, size.disk_peak) * interval.seconds()
+    cpu += min(interval.load.cpu, current.cpu.terms.peak) * interval.seconds()
+    disk += min(interval.load.disk, current.disk.terms.peak) * interval.seconds()
   })
 
   Load { cpu: cpu.ceil_div(seconds), disk: disk.ceil_div(seconds) }

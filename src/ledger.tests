@@ -1,4 +1,5 @@
 import ./calendar { day }
+import ./meter { Terms }
 
 const hour = 3_600
 const idle = Load { cpu: 0, disk: 0 }
@@ -129,4 +130,21 @@ test "splitting a report anywhere changes nothing" (
 
   whole.run(load, end)
   expect split == whole
+}
+
+// A nano that was registered when the list of sizes gave it half of today's speeds.
+pub fn earlier_nano() -> Ledger {
+  terms = Terms { baseline: 50, peak: 500, cap: 7_000, may_borrow: false }
+  Ledger { balances: balances.on_earlier_terms(terms), until: 0 }
+}
+
+test "a database keeps the terms that it was given until its plan changes" {
+  var ledger = earlier_nano()
+  ledger.change_plan(Plan { size: :nano, overdraft: false }, now: 0)
+  ledger.run(idle, 2 * day)
+  expect ledger.current().cpu.terms.baseline == 50 and ledger.current().disk.savings == 7_000
+
+  ledger.change_plan(Plan { size: :nano, overdraft: true }, now: 2 * day)
+  ledger.run(idle, 2 * day + 11)
+  expect ledger.balances.cpu.terms.peak == 1_000 and ledger.balances.disk.savings == 8_000
 }
