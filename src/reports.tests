@@ -1,135 +1,170 @@
-// Compares the real accounting with a slow model, which goes a second at a time and remembers the
-// deadline of each loan. The model is written from the rules, and calls none of the real code.
+// Compares the real accounting with the second-by-second model in model.tests.
+import ./balances { Balances }
+import ./calendar { day }
 import ./meter { Meter }
+import ./model { Model, ModelMeter }
 import ./replay { Question }
 import ./sizes { DatabaseSize, Plan }
 import ./state { Database }
 
-data Loan { due: Int, credits: Int }
-
-data Model {
-  starter: Int,
-  savings: Int = 0,
-  loans: List<Loan> = [],
-  charged: Int = 0,
-  unserved: Int = 0,
-  slowed_seconds: Int = 0,
-}
-
-// One second, which starts at `now`.
-fn Model.tick(
-  edit self,
-  now: Int,
-  load: Int,
-  baseline: Int,
-  peak: Int,
-  cap: Int,
-  may_borrow: Bool,
-) {
-  served = min(load, if may_borrow { peak } else { min(peak, baseline + @starter + @savings) })
-  @unserved += load - served
-  if served < load { @slowed_seconds += 1 }
-
-  var spare = baseline - served
-  if spare >= 0 {
-    for edit loan in @loans { spare -= withdraw(edit loan.credits, spare) }
-    @savings = min(@savings + spare, cap)
-  } else {
-    spare += withdraw(edit @starter, -spare)
-    spare += withdraw(edit @savings, -spare)
-    due = (now / 86_400 + 2) * 86_400
-    if @loans.last()?.due != due { @loans.push(Loan { due, credits: 0 }) }
-    @loans[@loans.size - 1].credits -= spare
-  }
-
-  if @loans.first()?.due == now + 1 { @charged += @loans.remove(0).credits }
-}
-
-fn withdraw(edit pot: Int, wanted: Int) -> Int {
-  taken = min(pot, wanted)
-  pot -= taken
-  taken
-}
-
-fn expect_same(meter: Meter, model: Model) {
-  expect meter.starter == model.starter and meter.savings == model.savings
-  expect meter.overdraft() == model.loans.sum(loan => loan.credits)
-  expect meter.charged == model.charged
-  expect meter.unserved == model.unserved and meter.slowed_seconds == model.slowed_seconds
-}
-
 type Hours = Int where 0 <= it <= 20
 type Extra = Int where 1 <= it <= 3_600
 type Level = Int where 0 <= it <= 120
+type Skew = Int where 0 <= it <= 30
 
-// A steady load, which is reported in two parts, and may begin with a change of plan.
-data Phase { hours: Hours, extra: Extra, cpu: Level, disk: Level, cut: Extra, plan: Plan? }
-type Phases = List<Phase> where it.size <= 10
+// Where the server's clock is when a customer asks for something, just before a phase is reported.
+type Asked = behind_the_reports(Skew) | ahead(Hours, Extra) | in_last_second | just_before_midnight
 
-fn Phase.seconds(self) -> Int { @hours * 3_600 + @extra }
+// A steady load, which is reported in two parts, and may follow a change of plan.
+pub data Phase {
+  hours: Hours,
+  extra: Extra,
+  stops_at_midnight: Bool,
+  cpu: Level,
+  disk: Level,
+  cut: Extra,
+  plan: Plan?,
+  asked: Asked,
+}
 
-// From idle to above every peak, and mostly near the small sizes' baselines.
-fn Phase.load(self) -> Load { Load { cpu: @cpu * @cpu, disk: @disk * @disk } }
+pub type Phases = List<Phase> where it.size <= 10
+
+// The phase that the database is closed before, counting back from the last.
+pub type Closing = Int where 0 <= it <= 2
+
+fn Phase.interval(self, start: Time) -> Interval {
+  end = start + @hours * 3_600 + @extra
+
+  // From idle to above every peak, and mostly near the small sizes' baselines.
+  load = Load { cpu: @cpu * @cpu, disk: @disk * @disk }
+  Interval {
+    start,
+    end: if @stops_at_midnight { min(end, (start / day + 1) * day) } else { end },
+    load,
+  }
+}
+
+fn Asked.time(self, next: Interval) -> Time {
+  match self {
+    :behind_the_reports(skew) => next.start - skew
+    :ahead(hours, extra) => next.start + hours * 3_600 + extra
+    :in_last_second => next.end - 1
+    :just_before_midnight => (next.start / day + 1) * day - 1
+  }
+}
 
 // Sends the first part, then all of it, and then the first part again.
-fn Phase.send(self, edit ledger: Ledger, edit past: History) {
-  whole = Interval { start: ledger.until, end: ledger.until + @seconds(), load: @load() }
-  part = Interval { ..whole, end: min(whole.start + @cut, whole.end) }
+fn send(edit ledger: Ledger, edit past: History, whole: Interval, cut: Int) {
+  part = Interval { ..whole, end: min(whole.start + cut, whole.end) }
   for interval in [part, whole, part] { apply(edit ledger, edit past, "db", interval) }
 }
 
 const first_second = 80_000
 
-test "balances and charges agree with a second-by-second model" (first: Plan, phases: Phases) {
+// A real database and its model, which are sent the same load and the same choices.
+pub data Twins {
+  ledger: Ledger,
+  past: History = History.new(),
+  model: Model,
+  clock: Time = 0,
+  sent_until: Time = first_second,
+}
+
+pub fn Twins.new(plan: Plan) -> Twins {
+  Twins { ledger: Ledger(plan, first_second), model: Model { plan, until: first_second } }
+}
+
+// Makes the phase's choices in both, and sends its load to the real one. Returns what was sent.
+pub fn Twins.ask_and_send(edit self, phase: Phase, closes: Bool) -> Interval {
+  interval = phase.interval(@sent_until)
+  @clock = max(@clock, phase.asked.time(interval))
+  if phase.plan is some(plan) and @model.closes_at is none {
+    @ledger.change_plan(plan, @clock)
+    @model.choose(plan, @clock)
+  }
+
+  if closes {
+    @ledger.close(@clock)
+    @model.close(@clock)
+  }
+
+  send(edit @ledger, edit @past, interval, phase.cut)
+  @sent_until = interval.end
+  interval
+}
+
+fn expect_same(real: Balances, model: Model) {
+  expect real.plan == model.plan and real.charged_cents == model.charged_cents()
+  expect_same_meter(real.cpu, model.cpu)
+  expect_same_meter(real.disk, model.disk)
+}
+
+fn expect_same_meter(meter: Meter, model: ModelMeter) {
+  expect meter.starter == model.starter and meter.savings == model.savings
+  expect meter.overdraft() == model.owed() and meter.charged == model.charged
+  expect meter.unserved == model.unserved and meter.slowed_seconds == model.slowed_seconds
+}
+
+fn expect_agreement(first: Plan, phases: [Phase], closing: Closing?) {
+  var twins = Twins(first)
+  for i, phase in phases {
+    interval = twins.ask_and_send(phase, closes: closing == phases.size - 1 - i)
+    twins.model.run(interval.load, interval.end)
+    expect twins.ledger.until == twins.model.until
+    expect_same(twins.ledger.balances, twins.model)
+
+    // A customer is shown their balances as if the changes that are waiting had been made.
+    var shown = copy twins.model
+    for choice in twins.model.waiting { shown.resize(choice.plan) }
+    expect_same(twins.ledger.current(), shown)
+  }
+
+  expect twins.past.charges.all().to_list().map(((key, charge)) => (key.1, charge))
+    == twins.model.charges
+}
+
+test "balances and charges agree with a second-by-second model" (
+  first: Plan,
+  phases: Phases,
+  closing: Closing?,
+) {
   set_time_limit(120s)
-  var ledger = Ledger(first, first_second), past = History.new(), plan = first
-  var cpu = Model { starter: 1_800_000 }, disk = Model { starter: 1_000_000 }
-  for phase in phases {
-    start = ledger.until
-    if phase.plan is some(chosen) { ledger.change_plan(chosen, now: start) }
-    phase.send(edit ledger, edit past)
+  expect_agreement(first, phases, closing)
+}
 
-    (load, end) = (phase.load(), start + phase.seconds())
-    for now in start..end {
-      Plan { size, overdraft } = plan
-      cpu.tick(
-        now,
-        load.cpu,
-        size.cpu_baseline,
-        size.cpu_peak,
-        size.cpu_baseline * 86_400,
-        overdraft,
-      )
-      disk.tick(
-        now,
-        load.disk,
-        size.disk_baseline,
-        size.disk_peak,
-        size.disk_baseline * 21_600,
-        overdraft,
-      )
-      if now == start {
-        plan = phase.plan else plan
-        cpu.savings = min(cpu.savings, plan.size.cpu_baseline * 86_400)
-        disk.savings = min(disk.savings, plan.size.disk_baseline * 21_600)
-      }
-    }
-
-    expect_same(ledger.balances.cpu, cpu)
-    expect_same(ledger.balances.disk, disk)
+test "the model agrees when changes wait for late reports, and the closing finds a debt" {
+  busy = Phase {
+    hours: 9,
+    extra: 7,
+    stops_at_midnight: false,
+    cpu: 29,
+    disk: 31,
+    cut: 1_000,
+    plan: none,
+    asked: :behind_the_reports(0),
   }
 
-  charges = past.charges.all().values()
-  expect charges.sum(charge => charge.cpu_credits) == cpu.charged
-  expect charges.sum(charge => charge.disk_credits) == disk.charged
-  for charge in charges {
-    expect charge.cents == charge.cpu_credits / 240_000 + charge.disk_credits / 200_000
-  }
+  (nano, micro) = (Plan { size: :nano, overdraft: true }, Plan { size: :micro, overdraft: true })
+  last_asked =
+    each(Asked.behind_the_reports(30), :ahead(1, 1), :in_last_second, :just_before_midnight)
+  phases = [
+    Phase { ..busy, hours: 1, plan: micro, asked: :ahead(5, 1) },
+    Phase { ..busy, hours: 1, plan: Plan { ..nano, overdraft: false }, asked: :ahead(6, 1) },
+    Phase { ..busy, plan: nano, asked: :ahead(7, 1) },
+    busy,
+    Phase { ..busy, plan: each(none, some(micro)), asked: last_asked },
+    busy,
+  ]
+
+  expect_agreement(nano, phases, closing: 1)
 }
 
 fn run_on(plan: Plan, phases: [Phase]) -> (Ledger, History) {
   var ledger = Ledger(plan, first_second), past = History.new()
-  for phase in phases { phase.send(edit ledger, edit past) }
+  for phase in phases {
+    send(edit ledger, edit past, phase.interval(ledger.until), phase.cut)
+  }
+
   (ledger, past)
 }
 
