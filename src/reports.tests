@@ -7,13 +7,17 @@ import ./replay { Question }
 import ./sizes { DatabaseSize, Plan }
 import ./state { Database }
 
-type Hours = Int where 0 <= it <= 20
-type Extra = Int where 1 <= it <= 3_600
-type Level = Int where 0 <= it <= 120
-type Skew = Int where 0 <= it <= 30
+pub type Hours = Int where 0 <= it <= 20
+pub type Extra = Int where 1 <= it <= 3_600
+pub type Level = Int where 0 <= it <= 120
+pub type Skew = Int where 0 <= it <= 30
 
 // Where the server's clock is when a customer asks for something, just before a phase is reported.
-type Asked = behind_the_reports(Skew) | ahead(Hours, Extra) | in_last_second | just_before_midnight
+pub type Asked =
+  | behind_the_reports(Skew)
+  | ahead(Hours, Extra)
+  | in_last_second
+  | just_before_midnight
 
 // A steady load, which is reported in two parts, and may follow a change of plan.
 pub data Phase {

@@ -1,0 +1,150 @@
+// Compares each replay with the second-by-second model, started from its own balances at that time.
+import ./history { Interval }
+import ./model { Model, ModelMeter }
+import ./reports { Closing, Phase, Phases, Twins }
+import ./trial { MeterOutcome }
+
+// A database that has been run, with what the model saw of it.
+data Past {
+  twins: Twins,
+  loads: List<Interval> = [],
+  openings: List<Model> = [],  // The model at the first report, and at each midnight.
+}
+
+fn run(first: Plan, phases: [Phase], closing: Closing?) -> Past {
+  var past = Past { twins: Twins(first) }
+  past.openings.push(past.twins.model)
+  for i, phase in phases {
+    interval = past.twins.ask_and_send(phase, closes: closing == phases.size - 1 - i)
+    past.loads.push(interval)
+    for midnight in (interval.start / day + 1) * day..=interval.end by day {
+      past.twins.model.run(interval.load, midnight)
+      if past.twins.model.until == midnight { past.openings.push(past.twins.model) }
+    }
+
+    past.twins.model.run(interval.load, interval.end)
+  }
+
+  past
+}
+
+fn Past.outcome_on(self, opening: Model, plan: Plan, allowed_slow_seconds: Int) -> Outcome {
+  var tried = Model { ..opening, waiting: [], closes_at: none, charges: [] }
+  tried.resize(plan)
+
+  Plan { size, overdraft } = plan
+  var cpu_excess = 0, disk_excess = 0
+  for interval in @loads {
+    start = tried.until
+    tried.run(interval.load, min(interval.end, @twins.model.until))
+    cpu_excess += (min(interval.load.cpu, size.cpu_peak) - size.cpu_baseline)
+      * (tried.until - start)
+    disk_excess += (min(interval.load.disk, size.disk_peak) - size.disk_baseline)
+      * (tried.until - start)
+  }
+
+  cpu = change_in(opening.cpu, tried.cpu, cpu_excess)
+  disk = change_in(opening.disk, tried.disk, disk_excess)
+  size_cents = size.cents_per_hour * (tried.until - opening.until) / 3_600
+  borrowing_cents = if overdraft { model.price(cpu.shortfall, disk.shortfall) } else { 0 }
+  Outcome {
+    size,
+    keeps_up: [cpu, disk].all(meter => {
+      meter.slowed_seconds <= allowed_slow_seconds and (overdraft or meter.shortfall == 0)
+    }),
+    size_cents,
+    charged_cents: tried.charged_cents(),
+    long_run_cents: size_cents + max(tried.charged_cents(), borrowing_cents),
+    cpu,
+    disk,
+  }
+}
+
+fn change_in(before: ModelMeter, after: ModelMeter, excess: Int) -> MeterOutcome {
+  MeterOutcome {
+    slowed_seconds: after.slowed_seconds - before.slowed_seconds,
+    unserved: after.unserved - before.unserved,
+    charged: after.charged - before.charged,
+    credits_left: after.starter + after.savings,
+    overdraft_left: after.owed(),
+    shortfall: max(excess, 0),
+  }
+}
+
+fn Past.expect_right_answer(self, question: Question) {
+  real = @twins.model
+  answer =
+    compare_sizes("db", Database { name: "shop", ledger: @twins.ledger }, @twins.past, question)
+  chosen = real.waiting.last()?.plan else real.plan
+  overdraft = question.overdraft else chosen.overdraft
+  expect answer.current == chosen.size and answer.overdraft == overdraft
+
+  opening =
+    @openings.last_where(model => model.until <= real.until - question.days * day) else @openings[0]
+  expect calendar.timestamp(opening.until) == answer.from
+    and calendar.timestamp(real.until) == answer.until
+
+  outcomes = DatabaseSize.all.map(
+    size => @outcome_on(opening, Plan { size, overdraft }, question.allowed_slow_seconds)
+  )
+  expect answer.sizes == outcomes
+
+  var best: Outcome? = none
+  for outcome in outcomes {
+    if outcome.keeps_up and outcome.long_run_cents < (best?.long_run_cents else Int.max_value()) {
+      best = outcome
+    }
+  }
+
+  if real.until - opening.until < day {
+    expect answer.recommended is none and answer.reason == :too_little_history
+  } else if best is some(outcome) {
+    expect answer.recommended == outcome.size and answer.reason == :cheapest_that_keeps_up
+  } else {
+    expect answer.recommended == :xlarge and answer.reason == :none_keeps_up
+  }
+}
+
+type FewDays = Int where 1 <= it <= 4
+
+test "any question gets the model's answer, whatever the customer has changed" (
+  first: Plan,
+  phase: Phase,
+  later: Phases,
+  closing: Closing?,
+  days: FewDays,
+  overdraft: Bool?,
+  allowed_slow_seconds: SlowSeconds,
+) {
+  set_time_limit(120s)
+  run(first, [phase] + later, closing)
+    .expect_right_answer(Question { days, overdraft, allowed_slow_seconds })
+}
+
+test "a replay that starts in debt, between changes of plan, gets the model's answer" {
+  set_time_limit(120s)
+  busy = Phase {
+    hours: 20,
+    extra: 7,
+    stops_at_midnight: each(false, true),
+    cpu: 19,
+    disk: 27,
+    cut: 1_000,
+    plan: none,
+    asked: :just_before_midnight,
+  }
+
+  nano = Plan { size: :nano, overdraft: true }
+  phases = [
+    busy,
+    Phase { ..busy, plan: Plan { ..nano, size: :micro } },
+    Phase { ..busy, cpu: 3, plan: Plan { size: :large, overdraft: false } },
+    Phase { ..busy, disk: 3, plan: nano },
+    Phase { ..busy, hours: 2, plan: Plan { size: :small, overdraft: false } },
+  ]
+
+  past = run(nano, phases, closing: none)
+  for days in 1..=3 {
+    for overdraft in [none, some(true)] { past.expect_right_answer(Question { days, overdraft }) }
+  }
+}
