@@ -3,6 +3,7 @@ import json { Json }
 import ./balances { Balances }
 import ./calendar
 import ./history { Interval }
+import ./ledger { Ledger }
 import ./meter { Meter }
 import ./sizes { DatabaseSize, Plan }
 
@@ -13,9 +14,12 @@ pub type Trial {
   cpu_wanted: Int = 0,  // These two leave out load above the peak.
   disk_wanted: Int = 0,
 }
+  claim @balances.fits_size() and @balances.plan == @opening.plan
 
 // Starts as if a database with these balances had been moved to `plan`.
 pub fn Trial.new(actual: Balances, plan: Plan) -> Trial {
+  claim result.balances.plan == plan
+
   opening = actual.on_plan(plan)
   Trial { opening, balances: opening }
 }
@@ -28,6 +32,19 @@ pub fn Trial.run(edit self, interval: Interval) {
   @seconds += seconds
   @cpu_wanted += min(interval.load.cpu, @balances.cpu.terms.peak) * seconds
   @disk_wanted += min(interval.load.disk, @balances.disk.terms.peak) * seconds
+}
+
+// Within a day, a trial moves its balances just as a report moves those of a real database, if no
+// change of plan or closing is waiting.
+pub fn matches_a_real_run(edit trial: Trial, real: Ledger, interval: Interval) -> ProofOnly<Bool> {
+  require real.balances == trial.balances, real.waiting_changes() == 0, real.closes_at is none
+  require interval.start == real.until, (interval.end - 1) / 86_400 == interval.start / 86_400
+
+  claim result
+
+  trial.run(interval)
+  next = real.after_step(interval.load, interval.end)
+  proof_only(next.until == interval.end and trial.balances == next.balances)
 }
 
 pub data MeterOutcome {
@@ -69,6 +86,24 @@ pub fn Trial.outcome(self, allowed_slow_seconds: Int) -> Outcome {
     max(result.cpu.slowed_seconds, result.disk.slowed_seconds) <= allowed_slow_seconds
   }
 
+  // With no overdraft, a size is ruled out if either baseline can't cover the load. Only that or
+  // slowness rules one out.
+  spec tried = @balances.plan.size
+  spec may_borrow = @balances.plan.overdraft
+  spec cpu_short = max(@cpu_wanted - tried.cpu_baseline * @seconds, 0)
+  spec disk_short = max(@disk_wanted - tried.disk_baseline * @seconds, 0)
+  claim result.size == tried
+  claim if max(result.cpu.slowed_seconds, result.disk.slowed_seconds) <= allowed_slow_seconds {
+    result.keeps_up == (may_borrow or cpu_short + disk_short == 0)
+  }
+
+  // A size never looks cheaper than its charges, or than what it would have to borrow.
+  spec extra = result.long_run_cents - result.size_cents
+  claim extra >= result.charged_cents
+  claim if may_borrow {
+    extra >= cpu_short / sizes.cpu_credits_per_cent + disk_short / sizes.disk_credits_per_cent
+  }
+
   Plan { size, overdraft } = @balances.plan
   cpu = meter_outcome(@opening.cpu, @balances.cpu, @cpu_wanted, @seconds)
   disk = meter_outcome(@opening.disk, @balances.disk, @disk_wanted, @seconds)
@@ -95,6 +130,12 @@ pub fn cheapest_that_keeps_up(outcomes: [Outcome]) -> Outcome? {
     chosen.keeps_up and outcomes.has(chosen) and every other in outcomes {
       if other.keeps_up { chosen.long_run_cents <= other.long_run_cents }
     }
+  }
+
+  // Of those that cost the same, it's the first.
+  claim if result is some(chosen) {
+    outcomes.first_where(other => other.keeps_up and other.long_run_cents == chosen.long_run_cents)
+      == chosen
   }
 
   outcomes.filter(outcome => outcome.keeps_up).min_by(outcome => outcome.long_run_cents)

@@ -1,12 +1,20 @@
 import ./balances { Load }
 import ./calendar { day }
 
-// Tries each size on some days that each begin with `busy` seconds at `cpu`, and are then idle.
-fn outcomes(overdraft: Bool, days: Int, busy: Int, cpu: Int, allowed: Int = 0) -> List<Outcome> {
+// Tries each size on some days that each begin with `busy` seconds at `cpu` and `disk`, and are
+// then idle.
+fn outcomes(
+  overdraft: Bool,
+  days: Int,
+  busy: Int,
+  cpu: Int = 0,
+  disk: Int = 0,
+  allowed: Int = 0,
+) -> List<Outcome> {
   DatabaseSize.all.map(size => {
     var trial = Trial(Balances(Plan { size: :small, overdraft }), Plan { size, overdraft })
     for start in 0..days * day by day {
-      trial.run(Interval { start, end: start + busy, load: Load { cpu, disk: 0 } })
+      trial.run(Interval { start, end: start + busy, load: Load { cpu, disk } })
       if busy < day {
         trial.run(Interval {
           start: start + busy,
@@ -48,4 +56,38 @@ test "a spike above a size's peak rules it out, unless some slow seconds are all
   expect choice(outcomes(overdraft: true, days: 2, busy: 5, cpu: 3_000, allowed: 9)) == :medium
   expect choice(outcomes(overdraft: true, days: 2, busy: 5, cpu: 3_000, allowed: 10)) == :nano
   expect choice(outcomes(overdraft: true, days: 2, busy: 5, cpu: 9_000)) is none
+}
+
+test "a disk that only keeps up on its starter credits rules a size out" {
+  tried = outcomes(overdraft: false, days: 2, busy: day, disk: 105)
+  expect tried[0].disk.slowed_seconds == 0 and tried[0].disk.shortfall == 5 * 2 * day
+  expect tried[0].cpu.shortfall == 0 and choice(tried) == :micro
+  expect choice(outcomes(overdraft: false, days: 2, busy: day, disk: 100)) == :nano
+}
+
+test "a disk's shortfall is priced at the disk's rate, and adds to the processor's" {
+  tried = outcomes(overdraft: true, days: 1, busy: day, disk: 200)
+  expect tried[0].charged_cents == 0 and tried[0].long_run_cents == 24 + 43
+  expect choice(tried) == :micro
+
+  both = outcomes(overdraft: true, days: 1, busy: day, cpu: 200, disk: 200)
+  expect both[0].long_run_cents == 24 + 36 + 43
+}
+
+test "a disk's overdraft is chosen while it costs no more than the next size" {
+  tied = outcomes(overdraft: true, days: 1, busy: day, disk: 157)
+  expect tied[0].long_run_cents == 48 and tied[1].long_run_cents == 48 and choice(tied) == :nano
+  expect choice(outcomes(overdraft: true, days: 1, busy: day, disk: 158)) == :micro
+}
+
+test "a disk that's throttled in a daily burst rules a size out, though its baseline covers the average" {
+  tried = outcomes(overdraft: false, days: 2, busy: 4_000, disk: 1_000)
+  expect tried[0].disk.shortfall == 0 and tried[0].disk.slowed_seconds == 2_889 + 1_600
+  expect not tried[0].keeps_up and choice(tried) == :medium
+}
+
+test "a disk's spike above the peak rules a size out, and adds no shortfall" {
+  tried = outcomes(overdraft: true, days: 1, busy: 5, disk: 10_000_000, allowed: 5)
+  expect tried[0].disk.shortfall == 0 and choice(tried) == :nano
+  expect choice(outcomes(overdraft: true, days: 1, busy: 5, disk: 3_001, allowed: 4)) == :medium
 }
