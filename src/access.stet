@@ -2,6 +2,7 @@
 import error
 import server/http { SignedIn, Staff }
 import server/private_rows { Private, Reader }
+import server/saved_state { Tx }
 import ./state { Database, State }
 
 // A signed-in customer, who sees only their own databases.
@@ -12,6 +13,22 @@ pub fn customer(caller: SignedIn<Text>) -> Customer {
 
   if caller.role >= state.host_role { fail error.forbidden(code: "not_a_customer") }
   Customer { reader: private_rows.read_as(caller.id) }
+}
+
+// The customer that a change is made for. The proofs of the store's rules go by `tx`, and not by
+// the route's caller.
+pub fn customer_in(tx: Tx) -> Customer {
+  claim if succeeds {
+    result.reader.owner == tx.user_id and tx.role < state.host_role
+  }
+
+  if tx.role >= state.host_role { fail error.forbidden(code: "not_a_customer") }
+  Customer { reader: private_rows.read_as(tx.user_id) }
+}
+
+// A host's route has checked this already, but a proof of the store's rules doesn't know that.
+pub fn require_host(tx: Tx) {
+  if tx.role < state.host_role { fail error.forbidden() }
 }
 
 pub fn Customer.id(self) -> Str { @reader.owner }

@@ -82,6 +82,15 @@ fn Balances.billed(self, cpu: Meter, disk: Meter) -> Balances {
 pub data Charge { cpu_credits: Credits, disk_credits: Credits, cents: Cents }
 
 pub fn Balances.charge_since(self, earlier: Balances) -> Charge? {
+  spec cpu = @cpu.charged - earlier.cpu.charged
+  spec disk = @disk.charged - earlier.disk.charged
+  claim (result is none) == (cpu == 0 and disk == 0)
+  claim if result is some(listed) {
+    listed.cpu_credits == cpu
+      and listed.disk_credits == disk
+      and listed.cents == @charged_cents - earlier.charged_cents
+  }
+
   charge = Charge {
     cpu_credits: @cpu.charged - earlier.cpu.charged,
     disk_credits: @disk.charged - earlier.disk.charged,

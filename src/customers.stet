@@ -32,7 +32,7 @@ data NewDatabase is Json { name: Name, size: DatabaseSize, overdraft: Bool = fal
 
 fn create(caller: SignedIn<Text>, request: Request, new: NewDatabase) -> Response {
   storage.write(request, caller, (state, tx) => {
-    customer = access.customer(caller)
+    customer = access.customer_in(tx)
     id = tx.new_id()
     plan = Plan { size: new.size, overdraft: new.overdraft }
     earliest = calendar.second_of(tx.now) - max_backfill
@@ -73,7 +73,7 @@ fn change(
   patch: http.Patch<Choices>,
 ) -> Response {
   storage.write(request, caller, (state, tx) => {
-    customer = access.customer(caller)
+    customer = access.customer_in(tx)
     var database = customer.open(state, id)
     if database.ledger.closes_at is not none { fail error.conflict("it's closed", code: "closed") }
 
@@ -94,7 +94,7 @@ fn change(
 // The database stays listed, with its history and its charges.
 fn close(caller: SignedIn<Text>, request: Request, id: Str) -> Response {
   storage.write(request, caller, (state, tx) => {
-    customer = access.customer(caller)
+    customer = access.customer_in(tx)
     var database = customer.open(state, id)
     database.ledger.close(calendar.second_of(tx.now))
     state.databases.put(id, Private(customer.id(), database))

@@ -24,6 +24,9 @@ pub type History {
 
 pub History is store.Tables
 
+// Sums of charges use this by name, so that a proof knows that they add up the same thing.
+pub fn cents_of(charge: Charge) -> Int { charge.cents }
+
 pub fn History.new() -> History { History {} }
 
 // Records one step of a ledger, which `load` took from `before` to `after`.
@@ -39,6 +42,13 @@ pub fn History.add_step(edit self, id: Str, load: Load, before: Ledger, after: L
             (old self).charges.row((database, at))
           }
   }
+
+  claim every key: (Text, Int) {
+    if (old self).charges.row(key) is some(charge) { @charges.row(key) == charge }
+  }
+
+  claim @charges.sum_change(old @charges, cents_of)
+    == (after.balances.charge_since(before.balances)?.cents else 0)
 
   if before.since == before.until or calendar.is_midnight(before.until) {
     @openings.insert((id, before.until), before.balances)

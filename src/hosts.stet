@@ -147,12 +147,11 @@ fn charges(_: Staff<Text>, request: Request, id: Str, wanted: PageWanted) -> Cha
 
 fn take_report(host: Staff<Text>, request: Request, id: Str, report: Report) -> Response {
   storage.write(request, host, (state, tx) => {
+    access.require_host(tx)
     stored = error.found(state.databases.get(id))
     var database = access.read_as_host(host, stored)
-    for interval in report.checked(calendar.second_of(tx.now)) {
-      reports.apply(edit database.ledger, edit state.history, id, interval)
-    }
-
+    intervals = report.checked(calendar.second_of(tx.now))
+    reports.apply_all(edit database.ledger, edit state.history, id, intervals)
     state.databases.put(id, Private(stored.owner, database))
     http.json_of(200, host_view(id, stored.owner, database))
   })

@@ -36,6 +36,15 @@ spec fn last_plan(first: Plan, changes: [PlanChange], at: Int) -> Plan {
 // The plan that the customer has chosen last.
 pub spec fn Ledger.chosen_plan(self) -> Plan { @changes.last()?.plan else @balances.plan }
 
+// Whether reports could have led from `earlier` to this. They never go back, change what the
+// customer has chosen, or give terms other than those of the size.
+pub spec fn Ledger.continues(self, earlier: Ledger) -> Bool {
+  @until >= earlier.until
+    and @closes_at == earlier.closes_at
+    and @chosen_plan() == earlier.chosen_plan()
+    and @balances.may_follow(earlier.balances)
+}
+
 pub fn Ledger.new(plan: Plan, earliest: Time) -> Ledger {
   claim result.balances.fits_size() and every at: Int { result.plan_at(at) == plan }
 
@@ -46,7 +55,7 @@ pub fn Ledger.new(plan: Plan, earliest: Time) -> Ledger {
 pub fn Ledger.begin(edit self, start: Time) {
   require @since is none, @until <= start
 
-  claim @balances.plan == (old self).plan_at(@until) and @balances.may_follow(old @balances)
+  claim @balances.plan == (old self).plan_at(@until) and @continues(old self)
   claim every at: Int {
     if at >= @until { @plan_at(at) == (old self).plan_at(at) }
   }
@@ -55,6 +64,7 @@ pub fn Ledger.begin(edit self, start: Time) {
   @since = @until
   while @changes.first() is some(change) and change.at <= @until {
     invariant @balances.may_follow(old @balances)
+    invariant (@changes.last()?.plan else @balances.plan) == (old self).chosen_plan()
     invariant every at: Int {
       if at >= @until {
         last_plan(@balances.plan, @changes, at) == (old self).plan_at(at)
@@ -71,7 +81,11 @@ pub fn Ledger.reported_until(self) -> Time? {
 }
 
 // Whether the reports have reached the closing time.
-pub fn Ledger.is_closed(self) -> Bool { @closes_at == @until }
+pub fn Ledger.is_closed(self) -> Bool {
+  claim result == (@closes_at is some(at) and at <= @until)
+
+  @closes_at == @until
+}
 
 // The balances as of `until`, on the plan that the customer has chosen last.
 pub fn Ledger.current(self) -> Balances {
@@ -169,7 +183,7 @@ pub fn Ledger.after_step(self, load: Load, end: Time) -> Ledger {
 
   // Each second is metered on the plan that was chosen for it, and later choices go on waiting.
   claim every at in @until..result.until { @plan_at(at) == @balances.plan }
-  claim result.balances.plan == @plan_at(result.until) and result.balances.may_follow(@balances)
+  claim result.balances.plan == @plan_at(result.until) and result.continues(self)
   claim every at: Int {
     if at >= result.until { result.plan_at(at) == @plan_at(at) }
   }

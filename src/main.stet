@@ -20,6 +20,7 @@ import ./state { storage }
 // Only access.stet and the store's rules open a customer's rows.
 claim never uses private_rows.read_as except [
   access.customer,
+  access.customer_in,
   access.read_as_host,
   state.State.rules,
 ]

@@ -58,6 +58,34 @@ pub fn Report.checked(self, now: Time) -> List<Interval> {
   intervals
 }
 
+// Whether every charge that was listed still is, and those added come to what the ledger was
+// charged.
+pub spec fn lists_what_was_charged(
+  past: History,
+  earlier: History,
+  ledger: Ledger,
+  start: Ledger,
+) -> Bool {
+  past.charges.sum_change(earlier.charges, history.cents_of)
+      == ledger.balances.charged_cents - start.balances.charged_cents
+    and every key: (Text, Int) {
+      if earlier.charges.row(key) is some(charge) { past.charges.row(key) == charge }
+    }
+}
+
+pub fn apply_all(edit ledger: Ledger, edit past: History, id: Str, intervals: [Interval]) {
+  claim if succeeds {
+    ledger.continues(old ledger) and lists_what_was_charged(past, old past, ledger, old ledger)
+  }
+
+  for interval in intervals {
+    invariant ledger.continues(old ledger)
+      and lists_what_was_charged(past, old past, ledger, old ledger)
+
+    apply(edit ledger, edit past, id, interval)
+  }
+}
+
 // Applies the part of `interval` that's new. The rest has to repeat what was reported before, so a
 // host may safely send anything again, however it cuts it up.
 pub fn apply(edit ledger: Ledger, edit past: History, id: Str, interval: Interval) {
@@ -68,6 +96,10 @@ pub fn apply(edit ledger: Ledger, edit past: History, id: Str, interval: Interva
   }
 
   claim if succeeds { adds_charges(past, old past, id, start, interval) }
+
+  claim if succeeds {
+    ledger.continues(old ledger) and lists_what_was_charged(past, old past, ledger, old ledger)
+  }
 
   // All of an accepted interval has been counted, unless the database closed first.
   claim if succeeds {
@@ -112,12 +144,15 @@ pub fn apply(edit ledger: Ledger, edit past: History, id: Str, interval: Interva
 fn advance(edit ledger: Ledger, edit past: History, id: Str, interval: Interval) {
   claim ledger_after(old ledger, interval.load, interval.end) == some(ledger)
   claim adds_charges(past, old past, id, old ledger, interval)
+  claim ledger.continues(old ledger) and lists_what_was_charged(past, old past, ledger, old ledger)
   claim ledger.since == old ledger.since and (ledger.until >= interval.end or ledger.is_closed())
   claim if interval.end <= old ledger.until { ledger == old ledger and identical(past, old past) }
 
   Interval { load, end, .. } = interval
   while ledger.until < end and not ledger.is_closed() {
     invariant ledger.since == old ledger.since
+    invariant ledger.continues(old ledger)
+    invariant lists_what_was_charged(past, old past, ledger, old ledger)
     invariant if end <= old ledger.until { ledger == old ledger and identical(past, old past) }
     invariant ledger_after(ledger, load, end) == ledger_after(old ledger, load, end)
     invariant every at: Int {

@@ -63,12 +63,35 @@ proof fn runs_split(start: Ledger, part: Ledger, load: Load, cut: Time, end: Tim
       == charge_after(start, load, end, at, listed)
   }
 
-  if start.until < cut and not start.is_closed() {
-    ledger.splitting_changes_nothing(start, load, cut, end)
-    if step(start, load, end) is some(first) and first.next.until <= cut {
+  if start.until < cut and not start.is_closed() and step(start, load, end) is some(first) {
+    steps_split(start, load, cut, end)
+    if first.next.until <= cut {
       runs_split(first.next, part, load, cut, end)
+    } else {
+      // The cut is inside the first step, so the first part is that one short step.
+      prove step(start, load, cut)?.next == part
+      prove every at: Int, listed: Charge? { charge_after(start, load, cut, at, listed) == listed }
+      prove step(part, load, end) == first
     }
   }
+}
+
+// A cut either leaves the first step as it is, or makes two of it, and only the second charges.
+proof fn steps_split(start: Ledger, load: Load, cut: Time, end: Time) {
+  require start.until < cut < end, not start.is_closed()
+
+  claim if step(start, load, end) is some(whole) and step(start, load, cut) is some(first) {
+    if whole.next.until <= cut {
+      first == whole
+    } else {
+      first.next.until == cut
+        and not first.next.is_closed()
+        and first.charge is none
+        and if step(first.next, load, end) is some(second) { second == whole }
+    }
+  }
+
+  ledger.splitting_changes_nothing(start, load, cut, end)
 }
 
 // A steady interval leaves the same ledger and the same listed charges whether it's sent whole or

@@ -44,13 +44,16 @@ pub State is saved_state.Stored {
       was is none or now?.owner == was?.owner
     })
 
-    tx.guard_rule("a database is never removed, and never changes hands", keeps_owner)
+    kept_owner = tx.keeps_rule("a database is never removed, and never changes hands", keeps_owner)
+    proved require kept_owner
 
     only_own = databases.all_changes(before.databases, (_, was, now) => {
       if is_host { was is not none } else { now?.owner == tx.user_id }
     })
 
-    tx.guard_rule("a customer changes only their own databases, and a host adds none", only_own)
+    kept_only_own =
+      tx.keeps_rule("a customer changes only their own databases, and a host adds none", only_own)
+    proved require kept_only_own
 
     only_reports = databases.all_changes(before.databases, (_, was, now) => {
       (some(old_row), some(new_row)) = (was, now) else return true
@@ -61,21 +64,22 @@ pub State is saved_state.Stored {
         and earlier.ledger.balances == later.ledger.balances
     })
 
-    tx.guard_rule("only a host moves a ledger, and only forward", only_reports)
+    kept_only_reports = tx.keeps_rule("only a host moves a ledger, and only forward", only_reports)
+    proved require kept_only_reports
 
-    tx.guard_rule(
-      "a charge is never changed",
-      past.charges.all_old_rows(before.history.charges, _ => false),
-    )
+    charges_stay = past.charges.all_old_rows(before.history.charges, _ => false)
+    kept_charges = tx.keeps_rule("a charge is never changed", charges_stay)
+    proved require kept_charges
 
-    listed = past.charges.total_change(before.history.charges, charge => charge.cents)
+    listed = past.charges.total_change(before.history.charges, history.cents_of)
     totaled = databases.total_change(before.databases, stored => {
       database =
         stored.read(private_rows.read_as(stored.owner)) else panic("an owner can read their row")
       database.ledger.balances.charged_cents
     })
 
-    tx.guard_rule("the charges add up to the totals", listed == totaled)
+    kept_totals = tx.keeps_rule("the charges add up to the totals", listed == totaled)
+    proved require kept_totals
 
     count = databases.count_by(it => it.customer, tx.user_id)
     tx.guard_rule(
