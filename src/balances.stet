@@ -19,7 +19,7 @@ pub Balances is store.Row
 
 // Whether the meters have the baselines, peaks and caps of the plan's size. This can't be a claim
 // on the type, since saved balances keep their terms when the list of sizes is edited.
-pub spec fn Balances.fits_size(self) -> Bool {
+pub fn Balances.fits_size(self) -> Bool {
   (size, cpu, disk) = (@plan.size, @cpu.terms, @disk.terms)
   cpu.baseline == size.cpu_baseline
     and cpu.peak == size.cpu_peak
@@ -29,12 +29,12 @@ pub spec fn Balances.fits_size(self) -> Bool {
     and disk.cap == size.disk_baseline * 21_600
 }
 
-pub spec fn Balances.has_terms_of(self, other: Balances) -> Bool {
+fn Balances.has_terms_of(self, other: Balances) -> Bool {
   @plan == other.plan and @cpu.terms == other.cpu.terms and @disk.terms == other.disk.terms
 }
 
 // Terms either stay as they were, or become those of the size.
-pub spec fn Balances.may_follow(self, earlier: Balances) -> Bool {
+pub fn Balances.may_follow(self, earlier: Balances) -> Bool {
   @has_terms_of(earlier) or @fits_size()
 }
 

@@ -31,6 +31,10 @@ pub const host_role = 1
 
 const max_databases = 10_000
 
+fn opened(stored: Private<Database>) -> read Database {
+  stored.read(private_rows.read_as(stored.owner)) else panic("an owner can read their row")
+}
+
 pub State is saved_state.Stored {
   keeps_members = true
 
@@ -57,8 +61,7 @@ pub State is saved_state.Stored {
 
     only_reports = databases.all_changes(before.databases, (_, was, now) => {
       (some(old_row), some(new_row)) = (was, now) else return true
-      reader = private_rows.read_as(old_row.owner)
-      (some(earlier), some(later)) = (old_row.read(reader), new_row.read(reader)) else return true
+      (earlier, later) = (opened(old_row), opened(new_row))
       if is_host { return earlier.ledger.until <= later.ledger.until }
       earlier.ledger.until == later.ledger.until
         and earlier.ledger.balances == later.ledger.balances
@@ -67,12 +70,33 @@ pub State is saved_state.Stored {
     kept_only_reports = tx.keeps_rule("only a host moves a ledger, and only forward", only_reports)
     proved require kept_only_reports
 
+    keeps_choices = databases.all_changes(before.databases, (_, was, now) => {
+      (some(old_row), some(new_row)) = (was, now) else return true
+      (earlier, later) = (opened(old_row), opened(new_row))
+      if not is_host and earlier.ledger.closes_at is none { return true }
+      earlier.ledger.closes_at == later.ledger.closes_at
+        and earlier.ledger.current().plan == later.ledger.current().plan
+    })
+
+    kept_choices =
+      tx.keeps_rule("only a customer chooses a plan or closes, and closing is final", keeps_choices)
+    proved require kept_choices
+
+    fair_terms = databases.all_changes(before.databases, (_, was, now) => {
+      balances = opened(now else return true).ledger.balances
+      balances.may_follow(opened(was else return balances.fits_size()).ledger.balances)
+    })
+
+    kept_terms = tx.keeps_rule("a database is given only the terms of its size", fair_terms)
+    proved require kept_terms
+
     charges_stay = past.charges.all_old_rows(before.history.charges, _ => false)
     kept_charges = tx.keeps_rule("a charge is never changed", charges_stay)
     proved require kept_charges
 
     listed = past.charges.total_change(before.history.charges, history.cents_of)
     totaled = databases.total_change(before.databases, stored => {
+      // The proof of this total can't see through `opened`.
       database =
         stored.read(private_rows.read_as(stored.owner)) else panic("an owner can read their row")
       database.ledger.balances.charged_cents

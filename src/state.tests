@@ -6,9 +6,9 @@ import ./calendar
 import ./sizes { Plan }
 
 // Whether the rules let `user_id` make this edit, when Ann has one database, whose id is "0".
-fn is_allowed(user_id: Str, make_edit: fn(edit State)) -> Bool {
+fn is_allowed(user_id: Str, make_edit: fn(edit State), overdraft: Bool = false) -> Bool {
   var before = State {}
-  put_database(edit before, "ann", 0)
+  put_database(edit before, "ann", 0, overdraft: overdraft)
   role = if user_id == "host" { host_role } else { 0 }
   var after = copy before, tx = saved_state.fake_tx(user_id, Moment.epoch(), role)
   make_edit(edit after)
@@ -16,8 +16,14 @@ fn is_allowed(user_id: Str, make_edit: fn(edit State)) -> Bool {
   tx.broken_rule is none
 }
 
-fn put_database(edit state: State, owner: Str, id: Int, take name: Name = "shop") {
-  database = Database { name, ledger: Ledger(Plan { size: :nano, overdraft: false }, 100) }
+fn put_database(
+  edit state: State,
+  owner: Str,
+  id: Int,
+  take name: Name = "shop",
+  overdraft: Bool = false,
+) {
+  database = Database { name, ledger: Ledger(Plan { size: :nano, overdraft }, 100) }
   state.databases.put("{id}", Private(owner, database))
 }
 
@@ -46,6 +52,54 @@ test "only a host moves a ledger, and only forward" {
   expect not is_allowed("ann", state => put_ledger(edit state, :large, 100))
 }
 
+fn edit_ledger(edit state: State, change: fn(edit Ledger)) {
+  var database = copy opened(state.databases.get("0") else panic("Ann has a database"))
+  change(edit database.ledger)
+  state.databases.put("0", Private("ann", database))
+}
+
+const borrowing = Plan { size: :nano, overdraft: true }
+
+test "only a customer chooses a plan or closes" {
+  user_id = each("ann", "host")
+  expect is_allowed(user_id, state => edit_ledger(edit state, ledger => ledger.close(200)))
+    == (user_id == "ann")
+  expect is_allowed(
+    user_id,
+    state => edit_ledger(edit state, ledger => ledger.change_plan(borrowing, 200)),
+  ) == (user_id == "ann")
+}
+
+test "closing is final" {
+  var before = State {}, tx = saved_state.fake_tx("ann", Moment.epoch(), 0)
+  put_database(edit before, "ann", 0)
+  edit_ledger(edit before, ledger => ledger.close(200))
+  var after = copy before
+  if each(true, false) {
+    put_database(edit after, "ann", 0)
+  } else {
+    edit_ledger(edit after, ledger => ledger.change_plan(borrowing, 150))
+  }
+
+  saved_state.run_rules(before, after, edit tx)
+  expect tx.broken_rule?.text() == "only a customer chooses a plan or closes, and closing is final"
+}
+
+test "a database is given only the terms of its size, and may keep those that it has" {
+  var outdated = ledger.earlier_nano()
+  outdated.begin(100)
+  row = Private("ann", Database { name: "shop", ledger: outdated })
+  expect not is_allowed("ann", state => state.databases.put("1", row))
+  expect not is_allowed("host", state => state.databases.put("0", row))
+
+  var before = State {}, tx = saved_state.fake_tx("host", Moment.epoch(), host_role)
+  before.databases.put("0", row)
+  var after = copy before
+  edit_ledger(edit after, kept => kept = kept.after_step(balances.Load { cpu: 0, disk: 0 }, 200))
+  saved_state.run_rules(before, after, edit tx)
+  expect tx.broken_rule is none
+}
+
 // Runs Ann's database into a charge at the second midnight, and records that if `is_listed`.
 fn run_into_charge(edit state: State, is_listed: Bool) {
   load = balances.Load { cpu: 500, disk: 0 }
@@ -56,8 +110,12 @@ fn run_into_charge(edit state: State, is_listed: Bool) {
 }
 
 test "the charges add up to the totals" {
-  expect is_allowed("host", state => run_into_charge(edit state, is_listed: true))
-  expect not is_allowed("host", state => run_into_charge(edit state, is_listed: false))
+  expect is_allowed("host", state => run_into_charge(edit state, is_listed: true), overdraft: true)
+  expect not is_allowed(
+    "host",
+    state => run_into_charge(edit state, is_listed: false),
+    overdraft: true,
+  )
 }
 
 test "a charge is never changed" {
