@@ -41,7 +41,41 @@ pub fn Customer.read(self, stored: Private<Database>) -> Database? {
 
 // Someone else's database gets 404, as if it didn't exist.
 pub fn Customer.open(self, saved: State, id: Str) -> Database {
+  claim succeeds == (saved.databases.row(id)?.owner == @reader.owner)
+
   error.found(@read(error.found(saved.databases.get(id))))
+}
+
+type Opening = opened(Database) | refused(error.Error)
+
+fn Customer.try_to_open(self, saved: State, id: Str) -> Opening {
+  :opened(@open(saved, id) catch refusal { return :refused(refusal) })
+}
+
+// Adding, changing or removing someone else's database makes no difference to what a customer gets
+// from `open`, or to how they're refused. Nothing calls this: it's here to be proved.
+pub fn others_stay_hidden(
+  edit saved: State,
+  viewer: Customer,
+  asked_id: Str,
+  other_id: Str,
+  other: Private<Database>?,
+) -> ProofOnly<Bool> fails nothing {
+  claim result
+
+  if saved.databases.get(other_id)?.owner == viewer.id() or other?.owner == viewer.id() {
+    return proof_only(true)
+  }
+
+  before = viewer.try_to_open(saved, asked_id)
+  if other is some(row) {
+    saved.databases.put(other_id, row)
+  } else {
+    saved.databases.remove(other_id)
+  }
+
+  after = viewer.try_to_open(saved, asked_id)
+  proof_only(identical(before, after))
 }
 
 // Hosts are the provider's own machines, and a database may move between them, so any host may see

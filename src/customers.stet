@@ -103,6 +103,9 @@ fn close(caller: SignedIn<Text>, request: Request, id: Str) -> Response {
 }
 
 fn charges(caller: SignedIn<Text>, request: Request, id: Str, wanted: PageWanted) -> ChargePage {
+  // Charges aren't private rows, so only this check keeps them from other customers.
+  claim before views.charge_page(_, listed, _) { access.Customer.open(_, _, listed) returned _ }
+
   storage.read(request, state => {
     _ = access.customer(caller).open(state, id)
     views.charge_page(state.history, id, wanted)

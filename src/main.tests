@@ -453,3 +453,17 @@ test "nobody else can tell that Ann has a database" {
     )
   })
 }
+
+test "nobody else can tell what Ann's database has run, been charged or been changed to" {
+  two_worlds.run(with_server, worlds => {
+    (ann, bo) = (sign_up("ann"), set_up_customer("bo").people[0])
+    id = create(ann, "nano", overdraft: true)
+    _ = worlds.secretly(owner: ann, outsiders: [bo, anonymous()], () => {
+      expect report(id, 24 * day, 28 * day, 700, 900).status() == 200
+      expect ann.patch("/databases/{id}", `{"name":"secret","size":"large"}`).status() == 200
+      ann.delete("/databases/{id}")
+    })
+
+    worlds.also_get(["/databases?limit=1", "/databases/{id}/replay?days=1&overdraft=false"])
+  })
+}
