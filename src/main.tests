@@ -128,6 +128,7 @@ test "a report that's refused changes nothing" {
 
     expect report(id, 61, 120, 0, 0).text_at("error") == "gap"
     expect report(id, 30, 120, 1, 0).text_at("error") == "overlap"
+    expect report(id, 30, 120, 0, 1).text_at("error") == "overlap"
     expect report(id, 60, opening + hour, 0, 0).text_at("error") == "in_the_future"
     expect report(id, 60, 60, 0, 0).status() == 400 and report(id, 60, 59, 0, 0).status() == 400
     expect report(id, 60, 120, -1, 0).status() == 400
@@ -231,6 +232,56 @@ test "turning the overdraft off doesn't reach back to load that hasn't been repo
   })
 }
 
+test "a later edit doesn't undo a change of plan that's still waiting" {
+  with_server(() => {
+    ann = sign_up("ann")
+    id = create(ann, "nano", overdraft: true)
+    for edited in [`{"overdraft":false}`, `{"size":"micro"}`, `{"name":"renamed"}`] {
+      expect ann.patch("/databases/{id}", edited).status() == 200
+      wait(1m)
+    }
+
+    shown = ann.get("/databases/{id}")
+    expect shown.text_at("name") == "renamed" and shown.text_at("size") == "micro"
+    expect shown.json_at("overdraft") == "false"
+  })
+}
+
+test "reports may reach back 90 days and ahead 30 seconds, in batches of up to 1,000" {
+  with_server(() => {
+    id = create(sign_up("ann"), "nano", overdraft: false)
+    earliest = clock() - 90 * day
+    expect report(id, earliest - 1, 0, 0, 0).text_at("error") == "too_old"
+
+    seconds = List.filled_by(1_001, i => interval(earliest + i, earliest + i + 1, 0, 0))
+    expect report_all(id, seconds).status() == 400
+    expect report_all(id, seconds[..1_000]).status() == 200
+
+    expect report(id, earliest, clock() + 31, 0, 0).text_at("error") == "in_the_future"
+    expect report(id, earliest, clock() + 30, 0, 0).status() == 200
+  })
+}
+
+test "a customer is shown each figure of both meters, and each part of a charge" {
+  with_server(() => {
+    ann = sign_up("ann")
+    id = create(ann, "micro", overdraft: true)
+    _ = report_all(id, [
+      interval(0, 2 * day, 300, 400),
+      interval(2 * day, 2 * day + 10, 2_500, 3_020),
+    ])
+    shown = ann.get("/databases/{id}")
+    expect shown.json_at("cpu")
+      == `{"baseline":200,"peak":2000,"cap":17280000,"starter":0,"savings":0,"overdraft":8658000,`
+        + `"due_at_midnight":8640000,"charged":6840000,"slowed_seconds":10,"unserved":5000}`
+    expect shown.json_at("disk")
+      == `{"baseline":250,"peak":3000,"cap":5400000,"starter":0,"savings":0,"overdraft":12987500,`
+        + `"due_at_midnight":12960000,"charged":11960000,"slowed_seconds":10,"unserved":200}`
+    expect ann.get("/databases/{id}/charges").json_at("charges")
+      == `[{"at":"2027-02-03T00:00:00Z","cpu_credits":6840000,"disk_credits":11960000,"cents":87}]`
+  })
+}
+
 test "a closed database is charged what it owes once its last load is reported" {
   with_server(() => {
     ann = sign_up("ann")
@@ -238,6 +289,7 @@ test "a closed database is charged what it owes once its last load is reported" 
     closed = ann.delete("/databases/{id}")
     closed_at = clock() + 1
     expect closed.text_at("closed_at") == at(closed_at)
+    expect host().get("/host/databases/{id}").text_at("closed_at") == at(closed_at)
     expect ann.patch("/databases/{id}", `{"size":"large"}`).text_at("error") == "closed"
 
     wait(2h)
@@ -359,6 +411,8 @@ test "anyone can see the sizes" {
   with_server(() => {
     expect anonymous().get("/sizes").json_at("sizes.1.cpu")
       == `{"baseline":200,"peak":2000,"cap":17280000,"starter":1800000,"overdraft_credits_per_cent":240000}`
+    expect anonymous().get("/sizes").json_at("sizes.1.disk")
+      == `{"baseline":250,"peak":3000,"cap":5400000,"starter":1000000,"overdraft_credits_per_cent":200000}`
   })
 }
 
@@ -406,6 +460,34 @@ test "a replay of recent days starts at midnight, from the real balances" {
     borrowing = ann.get("/databases/{id}/replay?overdraft=true")
     expect borrowing.int_at("sizes.0.cpu.slowed_seconds") == 0
     expect borrowing.int_at("sizes.0.charged_cents") == 244
+  })
+}
+
+test "a replay goes back 30 days unless it's asked for another number" {
+  with_server(() => {
+    ann = sign_up("ann")
+    id = create(ann, "nano", overdraft: false)
+    _ = report(id, -10 * day, 28 * day, 0, 0)
+    expect ann.get("/databases/{id}/replay").text_at("from") == at(-2 * day)
+    expect ann.get("/databases/{id}/replay?days=90").text_at("from") == at(-10 * day)
+  })
+}
+
+test "a report, a change of plan and a closing that arrive together all count" {
+  with_server(() => {
+    ann = sign_up("ann")
+    id = create(ann, "nano", overdraft: true)
+    statuses = simulate(only: [], () => tasks.map_index(3, i => match i {
+      0 => report(id, 0, 3 * day, 200, 100).status()
+      1 => ann.patch("/databases/{id}", `{"size":"large"}`).status()
+      else => ann.delete("/databases/{id}").status()
+    }))
+
+    // The change of plan is refused if the closing came first.
+    shown = ann.get("/databases/{id}")
+    expect statuses
+      == if shown.text_at("size") == "large" { [200, 200, 200] } else { [200, 409, 200] }
+    expect shown.int_at("charged_cents") == 64 and shown.json_at("closed_at") != "null"
   })
 }
 
