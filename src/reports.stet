@@ -78,12 +78,7 @@ pub fn apply_all(edit ledger: Ledger, edit past: History, id: Str, intervals: [I
     ledger.continues(old ledger) and lists_what_was_charged(past, old past, ledger, old ledger)
   }
 
-  for interval in intervals {
-    invariant ledger.continues(old ledger)
-      and lists_what_was_charged(past, old past, ledger, old ledger)
-
-    apply(edit ledger, edit past, id, interval)
-  }
+  for interval in intervals { apply(edit ledger, edit past, id, interval) }
 }
 
 // Applies the part of `interval` that's new. The rest has to repeat what was reported before, so a

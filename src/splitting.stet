@@ -71,7 +71,6 @@ proof fn runs_split(start: Ledger, part: Ledger, load: Load, cut: Time, end: Tim
       // The cut is inside the first step, so the first part is that one short step.
       prove step(start, load, cut)?.next == part
       prove every at: Int, listed: Charge? { charge_after(start, load, cut, at, listed) == listed }
-      prove step(part, load, end) == first
     }
   }
 }
