@@ -78,6 +78,9 @@ pub fn apply_all(edit ledger: Ledger, edit past: History, id: Str, intervals: [I
     ledger.continues(old ledger) and lists_what_was_charged(past, old past, ledger, old ledger)
   }
 
+  // No interval of an accepted batch is left out.
+  claim if succeeds and not ledger.is_closed() { intervals.all(sent => sent.end <= ledger.until) }
+
   for interval in intervals { apply(edit ledger, edit past, id, interval) }
 }
 

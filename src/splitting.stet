@@ -124,6 +124,18 @@ pub fn splitting_changes_nothing(
   }
 
   proof runs_split(started(start, whole.start), part, whole.load, cut, whole.end)
+
+  // Only the first part can be a first report, so the second goes on from where that one ended.
+  prove started(part, resume) == part
+
+  // The ledgers agree.
+  prove split.ledger == unsplit.ledger
+
+  // So do this database's charges, and no other's were touched.
+  prove every at: Int {
+    split.past.charges.row((id, at)) == unsplit.past.charges.row((id, at))
+  }
+
   proof_only(split.agrees_with(unsplit))
 }
 
