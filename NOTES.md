@@ -11,6 +11,8 @@ SPEC.md is a brief, so these were decided here. Each changes what a customer pay
 - **Should a host confirm what it really served?** It doesn't, so the service assumes that its advice
   is followed at once. Just after a customer turns the overdraft on, they may borrow for load that
   the host was still holding back, until its next report.
+- **Should a closed database's replay include the closing's charge?** It doesn't, since the replay
+  compares sizes for a workload that goes on. So its own size can show less than it really paid.
 - **What are the sizes and prices?** Made up, in src/sizes.stet.
 
 ## Rules that must always hold
@@ -31,7 +33,8 @@ SPEC.md is a brief, so these were decided here. Each changes what a customer pay
 - Load that isn't served is dropped. It isn't carried into later seconds, even in a replay.
 - A change of plan or a closing applies from the next second, or a second after `reported_until` if
   that's later. Earlier load is metered on the old plan, however late it's reported. Balances, advice
-  and forecasts are shown on the new plan at once.
+  and forecasts are shown on the new plan at once. Of changes that would apply from the same second,
+  only the last counts.
 - A resize keeps debts and starter credits, and trims savings to the new cap.
 - Turning the overdraft off stops new borrowing. The debt can still be earned back before it's due.
 - Closing is final. What's still owed is charged when the reports reach the closing time, and load
@@ -43,10 +46,11 @@ SPEC.md is a brief, so these were decided here. Each changes what a customer pay
   the list of sizes is edited.
 - A replay goes back `days` from `reported_until`, and on to the midnight before, or to the first
   report. Each size starts from the real balances then, as if the database had been resized. Later
-  changes of plan are left out, and so is a closing's charge, which shows as `overdraft_left`.
+  changes of plan are left out. So is a closing, whose debt shows as `overdraft_left`.
 - A size keeps up if neither balance is slowed for more than `allowed_slow_seconds`, and, with no
   overdraft, its baselines cover the average load. Its `long_run_cents` is its hourly price plus the
-  larger of its charges and the price of the load that its baselines couldn't earn back.
+  larger of its charges and, with an overdraft, the price of the load that its baselines couldn't
+  earn back.
 - The cheapest size that keeps up is recommended, and the smaller on a tie. If none does, it's the
   largest. Nothing is recommended from less than 24 hours of history.
 - A forecast's time is null if the credits don't run out, if nothing has been reported, or if the

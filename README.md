@@ -71,33 +71,72 @@ harmless if the load is the same, and gets 409 `overlap` if it isn't. A batch is
 at all.
 
 ## What's proved
-These hold for every input, unless a total overflows 64 bits, which fails the request.
+These hold for every input, unless a total overflows 64 bits, which fails the request. The proofs
+trust the store to read back what it saved.
+
+**Balances**
 - Savings never pass their cap.
 - Earnings repay an overdraft, oldest first, before they build savings. No credit is made up, and
-  earnings are lost only at the cap.
-- A database is served its baseline, or all that it asks for if that's less. The limit that's worked
-  out for a host is never below the baseline, and is exactly what the balance would serve.
-- Cutting a steady interval in two, anywhere up to the next midnight, change of plan or closing,
-  leaves the same balances and the same charge. The loop that takes a longer report from one of
-  those events to the next is only tested.
-- A balance borrows only while its overdraft is on. Borrowed credits are charged once, and not
-  before the second midnight, unless the database closes.
-- At a steady load up to the peak, credits last exactly as many seconds as the forecast works out.
-  Finding the average load and turning the seconds into a time are only tested.
-- The size that's picked is the cheapest in the long run of those that keep up. Working out each
-  size's outcome and cost is only tested.
+  earnings are lost only at the cap. A burst spends starter credits, then savings, and then borrows.
+- A database is served its baseline, or all that it asks for if that's less.
+- A new database, and each change of plan, gets the baseline, peak and cap of its size, and keeps
+  them until the next change. It may borrow just if its plan says so.
+- Each second is metered on the plan that was chosen for it, however late it's reported. That the
+  routes pass on the right plan and the right time is only tested.
 
-## What's checked on every change
-A customer changes only their own databases. Only a host moves a balance. A charge is never changed,
-and the listed charges add up to the totals.
+**Reports**
+- Cutting a steady interval in two leaves the same balances and the same listed charges, across any
+  midnights, changes of plan and closing, even if the second part repeats some of the first. The
+  proof has no other request between the two parts, and doesn't compare the saved history of load.
+- Each interval is read as it was sent, and all of an accepted one is counted, up to any closing.
+  One that starts at `reported_until` is accepted, once it has passed the checks on its times.
+- Time that has been reported is never counted again. Telling a true repeat from a different load is
+  only tested.
+
+**Charges**
+- Each midnight charges just what's left of the debt from the day before the one that's ending. A
+  closing charges all that's owed, and nothing is charged at any other time. What's charged is no
+  longer owed, so it's charged once.
+- A charge costs its credits at the listed prices, less any part of a cent for the processor and for
+  the disk. It's listed at the time that it fell due.
+
+**Advice, forecasts and replays**
+- A host's `limit` is never below the baseline, and is exactly what the balance would serve.
+  `throttle` is true just when a second at the peak would be held back. `throttle_at` is just when
+  the credits stop paying for the latest load, and is null if the database may borrow.
+- Each time in a forecast is just when the credits stop paying for its load. Finding the average
+  load is only tested.
+- Both are worked out on the plan that was chosen last, with the real debts and starter credits.
+  How far a waiting change trims the savings is only tested.
+- A replay moves each size's balances through an interval as a real report would. With no overdraft,
+  a shortfall of processor or disk rules a size out, and with one it's counted in the size's cost.
+  Finding the starting balances and the load, and adding that load up, are only tested.
+- The size that's picked is the first of the cheapest that keep up. That the sizes are tried from
+  the smallest, and what's recommended if none is picked, are only tested.
+
+**Every route**, including any that's added. These are also checked as each change is saved.
+- A customer changes only their own databases, and none is removed or changes hands.
+- Only a host's report moves a ledger, and only forward. Only a customer chooses a plan or closes a
+  database, and closing is final.
+- A database is never given terms other than those of its size.
+- A charge is never changed, and the cents of all listed charges add up to those of all databases.
+
+**Privacy**
+- Looking a database up by its id succeeds just for its own customer. Nobody else's database makes
+  any difference to the answer or to the refusal. A customer's route lists charges only after that.
+
+## What's only checked on each change
+A customer has at most 10,000 databases.
 
 ## What's only tested
-- The terms and prices that each plan gives, and when a change of plan applies.
-  Balances and charges are compared with a
-  second-by-second model, and each replay with a real run on that size.
-- That an acknowledged report survives crashes, power loss and disk faults, and that a repeated or
-  simultaneous one counts once.
-- That no route shows one customer's data to another, or lets a customer report load.
+- The whole of the accounting, against a second-by-second model that has late reports, waiting
+  changes of plan and closings. Replays are compared with that model for varied questions, and with
+  real runs on each size.
+- The count of slowed seconds, the limits on a report, and how balances and charges are shown.
+- That an acknowledged report survives crashes, power loss and disk faults, and that simultaneous
+  reports, changes and closings each count once.
+- That signing in finds the right caller, and that no reply, including a list, shows one customer
+  anything of another's databases. How long a reply takes isn't compared.
 
 On a four-core machine, a batch of 1,000 intervals took 16 ms. With a different load in every second,
 a replay of 90 days (7.8 million intervals) took 4 s, and the server peaked at 116 MB.
