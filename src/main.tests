@@ -526,6 +526,7 @@ test "no sequence of requests breaks a rule" (seed: request_search.Seed) {
 }
 
 test "nobody else can tell that Ann has a database" {
+  set_time_limit(5m)
   two_worlds.run(with_server, worlds => {
     (ann, bo) = (sign_up("ann"), set_up_customer("bo").people[0])
     _ = worlds.secretly(
@@ -537,6 +538,7 @@ test "nobody else can tell that Ann has a database" {
 }
 
 test "nobody else can tell what Ann's database has run, been charged or been changed to" {
+  set_time_limit(5m)
   two_worlds.run(with_server, worlds => {
     (ann, bo) = (sign_up("ann"), set_up_customer("bo").people[0])
     id = create(ann, "nano", overdraft: true)

@@ -104,6 +104,8 @@ pub fn apply(edit ledger: Ledger, edit past: History, id: Str, interval: Interva
     ledger.since is not none and (ledger.until >= interval.end or ledger.is_closed())
   }
 
+  claim if succeeds { ledger.until <= max(old ledger.until, interval.end) }
+
   // Time that has been reported is never counted again.
   claim if interval.end <= old ledger.until { ledger == old ledger and identical(past, old past) }
 
@@ -143,6 +145,7 @@ fn advance(edit ledger: Ledger, edit past: History, id: Str, interval: Interval)
   claim ledger_after(old ledger, interval.load, interval.end) == some(ledger)
   claim adds_charges(past, old past, id, old ledger, interval)
   claim ledger.continues(old ledger) and lists_what_was_charged(past, old past, ledger, old ledger)
+  claim ledger.until <= max(old ledger.until, interval.end)
   claim ledger.since == old ledger.since and (ledger.until >= interval.end or ledger.is_closed())
   claim if interval.end <= old ledger.until { ledger == old ledger and identical(past, old past) }
 

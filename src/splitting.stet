@@ -117,6 +117,12 @@ pub fn splitting_changes_nothing(
   // allow(lost-edit): the two copies are only compared
   takes_first = split.accepts(id, Interval { ..whole, end: cut })
   spec part = split.ledger
+
+  // An accepted first part of new time ends just at the cut, unless the database closes before it.
+  prove if takes_first and whole.start >= start.until {
+    part.until == cut or part.until < cut and part.is_closed()
+  }
+
   takes_parts = takes_first and split.accepts(id, Interval { ..whole, start: resume })
   if not (takes_whole and takes_parts) {
     repeats = whole.start < start.until or resume < cut
