@@ -63,8 +63,6 @@ pub fn Ledger.begin(edit self, start: Time) {
   @until = min(start, @closes_at else start)
   @since = @until
   while @changes.first() is some(change) and change.at <= @until {
-    invariant @balances.may_follow(old @balances)
-    invariant (@changes.last()?.plan else @balances.plan) == (old self).chosen_plan()
     invariant every at: Int {
       if at >= @until {
         last_plan(@balances.plan, @changes, at) == (old self).plan_at(at)

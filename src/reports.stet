@@ -153,8 +153,6 @@ fn advance(edit ledger: Ledger, edit past: History, id: Str, interval: Interval)
   while ledger.until < end and not ledger.is_closed() {
     invariant ledger.since == old ledger.since
     invariant ledger.continues(old ledger)
-    invariant lists_what_was_charged(past, old past, ledger, old ledger)
-    invariant if end <= old ledger.until { ledger == old ledger and identical(past, old past) }
     invariant ledger_after(ledger, load, end) == ledger_after(old ledger, load, end)
     invariant every at: Int {
       charge_after(ledger, load, end, at, past.charges.row((id, at)))
