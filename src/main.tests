@@ -3,7 +3,7 @@ import json
 import tasks
 import server/access_test { Customer }
 import server/request_search
-import server/scenarios { Reply, TestClient, anonymous, as_user, kill, start, wait }
+import server/scenarios { Reply, TestClient, anonymous, as_user, kill, move_clock, start, wait }
 
 import server/two_worlds
 import ./calendar { day }
@@ -244,6 +244,24 @@ test "a later edit doesn't undo a change of plan that's still waiting" {
     shown = ann.get("/databases/{id}")
     expect shown.text_at("name") == "renamed" and shown.text_at("size") == "micro"
     expect shown.json_at("overdraft") == "false"
+  })
+}
+
+test "a change of plan or a closing doesn't wait behind a change that was made on a wrong clock" {
+  with_server(() => {
+    ann = sign_up("ann")
+    id = create(ann, "nano", overdraft: true)
+    move_clock(24h)
+    expect ann.patch("/databases/{id}", `{"size":"micro"}`).status() == 200
+    move_clock(-24h)
+
+    stopping = each("PATCH", "DELETE")
+    expect ann.call(stopping, "/databases/{id}", `{"overdraft":false}`).status() == 200
+    stopped_at = clock() + 1
+    wait(26h)
+    expect report(id, stopped_at, stopped_at + 25 * hour, 1_000, 0).status() == 200
+    shown = ann.get("/databases/{id}")
+    expect shown.int_at("cpu.overdraft") == 0 and shown.int_at("cpu.charged") == 0
   })
 }
 
