@@ -118,16 +118,14 @@ pub fn Ledger.waiting_changes(self) -> Size { @changes.size }
 
 // When something that's asked for at `now` takes effect. Reported time is never rewritten.
 fn Ledger.effective_time(self, now: Time) -> Time {
-  claim result > now and result > @until
-  claim result == now + 1 or result == @until + 1 or result == @changes.last()?.at
-
   max(max(now, @until) + 1, @changes.last()?.at else 0)
 }
 
 pub fn Ledger.change_plan(edit self, plan: Plan, now: Time) {
-  // The plan applies from the effective time on, and not before.
+  // The plan applies to every second after both `now` and the reports, whatever else is waiting,
+  // and to no other.
   claim every at: Int {
-    @plan_at(at) == if at >= (old self).effective_time(now) { plan } else { (old self).plan_at(at) }
+    @plan_at(at) == if at > now and at > @until { plan } else { (old self).plan_at(at) }
   }
 
   claim @chosen_plan() == plan
@@ -157,8 +155,8 @@ proof fn last_change_wins(first: Plan, changes: [PlanChange]) {
 }
 
 pub fn Ledger.close(edit self, now: Time) {
-  // Closing is final.
-  claim @closes_at == (old @closes_at else (old self).effective_time(now))
+  // Closing is final, and nothing that's waiting puts it off.
+  claim @closes_at == (old @closes_at else max(now, @until) + 1)
 
   if @closes_at is none { @closes_at = @effective_time(now) }
 }
