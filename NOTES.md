@@ -33,8 +33,8 @@ SPEC.md is a brief, so these were decided here. Each changes what a customer pay
 - Load that isn't served is dropped. It isn't carried into later seconds, even in a replay.
 - A change of plan or a closing applies from the next second, or a second after `reported_until` if
   that's later. Earlier load is metered on the old plan, however late it's reported. Balances, advice
-  and forecasts are shown on the new plan at once. Of changes that would apply from the same second,
-  only the last counts.
+  and forecasts are shown on the new plan at once. A change replaces any that would apply from the
+  same second or, if the server's clock has been set back, from a later one.
 - A resize keeps debts and starter credits, and trims savings to the new cap.
 - Turning the overdraft off stops new borrowing. The debt can still be earned back before it's due.
 - Closing is final. What's still owed is charged when the reports reach the closing time, and load

@@ -117,9 +117,7 @@ pub spec fn Ledger.credits_last_until(self, meter: Meter, load: Int, end: Int?) 
 pub fn Ledger.waiting_changes(self) -> Size { @changes.size }
 
 // When something that's asked for at `now` takes effect. Reported time is never rewritten.
-fn Ledger.effective_time(self, now: Time) -> Time {
-  max(max(now, @until) + 1, @changes.last()?.at else 0)
-}
+fn Ledger.effective_time(self, now: Time) -> Time { max(now, @until) + 1 }
 
 pub fn Ledger.change_plan(edit self, plan: Plan, now: Time) {
   // The plan applies to every second after both `now` and the reports, whatever else is waiting,
@@ -130,14 +128,21 @@ pub fn Ledger.change_plan(edit self, plan: Plan, now: Time) {
 
   claim @chosen_plan() == plan
 
-  at = @effective_time(now)
-  if @changes.last()?.at == at {
+  // This replaces a change from the same second, and any later ones if the clock has been set back.
+  start = @effective_time(now)
+  while @changes.last() is some(last) and last.at >= start {
+    invariant every at: Int {
+      if at < start {
+        last_plan(@balances.plan, @changes, at) == (old self).plan_at(at)
+      }
+    }
+
+    proof last_change_wins(@balances.plan, @changes)
     _ = @changes.pop()
-    proof last_change_wins(@balances.plan, old @changes)
   }
 
   if plan != @current().plan {
-    @changes.push(PlanChange { at, plan })
+    @changes.push(PlanChange { at: start, plan })
     proof last_change_wins(@balances.plan, @changes)
   }
 }

@@ -106,7 +106,7 @@ test "a clock that's set back changes no reported time, and the last choice wins
   ledger.change_plan(Plan { size: :micro, overdraft: true }, now: 600)
   ledger.change_plan(Plan { size: :small, overdraft: true }, now: 10)
   ledger.run(idle, 602)
-  expect ledger.balances.cpu.savings == 101 * 100 + 400
+  expect ledger.balances.cpu.savings == 100 + 101 * 400
 }
 
 type Gap = Int where 1 <= it <= 200_000
