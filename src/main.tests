@@ -265,6 +265,29 @@ test "a change of plan or a closing doesn't wait behind a change that was made o
   })
 }
 
+test "splitting changes nothing, even if a host's clock is fast and a customer acts between the parts" {
+  with_server(() => {
+    ann = sign_up("ann")
+    (whole, split) = (create(ann, "nano", overdraft: true), create(ann, "nano", overdraft: true))
+    (first, cut, end) = (clock() - hour, clock() + each(0, 1, 30), clock() + 90)
+    expect report(split, first, cut, 1_000, 1_000).status() == 200
+
+    (method, body) =
+      each(("PATCH", `{"overdraft":false}`), ("PATCH", `{"size":"large"}`), ("DELETE", ""))
+    for id in [whole, split] {
+      expect ann.call(method, "/databases/{id}", body).status() == 200
+    }
+
+    wait(2m)
+    expect report(split, cut, end, 1_000, 1_000).status() == 200
+    expect report(whole, first, end, 1_000, 1_000).status() == 200
+    for page in ["", "/charges"] {
+      expect ann.get("/databases/{split}{page}").body.replace(split, whole)
+        == ann.get("/databases/{whole}{page}").body
+    }
+  })
+}
+
 test "reports may reach back 90 days and ahead 30 seconds, in batches of up to 1,000" {
   with_server(() => {
     id = create(sign_up("ann"), "nano", overdraft: false)
