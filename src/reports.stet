@@ -37,6 +37,8 @@ pub fn Report.checked(self, now: Time) -> List<Interval> {
     result.size == @intervals.size and every i, sent in @intervals { is_read_as(sent, result[i]) }
   }
 
+  claim if succeeds { result.all(interval => interval.end <= now) }
+
   var intervals = List<Interval>()
   for sent in @intervals {
     (start, end) = (whole_second(sent.start), whole_second(sent.end))
@@ -80,6 +82,11 @@ pub fn apply_all(edit ledger: Ledger, edit past: History, id: Str, intervals: [I
 
   // No interval of an accepted batch is left out.
   claim if succeeds and not ledger.is_closed() { intervals.all(sent => sent.end <= ledger.until) }
+
+  // No time is counted beyond the batch's end.
+  claim if succeeds {
+    ledger.until == old ledger.until or intervals.any(sent => ledger.until <= sent.end)
+  }
 
   for interval in intervals { apply(edit ledger, edit past, id, interval) }
 }

@@ -70,6 +70,15 @@ pub State is saved_state.Stored {
     kept_only_reports = tx.keeps_rule("only a host moves a ledger, and only forward", only_reports)
     proved require kept_only_reports
 
+    // A customer's request applies from the next second, so that second can't have been metered.
+    only_past = databases.all_changes(before.databases, (_, was, now) => {
+      until = opened(now else return true).ledger.until
+      until <= tx.now.seconds() or until == opened(was else return false).ledger.until
+    })
+
+    kept_only_past = tx.keeps_rule("no ledger is moved past the server's clock", only_past)
+    proved require kept_only_past
+
     keeps_choices = databases.all_changes(before.databases, (_, was, now) => {
       (some(old_row), some(new_row)) = (was, now) else return true
       (earlier, later) = (opened(old_row), opened(new_row))

@@ -5,12 +5,14 @@ import ./balances
 import ./calendar
 import ./sizes { Plan }
 
+const clock = 3 * calendar.day
+
 // Whether the rules let `user_id` make this edit, when Ann has one database, whose id is "0".
 fn is_allowed(user_id: Str, make_edit: fn(edit State), overdraft: Bool = false) -> Bool {
   var before = State {}
   put_database(edit before, "ann", 0, overdraft: overdraft)
   role = if user_id == "host" { host_role } else { 0 }
-  var after = copy before, tx = saved_state.fake_tx(user_id, Moment.epoch(), role)
+  var after = copy before, tx = saved_state.fake_tx(user_id, Moment.from_seconds(clock), role)
   make_edit(edit after)
   saved_state.run_rules(before, after, edit tx)
   tx.broken_rule is none
@@ -52,6 +54,11 @@ test "only a host moves a ledger, and only forward" {
   expect not is_allowed("ann", state => put_ledger(edit state, :large, 100))
 }
 
+test "no ledger is moved past the server's clock" {
+  expect is_allowed("host", state => put_ledger(edit state, :nano, clock))
+  expect not is_allowed("host", state => put_ledger(edit state, :nano, clock + 1))
+}
+
 fn edit_ledger(edit state: State, change: fn(edit Ledger)) {
   var database = copy opened(state.databases.get("0") else panic("Ann has a database"))
   change(edit database.ledger)
@@ -71,7 +78,7 @@ test "only a customer chooses a plan or closes" {
 }
 
 test "closing is final" {
-  var before = State {}, tx = saved_state.fake_tx("ann", Moment.epoch(), 0)
+  var before = State {}, tx = saved_state.fake_tx("ann", Moment.from_seconds(clock), 0)
   put_database(edit before, "ann", 0)
   edit_ledger(edit before, ledger => ledger.close(200))
   var after = copy before
@@ -92,7 +99,7 @@ test "a database is given only the terms of its size, and may keep those that it
   expect not is_allowed("ann", state => state.databases.put("1", row))
   expect not is_allowed("host", state => state.databases.put("0", row))
 
-  var before = State {}, tx = saved_state.fake_tx("host", Moment.epoch(), host_role)
+  var before = State {}, tx = saved_state.fake_tx("host", Moment.from_seconds(clock), host_role)
   before.databases.put("0", row)
   var after = copy before
   edit_ledger(edit after, kept => kept = kept.after_step(balances.Load { cpu: 0, disk: 0 }, 200))
@@ -119,7 +126,7 @@ test "the charges add up to the totals" {
 }
 
 test "a charge is never changed" {
-  var before = State {}, tx = saved_state.fake_tx("host", Moment.epoch(), host_role)
+  var before = State {}, tx = saved_state.fake_tx("host", Moment.from_seconds(clock), host_role)
   run_into_charge(edit before, is_listed: true)
   after = State { ..copy before, history: History.new() }
   saved_state.run_rules(before, after, edit tx)
