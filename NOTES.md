@@ -29,12 +29,15 @@ SPEC.md is a brief, so these were decided here. Each changes what a customer pay
   catches up. A host that has lost its measurements reports that time as zero load.
 - Metering starts with the first report, which may begin up to 90 days before the database was
   registered. That earlier time is on the plan that it was registered with, and can be charged.
-- A report may end at most 30 seconds ahead of the server's clock. A load is at most 10,000,000.
+- A report may end at most 30 seconds ahead of the server's clock. It's then counted, and answered,
+  only once the clock reaches its end. A load is at most 10,000,000.
 - Load that isn't served is dropped. It isn't carried into later seconds, even in a replay.
-- A change of plan or a closing applies from the next second, or a second after `reported_until` if
-  that's later. Earlier load is metered on the old plan, however late it's reported. Balances, advice
-  and forecasts are shown on the new plan at once. A change replaces any that would apply from the
-  same second or, if the server's clock has been set back, from a later one.
+- A change of plan or a closing applies from the next second. Earlier load is metered on the old
+  plan, however late it's reported. Balances, advice and forecasts are shown on the new plan at once.
+  Of changes that would apply from the same second, only the last counts.
+- If the server's clock has been set back, a change or a closing applies no earlier than a second
+  after `reported_until`. A change then replaces any that's waiting for a later time, but a closing
+  keeps the time that it was given.
 - A resize keeps debts and starter credits, and trims savings to the new cap.
 - Turning the overdraft off stops new borrowing. The debt can still be earned back before it's due.
 - Closing is final. What's still owed is charged when the reports reach the closing time, and load

@@ -1,6 +1,7 @@
 // The routes that the provider's hosts call.
 import error
 import json { Json }
+import tasks
 import time { Timestamp }
 import server/http { Request, Response, Staff }
 import server/private_rows { Private }
@@ -14,11 +15,14 @@ import ./sizes { DatabaseSize }
 import ./state { storage, Database }
 import ./views { ChargePage, PageWanted }
 
+// How far a host's clock may be ahead of the server's.
+const max_clock_skew = 30s
+
 pub fn add_routes(edit router: http.Router<Text>) {
   router.read("GET /host/databases", list)
   router.read("GET /host/databases/:id", show)
   router.read("GET /host/databases/:id/charges", charges)
-  router.with(http.Options { max_body: 256 << 10 }, group => {
+  router.with(http.Options { max_body: 256 << 10, time_limit: max_clock_skew + 30s }, group => {
     group.write("POST /host/databases/:id/reports", take_report)
   })
 }
@@ -145,7 +149,22 @@ fn charges(_: Staff<Text>, request: Request, id: Str, wanted: PageWanted) -> Cha
   })
 }
 
+// Time isn't metered until the server's clock has passed it, since a customer may still change its
+// plan. A report from a host whose clock is a little fast waits for that, and isn't refused.
+fn wait_until_over(report: Report) {
+  loop {
+    ahead = report.end() - Clock.now()
+    if ahead <= 0s or ahead > max_clock_skew { return }
+
+    // Short sleeps let a shutdown go ahead.
+    if http.is_draining() or tasks.sleep(min(ahead, 1s)) is not :woke {
+      fail error.unavailable("the wait for a report's end was cut short")
+    }
+  }
+}
+
 fn take_report(host: Staff<Text>, request: Request, id: Str, report: Report) -> Response {
+  wait_until_over(report)
   storage.write(request, host, (state, tx) => {
     access.require_host(tx)
     stored = error.found(state.databases.get(id))

@@ -3,7 +3,9 @@ import json
 import tasks
 import server/access_test { Customer }
 import server/request_search
-import server/scenarios { Reply, TestClient, anonymous, as_user, kill, move_clock, start, wait }
+import server/scenarios {
+  Reply, TestClient, anonymous, as_user, kill, move_clock, send_sigterm, start, wait,
+}
 
 import server/two_worlds
 import ./calendar { day }
@@ -285,6 +287,25 @@ test "splitting changes nothing, even if a host's clock is fast and a customer a
       expect ann.get("/databases/{split}{page}").body.replace(split, whole)
         == ann.get("/databases/{whole}{page}").body
     }
+  })
+}
+
+test "a report that's waiting for the clock at a shutdown isn't acknowledged, and can be sent again" {
+  with_server(() => {
+    id = create(sign_up("ann"), "nano", overdraft: false)
+    end = clock() + 30
+    (waiting, _) = tasks.all(
+      () => report(id, 0, end, 0, 0),
+      () => {
+        _ = tasks.sleep(1s)
+        send_sigterm()
+      },
+    )
+
+    expect waiting.status() == 503
+    start([])
+    expect host().get("/host/databases/{id}").json_at("reported_until") == "null"
+    expect report(id, 0, end, 0, 0).text_at("reported_until") == at(end)
   })
 }
 

@@ -15,8 +15,7 @@ pub type SentIntervals = List<SentInterval> where 1 <= it.size <= 1_000
 pub data Report { intervals: SentIntervals }
 pub Report is Json
 
-// How far a host's clock may be ahead of the server's, in seconds.
-const max_clock_skew = 30
+pub fn Report.end(self) -> Moment { @intervals[@intervals.size - 1].end.moment() }
 
 fn whole_second(stamp: Timestamp) -> Time {
   calendar.from_timestamp(stamp)
@@ -46,7 +45,7 @@ pub fn Report.checked(self, now: Time) -> List<Interval> {
       fail error.bad_request("an interval ends after it starts", code: "bad_time")
     }
 
-    if end > now + max_clock_skew {
+    if end > now {
       fail error.bad_request("an interval is reported once it's over", code: "in_the_future")
     }
 
