@@ -10,8 +10,9 @@ pub type Name = Text where 1 <= it.char_count() <= 100
 pub data Database { name: Name, ledger: Ledger }
 
 pub type State {
-  // By id. A row's owner is its customer.
-  pub databases: store.Table<Text, Private<Database>, store.InMemory, DatabaseIndexes> =
+  // By id. A row's owner is its customer. Anyone may sign up and add rows, and none is removed, so
+  // they're kept on disk.
+  pub databases: store.Table<Text, Private<Database>, store.OnDisk, DatabaseIndexes> =
     store.Table(),
   pub history: History = History.new(),
 }
@@ -34,6 +35,8 @@ const max_databases = 10_000
 fn opened(stored: Private<Database>) -> read Database {
   stored.read(private_rows.read_as(stored.owner)) else panic("an owner can read their row")
 }
+
+fn charged_cents(stored: Private<Database>) -> Int { opened(stored).ledger.balances.charged_cents }
 
 pub State is saved_state.Stored {
   keeps_members = true
@@ -104,13 +107,7 @@ pub State is saved_state.Stored {
     proved require kept_charges
 
     listed = past.charges.total_change(before.history.charges, history.cents_of)
-    totaled = databases.total_change(before.databases, stored => {
-      // The proof of this total can't see through `opened`.
-      database =
-        stored.read(private_rows.read_as(stored.owner)) else panic("an owner can read their row")
-      database.ledger.balances.charged_cents
-    })
-
+    totaled = databases.total_change(before.databases, charged_cents)
     kept_totals = tx.keeps_rule("the charges add up to the totals", listed == totaled)
     proved require kept_totals
 

@@ -5,12 +5,12 @@ import tasks
 import ./support/built { Database, interval, register, report }
 
 const day = 86_400
-const strangers = 8
+const strangers = 4
 const databases_each = 10_000
 const longest_name = "🐘".repeat(100)
 
 fn main() {
-  memory = exec.EnvVar { name: "STET_MEMORY", value: "64M" }
+  memory = exec.EnvVar { name: "STET_MEMORY", value: "32M" }
   server = built.start(exec.Start { settings: [memory] })
 
   crowd = List.filled_by(strangers, i => built.join("stranger{i}"))
