@@ -525,6 +525,36 @@ test "a replay of recent days starts at midnight, from the real balances" {
   })
 }
 
+test "a replay gives a larger size the savings that it would have built up" {
+  with_server(() => {
+    ann = sign_up("ann")
+    (nano, micro) = (create(ann, "nano", overdraft: false), create(ann, "micro", overdraft: false))
+    nightly_job = List.filled_by(40, i => (i - 12) * day).flat_map(midnight => [
+      interval(midnight, midnight + 600, 1_900, 0),
+      interval(midnight + 600, midnight + day, 150, 0),
+    ])
+
+    for id in [nano, micro] { expect report_all(id, nightly_job).status() == 200 }
+    expect ann.get("/databases/{micro}").int_at("cpu.slowed_seconds") == 0
+
+    replayed = ann.get("/databases/{nano}/replay")
+    expect replayed.text_at("recommended") == "micro"
+    expect replayed.int_at("sizes.1.cpu.slowed_seconds") == 0
+  })
+}
+
+test "a replay doesn't charge a larger size for what a smaller one borrowed" {
+  with_server(() => {
+    ann = sign_up("ann")
+    id = create(ann, "nano", overdraft: true)
+    _ = report(id, 0, 28 * day, 750, 0)
+    replayed = ann.get("/databases/{id}/replay?days=1")
+    expect replayed.text_at("recommended") == "medium"
+    expect replayed.int_at("sizes.0.charged_cents") == 234
+    expect replayed.int_at("sizes.3.charged_cents") == 0
+  })
+}
+
 test "a replay goes back 30 days unless it's asked for another number" {
   with_server(() => {
     ann = sign_up("ann")
