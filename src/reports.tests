@@ -185,3 +185,33 @@ test "a replay shows what would really have happened on each size" (plan: Plan, 
     }
   }
 }
+
+// These come to less than eight days.
+type FewPhases = List<Phase> where it.size <= 9
+type FewDays = Int where 1 <= it <= 3
+
+test "a replay of the last few days shows what each size would really have gone through in them" (
+  plan: Plan,
+  phases: FewPhases,
+  days: FewDays,
+  overdraft: Bool,
+) {
+  (ledger, past) = run_on(plan, phases)
+  question = Question { days, overdraft }
+  comparison = replay.compare_sizes("db", Database { name: "shop", ledger }, past, question)
+  expect comparison.sizes.size == if phases.is_empty() { 0 } else { DatabaseSize.all.size }
+  from = (comparison.from else return).to_parts().0
+  for outcome in comparison.sizes {
+    (real, real_past) = run_on(Plan { size: outcome.size, overdraft }, phases)
+    (first, last) = (real_past.opening("db", from).1, real.balances)
+    expect outcome.charged_cents == last.charged_cents - first.charged_cents
+    for (shown, was, now) in [
+      (outcome.cpu, first.cpu, last.cpu),
+      (outcome.disk, first.disk, last.disk),
+    ] {
+      expect shown.slowed_seconds == now.slowed_seconds - was.slowed_seconds
+      expect shown.unserved == now.unserved - was.unserved
+      expect shown.credits_left == now.credits() and shown.overdraft_left == now.overdraft()
+    }
+  }
+}
