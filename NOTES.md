@@ -48,8 +48,9 @@ SPEC.md is a brief, so these were decided here. Each changes what a customer pay
 - A database keeps the baseline, peak and cap that it was given until its plan next changes, even if
   the list of sizes is edited.
 - A replay goes back `days` from `reported_until`, and on to the midnight before, or to the first
-  report. Each size starts from the real balances then, as if the database had been resized. Later
-  changes of plan are left out. So is a closing, whose debt shows as `overdraft_left`.
+  report. Each size starts from the real balances a week before that, or at the first report, as if
+  the database had been resized. That week isn't counted in its outcome. Later changes of plan are
+  left out. So is a closing, whose debt shows as `overdraft_left`.
 - A size keeps up if neither balance is slowed for more than `allowed_slow_seconds`, and, with no
   overdraft, its baselines cover the average load. Its `long_run_cents` is its hourly price plus the
   larger of its charges and, with an overdraft, the price of the load that its baselines couldn't

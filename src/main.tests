@@ -501,7 +501,7 @@ test "a replay recommends nothing until it has a day of history" {
   })
 }
 
-test "a replay of recent days starts at midnight, from the real balances" {
+test "a replay of recent days starts at midnight, with what was saved before it" {
   with_server(() => {
     ann = sign_up("ann")
     id = create(ann, "nano", overdraft: false)
@@ -552,6 +552,19 @@ test "a replay doesn't charge a larger size for what a smaller one borrowed" {
     expect replayed.text_at("recommended") == "medium"
     expect replayed.int_at("sizes.0.charged_cents") == 234
     expect replayed.int_at("sizes.3.charged_cents") == 0
+  })
+}
+
+test "each size starts from the real balances, a week before the days that are replayed" {
+  with_server(() => {
+    ann = sign_up("ann")
+    id = create(ann, "nano", overdraft: false)
+    _ = report_all(id, [interval(0, 19 * day, 100, 0), interval(19 * day, 28 * day, 190, 0)])
+
+    // On day 20 the nano had spent its starter credits. A micro saves 10 a second from then on.
+    replayed = ann.get("/databases/{id}/replay?days=1")
+    expect replayed.text_at("from") == at(27 * day) and replayed.int_at("sizes.1.size_cents") == 48
+    expect replayed.int_at("sizes.1.cpu.credits_left") == 8 * day * 10
   })
 }
 

@@ -12,6 +12,10 @@ import ./trial { Outcome, Trial }
 pub type Days = Int where 1 <= it <= 90
 pub type SlowSeconds = Int where it >= 0
 
+// Each size is run for this long before its outcome is counted. It then has savings and debts of
+// its own, and not those of the size that the database was really on.
+const lead_in = 7 * day
+
 pub data Question is http.Query {
   days: Days = 30,
   overdraft: Bool? = none,  // The database's own setting, if it's left out.
@@ -42,10 +46,15 @@ pub fn compare_sizes(id: Str, database: Database, past: History, question: Quest
   since = ledger.since else return answer
   if since == ledger.until { return answer }
 
-  (from, opening) = past.opening(id, max(since, ledger.until - question.days * day))
+  asked_from = ledger.until - question.days * day
+  from = max(since, asked_from - asked_from % day)
+  (start, opening) = past.opening(id, max(since, from - lead_in))
   var trials = DatabaseSize.all.map(size => Trial(opening, Plan { size, overdraft }))
-  past.each_interval(id, from, interval => {
-    for edit each_size in trials { each_size.run(interval) }
+  past.each_interval(id, start, interval => {
+    for edit each_size in trials {
+      if interval.start == from { each_size.count_from_here() }
+      each_size.run(interval)
+    }
   })
 
   answer.from = calendar.timestamp(from)

@@ -1,4 +1,5 @@
-// Compares each replay with the second-by-second model, started from its own balances at that time.
+// Compares each replay with the second-by-second model, which takes each size through the week
+// before it too.
 import ./history { Interval }
 import ./model { Model, ModelMeter }
 import ./reports { Closing, Phase, Phases, Twins }
@@ -28,10 +29,17 @@ fn run(first: Plan, phases: [Phase], closing: Closing?) -> Past {
   past
 }
 
-fn Past.outcome_on(self, opening: Model, plan: Plan, allowed_slow_seconds: Int) -> Outcome {
-  var tried = Model { ..opening, waiting: [], closes_at: none, charges: [] }
-  tried.resize(plan)
+// The model as it was at the last midnight up to `at`, or else at the first report.
+fn Past.opening(self, at: Int) -> Model {
+  @openings.last_where(model => model.until <= at) else @openings[0]
+}
 
+fn Past.outcome_on(self, from: Int, plan: Plan, allowed_slow_seconds: Int) -> Outcome {
+  var opening = Model { ..@opening(from - 7 * day), waiting: [], closes_at: none }
+  opening.resize(plan)
+  for interval in @loads { opening.run(interval.load, min(interval.end, from)) }
+
+  var tried = Model { ..opening, charges: [] }
   Plan { size, overdraft } = plan
   var cpu_excess = 0, disk_excess = 0
   for interval in @loads {
@@ -79,13 +87,11 @@ fn Past.expect_right_answer(self, question: Question) {
   overdraft = question.overdraft else chosen.overdraft
   expect answer.current == chosen.size and answer.overdraft == overdraft
 
-  opening =
-    @openings.last_where(model => model.until <= real.until - question.days * day) else @openings[0]
-  expect calendar.timestamp(opening.until) == answer.from
-    and calendar.timestamp(real.until) == answer.until
+  from = @opening(real.until - question.days * day).until
+  expect calendar.timestamp(from) == answer.from and calendar.timestamp(real.until) == answer.until
 
   outcomes = DatabaseSize.all.map(
-    size => @outcome_on(opening, Plan { size, overdraft }, question.allowed_slow_seconds)
+    size => @outcome_on(from, Plan { size, overdraft }, question.allowed_slow_seconds)
   )
   expect answer.sizes == outcomes
 
@@ -96,7 +102,7 @@ fn Past.expect_right_answer(self, question: Question) {
     }
   }
 
-  if real.until - opening.until < day {
+  if real.until - from < day {
     expect answer.recommended is none and answer.reason == :too_little_history
   } else if best is some(outcome) {
     expect answer.recommended == outcome.size and answer.reason == :cheapest_that_keeps_up
@@ -121,7 +127,7 @@ test "any question gets the model's answer, whatever the customer has changed" (
     .expect_right_answer(Question { days, overdraft, allowed_slow_seconds })
 }
 
-test "a replay that starts in debt, between changes of plan, gets the model's answer" {
+test "a replay of days in debt, between changes of plan, gets the model's answer" {
   set_time_limit(120s)
   busy = Phase {
     hours: 20,

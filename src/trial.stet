@@ -24,6 +24,9 @@ pub fn Trial.new(actual: Balances, plan: Plan) -> Trial {
   Trial { opening, balances: opening }
 }
 
+// Keeps the balances, and leaves what has been run so far out of the outcome.
+pub fn Trial.count_from_here(edit self) { self = Trial { opening: @balances, balances: @balances } }
+
 // Runs the next interval, which doesn't cross midnight.
 pub fn Trial.run(edit self, interval: Interval) {
   seconds = interval.seconds()
