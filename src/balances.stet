@@ -29,7 +29,7 @@ pub fn Balances.fits_size(self) -> Bool {
     and disk.cap == size.disk_baseline * 21_600
 }
 
-fn Balances.has_terms_of(self, other: Balances) -> Bool {
+pub fn Balances.has_terms_of(self, other: Balances) -> Bool {
   @plan == other.plan and @cpu.terms == other.cpu.terms and @disk.terms == other.disk.terms
 }
 

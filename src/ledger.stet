@@ -189,6 +189,11 @@ pub fn Ledger.after_step(self, load: Load, end: Time) -> Ledger {
     if at >= result.until { result.plan_at(at) == @plan_at(at) }
   }
 
+  // Only a change of plan changes the terms, even if the list of sizes has been edited.
+  claim if @changes.all(change => change.at > result.until) {
+    result.balances.has_terms_of(@balances)
+  }
+
   // Just what falls due is charged, and its price drops any part of a cent.
   claim if @balances.after(load, result.until - @until) returns unsettled {
     is_settled(unsettled.cpu, result.balances.cpu, result.until, result.is_closed())
@@ -270,7 +275,9 @@ pub proof fn splitting_changes_nothing(ledger: Ledger, load: Load, cut: Time, en
       if cut >= whole.until {
         part == whole
       } else {
-        part.balances.charge_since(ledger.balances) is none
+        part.until == cut
+          and not part.is_closed()
+          and part.balances.charge_since(ledger.balances) is none
           and if part.after_step(load, end) returns rest { rest == whole }
       }
     }

@@ -38,7 +38,22 @@ pub data Comparison {
 
 pub Comparison is Json { writes_null = true }
 
+spec fn is_best(chosen: Outcome, outcomes: [Outcome]) -> Bool {
+  chosen.keeps_up and every other in outcomes {
+    if other.keeps_up { chosen.long_run_cents <= other.long_run_cents }
+  }
+}
+
 pub fn compare_sizes(id: Str, database: Database, past: History, question: Question) -> Comparison {
+  // A day of history is enough for a recommendation, and less isn't.
+  spec reported = database.ledger.until - (database.ledger.since else database.ledger.until)
+  claim (result.recommended is none) == (reported < day)
+
+  // A size that falls behind, or costs more, is never recommended over one that keeps up.
+  claim if result.recommended is some(size) and result.sizes.any(outcome => outcome.keeps_up) {
+    result.sizes.any(chosen => chosen.size == size and is_best(chosen, result.sizes))
+  }
+
   ledger = database.ledger
   plan = ledger.current().plan
   overdraft = question.overdraft else plan.overdraft

@@ -85,6 +85,8 @@ fn meter_outcome(opening: Meter, closing: Meter, wanted: Int, seconds: Int) -> M
 // Starter credits and old savings can hide a shortfall for a while, but not for good. In the end
 // it's either throttled or charged for, so it counts against a size now.
 pub fn Trial.outcome(self, allowed_slow_seconds: Int) -> Outcome {
+  claim result.cpu.slowed_seconds == @balances.cpu.slowed_seconds - @opening.cpu.slowed_seconds
+  claim result.disk.slowed_seconds == @balances.disk.slowed_seconds - @opening.disk.slowed_seconds
   claim if result.keeps_up {
     max(result.cpu.slowed_seconds, result.disk.slowed_seconds) <= allowed_slow_seconds
   }
@@ -100,12 +102,12 @@ pub fn Trial.outcome(self, allowed_slow_seconds: Int) -> Outcome {
     result.keeps_up == (may_borrow or cpu_short + disk_short == 0)
   }
 
-  // A size never looks cheaper than its charges, or than what it would have to borrow.
+  // A size costs its hourly price, and its charges or what it would have to borrow, if that's more.
   spec extra = result.long_run_cents - result.size_cents
-  claim extra >= result.charged_cents
-  claim if may_borrow {
-    extra >= cpu_short / sizes.cpu_credits_per_cent + disk_short / sizes.disk_credits_per_cent
-  }
+  spec borrowing = cpu_short / sizes.cpu_credits_per_cent + disk_short / sizes.disk_credits_per_cent
+  claim result.size_cents == tried.cents_per_hour * @seconds / 3_600
+  claim result.charged_cents == @balances.charged_cents - @opening.charged_cents
+  claim extra == max(result.charged_cents, if may_borrow { borrowing } else { 0 })
 
   Plan { size, overdraft } = @balances.plan
   cpu = meter_outcome(@opening.cpu, @balances.cpu, @cpu_wanted, @seconds)
