@@ -10,9 +10,27 @@ SPEC.md is a brief, so these were decided here. Each changes what a customer pay
   history of a throttled database would hide its need for a larger size.
 - **Should a host confirm what it really served?** It doesn't, so the service assumes that its advice
   is followed at once. Just after a customer turns the overdraft on, they may borrow for load that
-  the host was still holding back, until its next report.
+  the host was still holding back, until its next report. Just after they turn it off, the host may
+  serve load that nobody pays for. The alternative is for hosts to report what they served too.
 - **Should a closed database's replay include the closing's charge?** It doesn't, since the replay
   compares sizes for a workload that goes on. So its own size can show less than it really paid.
+- **Should a replay price the debt that's left at its end?** It's priced only as part of a shortfall.
+  So after a quiet month and a last day at its peak, a nano shows no extra cost, though it owes 280
+  cents. The alternative is to add what can't be earned back in time.
+- **Is a week long enough for each size to build its own savings before a replay?** A size that
+  saves slowly for a monthly job can still look worse than it is. The alternative is to run from the
+  first report, which takes longer every day.
+- **What's recommended if no size keeps up?** The largest. One second above its peak is enough for
+  that, though the smallest was slowed for just that second too. The alternative is the cheapest of
+  those that were slowed least.
+- **May the first report arrive after the second?** No. Metering starts with whichever arrives first,
+  and earlier time is then refused, so a host has to wait for its first report's answer. The
+  alternative is to meter from the registration, and give up earlier history.
+- **May a customer with 100 changes waiting still turn the overdraft off?** No, so until their host
+  reports, only closing stops the borrowing. Nothing does while the server's disk is full.
+- **Should anyone be able to sign up?** They can, 600 times an hour from one address. Each account
+  takes a little memory, and its 10,000 databases take megabytes of disk, which are never freed. The
+  alternative is for the provider to make the accounts.
 - **What are the sizes and prices?** Made up, in src/sizes.stet.
 
 ## Rules that must always hold

@@ -67,8 +67,9 @@ whether that's below the peak. Between reports, a host drops to `baseline` once 
 unless `overdraft` is true. At the latest load, that will be at `throttle_at`.
 
 A report has to start at or before `reported_until`, or it gets 409 `gap`. Sending time again is
-harmless if the load is the same, and gets 409 `overlap` if it isn't. A batch is saved whole or not
-at all.
+harmless if the load is the same, and gets 409 `overlap` if it isn't, or if it's from before the
+first report. A batch is saved whole or not at all. One that ends up to 30 seconds ahead of the
+server's clock is answered when the clock gets there.
 
 ## What's proved
 These hold for every input, unless a total overflows 64 bits, which fails the request. The proofs
@@ -80,14 +81,18 @@ trust the store to read back what it saved.
   earnings are lost only at the cap. A burst spends starter credits, then savings, and then borrows.
 - A database is served its baseline, or all that it asks for if that's less.
 - A new database, and each change of plan, gets the baseline, peak and cap of its size, and keeps
-  them until the next change. It may borrow just if its plan says so.
-- Each second is metered on the plan that was chosen for it, however late it's reported. That the
-  routes pass on the right plan and the right time is only tested.
+  them until the next change. It may borrow just if its plan says so. That choosing the same plan
+  again makes no change is only tested.
+- A change of plan or a closing applies from the second after both the clock and the reports,
+  whatever else is waiting. Each second is metered on the plan that was chosen for it, however late
+  it's reported. That the routes pass on the right plan and the right time is only tested.
 
 **Reports**
 - Cutting a steady interval in two leaves the same balances and the same listed charges, across any
   midnights, changes of plan and closing, even if the second part repeats some of the first. The
-  proof has no other request between the two parts, and doesn't compare the saved history of load.
+  proof doesn't compare the saved history of load, and has no other request between the two parts.
+  That a customer's request there makes no difference is only tested, and isn't so if the server's
+  clock has been set back behind the reports.
 - Each interval is read as it was sent, and all of an accepted one is counted, up to any closing.
   One that starts at `reported_until` is accepted, once it has passed the checks on its times.
 - Time that has been reported is never counted again. Telling a true repeat from a different load is
@@ -103,21 +108,26 @@ trust the store to read back what it saved.
 **Advice, forecasts and replays**
 - A host's `limit` is never below the baseline, and is exactly what the balance would serve.
   `throttle` is true just when a second at the peak would be held back. `throttle_at` is just when
-  the credits stop paying for the latest load, and is null if the database may borrow.
+  the credits stop paying for the latest load. It's null if they never do, or if the database may
+  borrow, has no reports or is closed.
 - Each time in a forecast is just when the credits stop paying for its load. Finding the average
   load is only tested.
 - Both are worked out on the plan that was chosen last, with the real debts and starter credits.
   How far a waiting change trims the savings is only tested.
 - A replay moves each size's balances through an interval as a real report would. With no overdraft,
-  a shortfall of processor or disk rules a size out, and with one it's counted in the size's cost.
-  Finding the starting balances and the load, and adding that load up, are only tested.
-- The size that's picked is the first of the cheapest that keep up. That the sizes are tried from
-  the smallest, and what's recommended if none is picked, are only tested.
+  a shortfall of processor or disk rules a size out. A size costs its hourly price, plus its charges
+  or, with an overdraft, the price of its shortfall if that's more. Finding the starting balances and
+  the load, adding that load up, and leaving out the week before the replay are only tested.
+- A size is recommended just if there's a day of history. If any size keeps up, the one that's
+  recommended does, and no other that does costs less. That every size is tried, that a tie goes to
+  the smaller, and what's recommended if none keeps up, are only tested.
 
 **Every route**, including any that's added. These are also checked as each change is saved.
 - A customer changes only their own databases, and none is removed or changes hands.
-- Only a host's report moves a ledger, and only forward. Only a customer chooses a plan or closes a
-  database, and closing is final.
+- Only a host moves a database's balances or its `reported_until`, which never goes back and is never
+  moved past the server's clock. These rules don't say by how much balances move, and don't cover the
+  saved history of load.
+- Only a customer chooses a plan or closes a database, and closing is final.
 - A database is never given terms other than those of its size.
 - A charge is never changed, and the cents of all listed charges add up to those of all databases.
 
@@ -135,8 +145,9 @@ A customer has at most 10,000 databases.
 - The count of slowed seconds, the limits on a report, and how balances and charges are shown.
 - That an acknowledged report survives crashes, power loss and disk faults, and that simultaneous
   reports, changes and closings each count once.
+- That the server goes on serving when strangers register more databases than fit in its memory.
 - That signing in finds the right caller, and that no reply, including a list, shows one customer
   anything of another's databases. How long a reply takes isn't compared.
 
-On a four-core machine, a batch of 1,000 intervals took 16 ms. With a different load in every second,
-a replay of 90 days (7.8 million intervals) took 4 s, and the server peaked at 116 MB.
+On a four-core machine, a batch of 1,000 intervals took 18 ms. With a different load in every second,
+a replay of 90 days (7.8 million intervals) took 3 s, and the server peaked at 80 MB.
