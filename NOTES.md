@@ -3,35 +3,11 @@
 ## Open questions
 SPEC.md is a brief, so these were decided here. Each changes what a customer pays or gets.
 
-- **How long is there to earn an overdraft back?** Until the end of the next UTC day, so every
-  borrowed credit gets at least 24 hours. The oldest debt is repaid first.
-- **Does an overdraft have a limit?** No. With it on, a database is held only to its size's peak.
-- **Is a reported load what was used, or what was asked for?** What was asked for. Otherwise the
-  history of a throttled database would hide its need for a larger size.
-- **Should a host confirm what it really served?** It doesn't, so the service assumes that its advice
-  is followed at once. Just after a customer turns the overdraft on, they may borrow for load that
-  the host was still holding back, until its next report. Just after they turn it off, the host may
-  serve load that nobody pays for. The alternative is for hosts to report what they served too.
-- **Should a closed database's replay include the closing's charge?** It doesn't, since the replay
-  compares sizes for a workload that goes on. So its own size can show less than it really paid.
-- **Should a replay price the debt that's left at its end?** It's priced only as part of a shortfall.
-  So after a quiet month and a last day at its peak, a nano shows no extra cost, though it owes 280
-  cents. The alternative is to add what can't be earned back in time.
-- **Is a week long enough for each size to build its own savings before a replay?** A size that
-  saves slowly for a monthly job can still look worse than it is. The alternative is to run from the
-  first report, which takes longer every day.
 - **What's recommended if no size keeps up?** The largest. One second above its peak is enough for
   that, though the smallest was slowed for just that second too. The alternative is the cheapest of
   those that were slowed least.
-- **May the first report arrive after the second?** No. Metering starts with whichever arrives first,
-  and earlier time is then refused, so a host has to wait for its first report's answer. The
-  alternative is to meter from the registration, and give up earlier history.
 - **May a customer with 100 changes waiting still turn the overdraft off?** No, so until their host
-  reports, only closing stops the borrowing. Nothing does while the server's disk is full.
-- **Should anyone be able to sign up?** They can, 600 times an hour from one address. Each account
-  takes a little memory, and its 10,000 databases take megabytes of disk, which are never freed. The
-  alternative is for the provider to make the accounts.
-- **What are the sizes and prices?** Made up, in src/sizes.stet.
+  reports, only closing stops the borrowing.
 
 ## Rules that must always hold
 1. However my host splits a steady interval into reports, my balances and charges are the same.
@@ -47,6 +23,10 @@ SPEC.md is a brief, so these were decided here. Each changes what a customer pay
   catches up. A host that has lost its measurements reports that time as zero load.
 - Metering starts with the first report, which may begin up to 90 days before the database was
   registered. That earlier time is on the plan that it was registered with, and can be charged.
+- A host waits for the answer to its first report before it sends the second. Metering starts with
+  whichever arrives first, and earlier time is then refused.
+- Hosts report the load that was asked for, and don't confirm what they served. The service takes it
+  that its advice is followed at once, even just after the overdraft is turned on or off.
 - A report may end at most 30 seconds ahead of the server's clock. It's then counted, and answered,
   only once the clock reaches its end. A load is at most 10,000,000.
 - Load that isn't served is dropped. It isn't carried into later seconds, even in a replay.
@@ -57,18 +37,20 @@ SPEC.md is a brief, so these were decided here. Each changes what a customer pay
   after `reported_until`. A change then replaces any that's waiting for a later time, but a closing
   keeps the time that it was given.
 - A resize keeps debts and starter credits, and trims savings to the new cap.
+- An overdraft has no limit. With it on, a database is held only to its size's peak.
 - Turning the overdraft off stops new borrowing. The debt can still be earned back before it's due.
 - Closing is final. What's still owed is charged when the reports reach the closing time, and load
   after that is accepted and ignored. The database, its history and its charges stay.
 - Each charge drops any part of a cent, for the processor and the disk separately. A closing at
   midnight makes one charge, for both days' debt.
-- A size's hourly price is used only to compare sizes. This service doesn't bill it or take payments.
+- The sizes and prices are those in src/sizes.stet. A size's hourly price is used only to compare
+  sizes. This service doesn't bill it or take payments.
 - A database keeps the baseline, peak and cap that it was given until its plan next changes, even if
   the list of sizes is edited.
 - A replay goes back `days` from `reported_until`, and on to the midnight before, or to the first
   report. Each size starts from the real balances a week before that, or at the first report, as if
   the database had been resized. That week isn't counted in its outcome. Later changes of plan are
-  left out. So is a closing, whose debt shows as `overdraft_left`.
+  left out, and so are a closing and its charge. Debt at the end shows only as `overdraft_left`.
 - A size keeps up if neither balance is slowed for more than `allowed_slow_seconds`, and, with no
   overdraft, its baselines cover the average load. Its `long_run_cents` is its hourly price plus the
   larger of its charges and, with an overdraft, the price of the load that its baselines couldn't
@@ -80,3 +62,4 @@ SPEC.md is a brief, so these were decided here. Each changes what a customer pay
 - Any host may report for any database. Hosts can't use the customers' routes for databases.
 - A customer has at most 10,000 databases, counting closed ones, and each may have 100 changes of
   plan waiting for its reports. An account can't be deleted.
+- Nothing can be changed while the server's disk is full, not even to stop borrowing or to close.

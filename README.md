@@ -15,7 +15,10 @@ speed in operations per second. A **credit** is one unit of speed for one second
 - When the credits are gone, the database is throttled to its baseline. With **overdraft** on, it
   borrows instead. What isn't earned back by the end of the next UTC day becomes a **charge**.
 
-NOTES.md has the finer rules, and the choices that the brief left open.
+A replay runs each size for a week before the days that it counts, so that the size has savings of
+its own. A job that saves up for longer than a week can make a size look worse than it is.
+
+NOTES.md has the finer rules.
 
 ## Run it
     stet build
@@ -39,6 +42,9 @@ NOTES.md has the finer rules, and the choices that the brief left open.
     curl $api/databases/$id/replay -H "$ann"
 
 The host is told to throttle the processor to 100 millicores, and the replay recommends `micro`.
+
+Anyone who can reach the service may sign up. A provider who wants sign-up closed has to do that in
+front of the service, such as by having a proxy refuse `POST /join`.
 
 ## Routes
 Times are RFC 3339, in whole seconds. Lists take `limit` (up to 200) and `from`, which is the last
