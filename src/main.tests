@@ -382,6 +382,59 @@ test "at most 100 changes of plan wait for a report" {
   })
 }
 
+// Resizes a nano to micro and back in turn, each time in a second of its own.
+fn pile_up_changes(customer: TestClient, id: Str, count: Int) {
+  for i in 0..count {
+    body = if i % 2 == 0 { `{"size":"micro"}` } else { `{"size":"nano"}` }
+    expect customer.patch("/databases/{id}", body).status() == 200
+    wait(1s)
+  }
+}
+
+fn is_too_many(reply: Reply) -> Bool {
+  reply.status() == 409 and reply.text_at("error") == "too_many_changes"
+}
+
+// All the processor credits that a database has borrowed, and not earned back.
+fn borrowed(shown: Reply) -> Int { shown.int_at("cpu.overdraft") + shown.int_at("cpu.charged") }
+
+test "the overdraft can be turned off while 100 changes are waiting" {
+  with_server(() => {
+    ann = sign_up("ann")
+    id = create(ann, "nano", overdraft: true)
+    (path, reported) = ("/databases/{id}", clock())
+    expect report(id, reported - day, reported, 1_000, 20).status() == 200
+    pile_up_changes(ann, id, 100)
+
+    unchanged = ann.get(path).body
+    expect is_too_many(ann.patch(path, `{"name":"other","size":"micro","overdraft":false}`))
+    expect ann.get(path).body == unchanged
+
+    expect ann.patch(path, `{"overdraft":false}`).status() == 200
+    off_at = clock() + 1
+    advice = host().get("/host/databases/{id}")
+    expect advice.json_at("overdraft") == "false" and advice.int_at("cpu.limit") == 100
+
+    wait(1s)
+    expect ann.patch(path, `{"name":"shop"}`).text_at("name") == "shop"
+    expect ann.patch(path, `{"overdraft":false}`).status() == 200
+    expect is_too_many(ann.patch(path, `{"overdraft":true}`))
+    expect is_too_many(ann.patch(path, `{"size":"micro"}`))
+
+    kill()
+    start([])
+    wait(2m)
+    expect report(id, reported, off_at, 1_000, 20).status() == 200
+    before = ann.get(path)
+    expect report(id, off_at, off_at + 60, 1_000, 20).status() == 200
+    after = ann.get(path)
+    expect borrowed(after) == borrowed(before)
+    expect before.int_at("cpu.slowed_seconds") == 0 and after.int_at("cpu.slowed_seconds") == 60
+    expect before.int_at("cpu.unserved") == 0 and after.int_at("cpu.unserved") == 54_000
+    expect ann.patch(path, `{"overdraft":true}`).status() == 200
+  })
+}
+
 test "a host is told when to throttle, and when to stop" {
   with_server(() => {
     ann = sign_up("ann")
