@@ -5,7 +5,7 @@ import server/http { Anyone, Created, Reply, Request, Response, SignedIn }
 import server/private_rows { Private }
 import server/verbs { Verbs }
 import ./access
-import ./calendar
+import ./calendar { Time }
 import ./forecast { Forecast }
 import ./ledger { Ledger }
 import ./replay { Comparison, Question }
@@ -66,6 +66,29 @@ data Choices is Json { name: Name, size: DatabaseSize, overdraft: Bool }
 // Changes of plan pile up only while a database's host isn't reporting.
 const max_waiting_changes = 100
 
+fn choose_plan(edit ledger: Ledger, plan: Plan, now: Time) {
+  // However many changes are waiting, a customer may keep their plan, or just stop borrowing. Any
+  // other choice is refused just if it leaves more than 100.
+  spec had = (old ledger).chosen_plan()
+  claim if plan == had or plan == Plan { ..had, overdraft: false } {
+    succeeds
+  } else {
+    succeeds == (ledger.waiting_changes() <= 100)
+  }
+
+  // A choice that's accepted applies to every second after both `now` and the reports.
+  claim if succeeds {
+    every at: Int {
+      if at > now and at > ledger.until { ledger.plan_at(at) == plan }
+    }
+  }
+
+  ledger.change_plan(plan, now)
+  if ledger.waiting_changes() > max_waiting_changes {
+    fail error.conflict("wait for its host to report", code: "too_many_changes")
+  }
+}
+
 fn change(
   caller: SignedIn<Text>,
   request: Request,
@@ -81,11 +104,7 @@ fn change(
     chosen = patch.applied_to(Choices { name: database.name, size, overdraft })
     database.name = chosen.name
     plan = Plan { size: chosen.size, overdraft: chosen.overdraft }
-    database.ledger.change_plan(plan, calendar.second_of(tx.now))
-    if database.ledger.waiting_changes() > max_waiting_changes {
-      fail error.conflict("wait for its host to report", code: "too_many_changes")
-    }
-
+    choose_plan(edit database.ledger, plan, calendar.second_of(tx.now))
     state.databases.put(id, Private(customer.id(), database))
     http.json_of(200, views.database_view(id, database))
   })

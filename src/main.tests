@@ -383,11 +383,11 @@ test "at most 100 changes of plan wait for a report" {
 }
 
 // Resizes a nano to micro and back in turn, each time in a second of its own.
-fn pile_up_changes(customer: TestClient, id: Str, count: Int) {
+fn pile_up_changes(customer: TestClient, id: Str, count: Int, apart: Duration = 1s) {
   for i in 0..count {
     body = if i % 2 == 0 { `{"size":"micro"}` } else { `{"size":"nano"}` }
     expect customer.patch("/databases/{id}", body).status() == 200
-    wait(1s)
+    move_clock(apart)
   }
 }
 
@@ -432,6 +432,65 @@ test "the overdraft can be turned off while 100 changes are waiting" {
     expect before.int_at("cpu.slowed_seconds") == 0 and after.int_at("cpu.slowed_seconds") == 60
     expect before.int_at("cpu.unserved") == 0 and after.int_at("cpu.unserved") == 54_000
     expect ann.patch(path, `{"overdraft":true}`).status() == 200
+  })
+}
+
+// What a customer asks for, and how the clock then moves. It moves two minutes at a time, since the
+// store's time stands still through a step back of up to one.
+data Edit { is_micro: Bool?, overdraft: Bool?, then: ClockMove }
+type ClockMove = stays | goes_on | is_set_back
+type Edits = List<Edit> where it.size <= 8
+type Room = Int where 0 <= it <= 2
+
+test "whatever is asked for near the limit, just the right changes are refused, and borrowing stops" (
+  room: Room,
+  edits: Edits,
+) {
+  set_time_limit(120s)
+  with_server(() => {
+    ann = sign_up("ann")
+    id = create(ann, "nano", overdraft: true)
+    (path, reported, piled) = ("/databases/{id}", clock(), 100 - room)
+    expect report(id, reported - day, reported, 1_000, 0).status() == 200
+    pile_up_changes(ann, id, piled, apart: 2m)
+
+    // The plan that it was registered with, and then each change, with the second it was made in.
+    var plans = List.filled_by(piled + 1, i => (reported + (i - 1) * 120, (i % 2 == 1, true)))
+    for asked in edits {
+      (was_micro, could_borrow) = plans[plans.size - 1].1
+      plan = (asked.is_micro else was_micro, asked.overdraft else could_borrow)
+      var next = plans.filter(((made, _)) => made < clock())
+      if next[next.size - 1].1 != plan { next.push((clock(), plan)) }
+
+      var body = json.object().put("name", "shop")
+      if asked.is_micro is some(micro) {
+        body = body.put("size", if micro { "micro" } else { "nano" })
+      }
+
+      if asked.overdraft is some(overdraft) { body = body.put("overdraft", overdraft) }
+      reply = ann.patch(path, body.finish())
+      if next.size - 1 <= 100 or plan == (was_micro, could_borrow) or plan == (was_micro, false) {
+        expect reply.status() == 200
+        plans = next
+      } else {
+        expect is_too_many(reply)
+      }
+
+      expect plans.size - 1 <= 101
+      match asked.then {
+        :stays => {}
+        :goes_on => move_clock(2m)
+        :is_set_back => move_clock(-2m)
+      }
+    }
+
+    expect ann.patch(path, `{"overdraft":false}`).status() == 200
+    off_at = clock() + 1
+    move_clock(2m)
+    expect report(id, reported, off_at, 1_000, 0).status() == 200
+    owed = borrowed(ann.get(path))
+    expect report(id, off_at, off_at + 60, 1_000, 0).status() == 200
+    expect borrowed(ann.get(path)) == owed
   })
 }
 
