@@ -6,8 +6,6 @@ SPEC.md is a brief, so these were decided here. Each changes what a customer pay
 - **What's recommended if no size keeps up?** The largest. One second above its peak is enough for
   that, though the smallest was slowed for just that second too. The alternative is the cheapest of
   those that were slowed least.
-- **May a customer with 100 changes waiting still turn the overdraft off?** No, so until their host
-  reports, only closing stops the borrowing.
 
 ## Rules that must always hold
 1. However my host splits a steady interval into reports, my balances and charges are the same.
@@ -17,6 +15,9 @@ SPEC.md is a brief, so these were decided here. Each changes what a customer pay
 5. I'm charged only for credits that I chose to borrow and didn't earn back in time, and only once.
 6. A report that was acknowledged is never lost, and one that's sent again is never counted twice.
 7. No other customer can see or change my databases, and only a host can report their load.
+8. However many changes are waiting, I can turn my overdraft off, and I borrow nothing from the next
+   second on.
+9. No series of requests leaves more than 101 changes waiting for a database.
 
 ## Other rules
 - Only reports move balances. If a host goes quiet, nothing is earned and nothing falls due until it
@@ -35,7 +36,11 @@ SPEC.md is a brief, so these were decided here. Each changes what a customer pay
   Of changes that would apply from the same second, only the last counts.
 - If the server's clock has been set back, a change or a closing applies no earlier than a second
   after `reported_until`. A change then replaces any that's waiting for a later time, but a closing
-  keeps the time that it was given.
+  keeps the time that it was given. Through a step back of up to a minute, the time of changes
+  stands still instead.
+- A request that would leave more than 100 changes of plan waiting for reports is refused whole,
+  with 409 `too_many_changes`, unless it leaves the plan as it is or just turns the overdraft off.
+  A closed database gets 409 `closed` for any change.
 - A resize keeps debts and starter credits, and trims savings to the new cap.
 - An overdraft has no limit. With it on, a database is held only to its size's peak.
 - Turning the overdraft off stops new borrowing. The debt can still be earned back before it's due.
@@ -60,6 +65,5 @@ SPEC.md is a brief, so these were decided here. Each changes what a customer pay
 - A forecast's time is null if the credits don't run out, if nothing has been reported, or if the
   database is closed. Times count from `reported_until`, so one may already be past.
 - Any host may report for any database. Hosts can't use the customers' routes for databases.
-- A customer has at most 10,000 databases, counting closed ones, and each may have 100 changes of
-  plan waiting for its reports. An account can't be deleted.
+- A customer has at most 10,000 databases, counting closed ones. An account can't be deleted.
 - Nothing can be changed while the server's disk is full, not even to stop borrowing or to close.

@@ -63,7 +63,8 @@ fn show(caller: SignedIn<Text>, request: Request, id: Str) -> DatabaseView {
 
 data Choices is Json { name: Name, size: DatabaseSize, overdraft: Bool }
 
-// Changes of plan pile up only while a database's host isn't reporting.
+// Changes of plan pile up only while a database's host isn't reporting. Turning the overdraft off
+// can make it one more, but only once, since turning it on again needs room.
 const max_waiting_changes = 100
 
 fn choose_plan(edit ledger: Ledger, plan: Plan, now: Time) {
@@ -83,8 +84,10 @@ fn choose_plan(edit ledger: Ledger, plan: Plan, now: Time) {
     }
   }
 
+  earlier = ledger.current().plan
+  needs_room = plan.size != earlier.size or (plan.overdraft and not earlier.overdraft)
   ledger.change_plan(plan, now)
-  if ledger.waiting_changes() > max_waiting_changes {
+  if needs_room and ledger.waiting_changes() > max_waiting_changes {
     fail error.conflict("wait for its host to report", code: "too_many_changes")
   }
 }

@@ -494,6 +494,25 @@ test "whatever is asked for near the limit, just the right changes are refused, 
   })
 }
 
+test "of the requests that arrive together at the limit, just those that stop the borrowing count" {
+  with_server(() => {
+    ann = sign_up("ann")
+    id = create(ann, "nano", overdraft: true)
+    pile_up_changes(ann, id, 100)
+    bodies = [`{"overdraft":false}`, `{"size":"micro"}`, `{"overdraft":false}`]
+    statuses = simulate(only: [], () => {
+      tasks.map_index(3, i => ann.patch("/databases/{id}", bodies[i]).status())
+    })
+
+    shown = ann.get("/databases/{id}")
+    expect statuses == [200, 409, 200]
+    expect shown.text_at("size") == "nano" and shown.json_at("overdraft") == "false"
+
+    expect ann.delete("/databases/{id}").status() == 200
+    expect ann.patch("/databases/{id}", `{"overdraft":false}`).text_at("error") == "closed"
+  })
+}
+
 test "a host is told when to throttle, and when to stop" {
   with_server(() => {
     ann = sign_up("ann")
