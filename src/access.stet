@@ -43,6 +43,13 @@ pub fn Customer.read(self, stored: Private<Database>) -> Database? {
 pub fn Customer.open(self, saved: State, id: Str) -> Database {
   claim succeeds == (saved.databases.row(id)?.owner == @reader.owner)
 
+  // It's the database that's stored, which the proofs of the store's rules build on.
+  claim if succeeds {
+    saved.databases.row(id) is some(stored)
+      and stored.read(@reader) is some(found)
+      and identical(found, result)
+  }
+
   error.found(@read(error.found(saved.databases.get(id))))
 }
 

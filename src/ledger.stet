@@ -36,12 +36,13 @@ spec fn last_plan(first: Plan, changes: [PlanChange], at: Int) -> Plan {
 // The plan that the customer has chosen last.
 pub spec fn Ledger.chosen_plan(self) -> Plan { @changes.last()?.plan else @balances.plan }
 
-// Whether reports could have led from `earlier` to this. They never go back, change what the
-// customer has chosen, or give terms other than those of the size.
+// Whether reports could have led from `earlier` to this. They never go back, change or add to what
+// the customer has chosen, or give terms other than those of the size.
 pub spec fn Ledger.continues(self, earlier: Ledger) -> Bool {
   @until >= earlier.until
     and @closes_at == earlier.closes_at
     and @chosen_plan() == earlier.chosen_plan()
+    and @changes.size <= earlier.changes.size
     and @balances.may_follow(earlier.balances)
 }
 
@@ -127,6 +128,9 @@ pub fn Ledger.change_plan(edit self, plan: Plan, now: Time) {
   }
 
   claim @chosen_plan() == plan
+
+  // Choosing the same plan again leaves no more changes waiting.
+  claim @changes.size <= (old @changes).size + if plan == (old self).chosen_plan() { 0 } else { 1 }
 
   // This replaces a change from the same second, and any later ones if the clock has been set back.
   start = @effective_time(now)

@@ -38,6 +38,12 @@ fn opened(stored: Private<Database>) -> read Database {
 
 fn charged_cents(stored: Private<Database>) -> Int { opened(stored).ledger.balances.charged_cents }
 
+// Whether at most 101 changes of plan would be waiting if the overdraft were turned off now.
+fn has_room_to_stop(stored: Private<Database>) -> Bool {
+  ledger = opened(stored).ledger
+  ledger.waiting_changes() <= if ledger.current().plan.overdraft { 100 } else { 101 }
+}
+
 pub State is saved_state.Stored {
   keeps_members = true
 
@@ -110,6 +116,15 @@ pub State is saved_state.Stored {
     totaled = databases.total_change(before.databases, charged_cents)
     kept_totals = tx.keeps_rule("the charges add up to the totals", listed == totaled)
     proved require kept_totals
+
+    // A proof starts from any rows at all, so this lets off one that was over the limit. None is.
+    few_waiting = databases.all_changes(before.databases, (_, was, now) => {
+      has_room_to_stop(now else return true) or not has_room_to_stop(was else return false)
+    })
+
+    kept_few_waiting =
+      tx.keeps_rule("at most 101 changes wait, with room to turn the overdraft off", few_waiting)
+    proved require kept_few_waiting
 
     count = databases.count_by(it => it.customer, tx.user_id)
     tx.guard_rule(

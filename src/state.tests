@@ -77,6 +77,21 @@ test "only a customer chooses a plan or closes" {
   ) == (user_id == "ann")
 }
 
+// Leaves `count` changes waiting, each of which gives Ann's database another size.
+fn pile_up_changes(edit state: State, count: Int, overdraft: Bool) {
+  edit_ledger(edit state, ledger => {
+    for i in 0..count {
+      ledger.change_plan(Plan { size: if i % 2 == 0 { :micro } else { :nano }, overdraft }, 200 + i)
+    }
+  })
+}
+
+test "at most 101 changes wait, with room to turn the overdraft off" {
+  (most, overdraft) = each((100, true), (101, false))
+  expect is_allowed("ann", state => pile_up_changes(edit state, most, overdraft))
+  expect not is_allowed("ann", state => pile_up_changes(edit state, most + 1, overdraft))
+}
+
 test "closing is final" {
   var before = State {}, tx = saved_state.fake_tx("ann", Moment.from_seconds(clock), 0)
   put_database(edit before, "ann", 0)
