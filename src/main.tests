@@ -632,6 +632,38 @@ test "a replay recommends nothing until it has a day of history" {
   })
 }
 
+// A nano with 30 quiet days that end at a midnight. Ten days before the end it has some spikes, one
+// after another, each given as its seconds, its `cpu` and its `disk`.
+fn quiet_month(customer: TestClient, spikes: [(Int, Int, Int)]) -> Text {
+  id = create(customer, "nano", overdraft: false)
+  var until = 18 * day, intervals: List<Text> = [interval(-2 * day, until, 20, 20)]
+  for (seconds, cpu, disk) in spikes {
+    intervals.push(interval(until, until + seconds, cpu, disk))
+    until += seconds
+  }
+
+  expect report_all(id, intervals + [interval(until, 28 * day, 20, 20)]).status() == 200
+  id
+}
+
+test "one slow second in a quiet month doesn't pick the size, unless none is allowed" {
+  with_server(() => {
+    ann = sign_up("ann")
+    path = "/databases/{quiet_month(ann, [(1, 20, 13_000)])}/replay"
+    usual = ann.get(path)
+    expect usual.text_at("recommended") == "nano"
+    expect usual.text_at("reason") == "cheapest_that_keeps_up"
+    expect usual.int_at("allowed_slow_seconds") == 259
+    expect usual.int_at("sizes.0.long_run_cents") == 720
+    expect usual.int_at("sizes.0.disk.slowed_seconds") == 1
+    expect ann.get("{path}?allowed_slow_seconds=259").body == usual.body
+
+    strict = ann.get("{path}?allowed_slow_seconds=0")
+    expect strict.int_at("allowed_slow_seconds") == 0
+    expect strict.text_at("recommended") == "xlarge" and strict.text_at("reason") == "none_keeps_up"
+  })
+}
+
 test "a replay of recent days starts at midnight, with what was saved before it" {
   with_server(() => {
     ann = sign_up("ann")
