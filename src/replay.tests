@@ -1,6 +1,8 @@
 // Compares each replay with the second-by-second model, which takes each size through the week
 // before it too.
+import ./balances { Load }
 import ./history { Interval }
+import ./ledger { Ledger }
 import ./model { Model, ModelMeter }
 import ./reports { Closing, Phase, Phases, Twins }
 import ./trial { MeterOutcome }
@@ -153,4 +155,47 @@ test "a replay of days in debt, between changes of plan, gets the model's answer
   for days in 1..=3 {
     for overdraft in [none, some(true)] { past.expect_right_answer(Question { days, overdraft }) }
   }
+}
+
+type Hours = Int where 24 <= it <= 100 * 24
+type AboveNanosPeak = Int where 1_000 < it <= 10_000_000
+
+// A spike's length, in terms of the one second in 10,000 that may be slow.
+type Length = one_second | all_that_is_allowed | a_second_more
+data Spike { load: AboveNanosPeak, length: Length }
+
+fn Spike.seconds(self, replayed: Int) -> Int {
+  match @length {
+    :one_second => 1
+    :all_that_is_allowed => replayed / 10_000
+    :a_second_more => replayed / 10_000 + 1
+  }
+}
+
+test "a quiet nano is told to stay, just if its spikes are brief, however high they are" (
+  hours: Hours,
+  days: Days,
+  overdraft: Bool,
+  cpu: Spike,
+  disk: Spike,
+) {
+  end = hours * 3_600
+  replayed = end - max(hours / 24 - days, 0) * day
+  cpu_start = end - day
+  disk_start = cpu_start + cpu.seconds(replayed)
+  quiet = Load { cpu: 20, disk: 20 }
+
+  var ledger = Ledger(Plan { size: :nano, overdraft }, 0), past = History.new()
+  for (until, load) in [
+    (cpu_start, quiet),
+    (disk_start, Load { ..quiet, cpu: cpu.load }),
+    (disk_start + disk.seconds(replayed), Load { ..quiet, disk: disk.load }),
+    (end, quiet),
+  ] {
+    if until == ledger.until { continue }
+    reports.apply(edit ledger, edit past, "db", Interval { start: ledger.until, end: until, load })
+  }
+
+  answer = compare_sizes("db", Database { name: "shop", ledger }, past, Question { days })
+  expect (answer.recommended == :nano) == [cpu, disk].all(spike => spike.length != :a_second_more)
 }
