@@ -1,11 +1,7 @@
 # Notes
 
 ## Open questions
-SPEC.md is a brief, so these were decided here. Each changes what a customer pays or gets.
-
-- **What's recommended if no size keeps up?** The largest. One second above its peak is enough for
-  that, though the smallest was slowed for just that second too. The alternative is the cheapest of
-  those that were slowed least.
+None.
 
 ## Rules that must always hold
 1. However my host splits a steady interval into reports, my balances and charges are the same.
@@ -18,6 +14,7 @@ SPEC.md is a brief, so these were decided here. Each changes what a customer pay
 8. However many changes are waiting, I can turn my overdraft off, and I borrow nothing from the next
    second on.
 9. No series of requests leaves more than 101 changes waiting for a database.
+10. A replay gives the same answer when I send back the `allowed_slow_seconds` that it showed.
 
 ## Other rules
 - Only reports move balances. If a host goes quiet, nothing is earned and nothing falls due until it
@@ -56,6 +53,8 @@ SPEC.md is a brief, so these were decided here. Each changes what a customer pay
   report. Each size starts from the real balances a week before that, or at the first report, as if
   the database had been resized. That week isn't counted in its outcome. Later changes of plan are
   left out, and so are a closing and its charge. Debt at the end shows only as `overdraft_left`.
+- A replay shows the `allowed_slow_seconds` that it used. That's the customer's value, even 0, or
+  else one for each whole 10,000 seconds between its `from` and `until`, and 0 with no history.
 - A size keeps up if neither balance is slowed for more than `allowed_slow_seconds`, and, with no
   overdraft, its baselines cover the average load. Its `long_run_cents` is its hourly price plus the
   larger of its charges and, with an overdraft, the price of the load that its baselines couldn't

@@ -56,11 +56,11 @@ page's `next`. An error is `{"error": code, "message": text}`.
 | `GET /sizes` | Sizes and prices. It needs no token |
 | `POST /databases` | Registers one, with `name`, `size` and optionally `overdraft` |
 | `GET /databases`, `/databases/:id` | Balances, as of `reported_until` |
-| `PATCH /databases/:id` | Changes any of `name`, `size` and `overdraft` |
+| `PATCH /databases/:id` | Changes any of `name`, `size` and `overdraft`. Up to 100 changes of plan may wait for the host's reports, and the overdraft can be turned off even then |
 | `DELETE /databases/:id` | Closes it |
 | `GET /databases/:id/charges` | Charges, newest first |
 | `GET /databases/:id/forecast` | When credits run out at the latest load, at the last 24 hours' average, and at the peak |
-| `GET /databases/:id/replay` | The outcome on each size, and a `recommended` one. It takes `days` (30, up to 90), `overdraft` (the database's setting) and `allowed_slow_seconds` (0) |
+| `GET /databases/:id/replay` | The outcome on each size, and a `recommended` one. It takes `days` (30, up to 90), `overdraft` (the database's setting) and `allowed_slow_seconds` (one in 10,000 of the seconds replayed, so 259 for 30 days), and shows the number that it used |
 
 | For hosts | |
 |-|-|

@@ -625,8 +625,9 @@ test "a replay recommends nothing until it has a day of history" {
     expect ann.get(path).text_at("current") == "large" and ann.get(path).text_at("from") == at(hour)
 
     _ = report(id, hour + day, hour + day + 1, 300, 20_000)
-    expect ann.get(path).text_at("reason") == "none_keeps_up"
-    expect ann.get(path).text_at("recommended") == "xlarge"
+    expect ann.get(path).text_at("recommended") == "small"
+    expect ann.get("{path}?allowed_slow_seconds=0").text_at("reason") == "none_keeps_up"
+    expect ann.get("{path}?allowed_slow_seconds=0").text_at("recommended") == "xlarge"
     expect ann.get("{path}?allowed_slow_seconds=1").text_at("recommended") == "small"
     expect ann.get("{path}?days=0").status() == 400 and ann.get("{path}?days=91").status() == 400
   })
@@ -661,6 +662,62 @@ test "one slow second in a quiet month doesn't pick the size, unless none is all
     strict = ann.get("{path}?allowed_slow_seconds=0")
     expect strict.int_at("allowed_slow_seconds") == 0
     expect strict.text_at("recommended") == "xlarge" and strict.text_at("reason") == "none_keeps_up"
+  })
+}
+
+test "a month allows 259 slow seconds, for the processor and the disk separately" {
+  with_server(() => {
+    ann = sign_up("ann")
+    recommended = [[(259, 20, 2_000)], [(260, 20, 2_000)]].map(
+      spikes => ann.get("/databases/{quiet_month(ann, spikes)}/replay").text_at("recommended")
+    )
+    expect recommended == ["nano", "micro"]
+
+    both = quiet_month(ann, [(259, 1_500, 20), (259, 20, 2_000)])
+    expect ann.get("/databases/{both}/replay").text_at("recommended") == "nano"
+  })
+}
+
+test "the slow seconds that are allowed follow the time that's replayed" {
+  with_server(() => {
+    ann = sign_up("ann")
+    id = create(ann, "nano", overdraft: false)
+    path = "/databases/{id}/replay"
+    expect ann.get(path).int_at("allowed_slow_seconds") == 0
+    expect ann.get("{path}?allowed_slow_seconds=60").int_at("allowed_slow_seconds") == 60
+
+    _ = report(id, 0, 2 * day, 20, 20)
+    expect ann.get(path).int_at("allowed_slow_seconds") == 17
+
+    _ = report(id, 2 * day, 2 * day + 12 * hour, 20, 20)
+    expect ann.get("{path}?days=1").text_at("from") == at(day)
+    expect ann.get("{path}?days=1").int_at("allowed_slow_seconds") == 12
+  })
+}
+
+test "a replay refuses an allowance that's empty or negative, but takes an empty overdraft" {
+  with_server(() => {
+    ann = sign_up("ann")
+    path = "/databases/{create(ann, "nano", overdraft: true)}/replay"
+    expect ann.get("{path}?allowed_slow_seconds={each("", "-1")}").status() == 400
+    expect ann.get("{path}?overdraft=").json_at("overdraft") == "true"
+    expect ann.get("{path}?overdraft=false").json_at("overdraft") == "false"
+  })
+}
+
+test "the largest size is recommended if every size is slowed all month" {
+  with_server(() => {
+    ann = sign_up("ann")
+    id = create(ann, "nano", overdraft: true)
+    _ = report(id, -2 * day, 28 * day, 9_000, 20)
+    replayed = ann.get("/databases/{id}/replay")
+    for i in 0..6 {
+      expect replayed.int_at("sizes.{i}.cpu.slowed_seconds") == 30 * day
+    }
+
+    expect replayed.int_at("allowed_slow_seconds") == 259
+    expect replayed.text_at("recommended") == "xlarge"
+    expect replayed.text_at("reason") == "none_keeps_up"
   })
 }
 

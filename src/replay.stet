@@ -6,7 +6,7 @@ import ./calendar { day }
 import ./history { History }
 import ./sizes { DatabaseSize, Plan }
 import ./state { Database }
-import ./trial { Outcome, Trial }
+import ./trial { MeterOutcome, Outcome, Trial }
 
 // A replay reads every interval, so this limits the work that one request can ask for.
 pub type Days = Int where 1 <= it <= 90
@@ -16,11 +16,16 @@ pub type SlowSeconds = Int where it >= 0
 // its own, and not those of the size that the database was really on.
 const lead_in = 7 * day
 
-pub data Question is http.Query {
+// Unless the customer gives a number, one second in this many may be slow.
+const seconds_per_slow_second = 10_000
+
+pub data Question {
   days: Days = 30,
-  overdraft: Bool? = none,  // The database's own setting, if it's left out.
-  allowed_slow_seconds: SlowSeconds = 0,
+  overdraft: Bool?? = none,  // The database's own setting, if it's left out or empty.
+  allowed_slow_seconds: SlowSeconds? = none,
 }
+
+pub Question is http.Query { null_is_none = false }
 
 pub type Reason = cheapest_that_keeps_up | none_keeps_up | too_little_history
 
@@ -30,6 +35,7 @@ pub data Comparison {
   from: Timestamp? = none,
   until: Timestamp? = none,
   overdraft: Bool,
+  allowed_slow_seconds: SlowSeconds,
   current: DatabaseSize,
   recommended: DatabaseSize? = none,
   reason: Reason = :too_little_history,
@@ -44,6 +50,10 @@ spec fn is_best(chosen: Outcome, outcomes: [Outcome]) -> Bool {
   }
 }
 
+spec fn is_within(meter: MeterOutcome, answer: Comparison) -> Bool {
+  meter.slowed_seconds <= answer.allowed_slow_seconds and (answer.overdraft or meter.shortfall == 0)
+}
+
 pub fn compare_sizes(id: Str, database: Database, past: History, question: Question) -> Comparison {
   // A day of history is enough for a recommendation, and less isn't.
   spec reported = database.ledger.until - (database.ledger.since else database.ledger.until)
@@ -54,10 +64,27 @@ pub fn compare_sizes(id: Str, database: Database, past: History, question: Quest
     result.sizes.any(chosen => chosen.size == size and is_best(chosen, result.sizes))
   }
 
+  // The allowance is the customer's own, or else a second for each whole 10,000 that are shown.
+  spec shown =
+    (calendar.seconds_of(result.until) else 0) - (calendar.seconds_of(result.from) else 0)
+  claim result.allowed_slow_seconds == (question.allowed_slow_seconds else shown / 10_000)
+
+  // Each size is judged by the allowance that's shown, which doesn't excuse a shortfall.
+  claim every outcome in result.sizes {
+    outcome.keeps_up == (is_within(outcome.cpu, result) and is_within(outcome.disk, result))
+  }
+
   ledger = database.ledger
   plan = ledger.current().plan
-  overdraft = question.overdraft else plan.overdraft
-  var answer = Comparison { id, name: database.name, overdraft, current: plan.size }
+  overdraft = if question.overdraft is some(some(asked)) { asked } else { plan.overdraft }
+  var answer = Comparison {
+    id,
+    name: database.name,
+    overdraft,
+    allowed_slow_seconds: question.allowed_slow_seconds else 0,
+    current: plan.size,
+  }
+
   since = ledger.since else return answer
   if since == ledger.until { return answer }
 
@@ -66,6 +93,8 @@ pub fn compare_sizes(id: Str, database: Database, past: History, question: Quest
   (start, opening) = past.opening(id, max(since, from - lead_in))
   var trials = DatabaseSize.all.map(size => Trial(opening, Plan { size, overdraft }))
   past.each_interval(id, start, interval => {
+    invariant every tried in trials { tried.plan().overdraft == overdraft }
+
     for edit each_size in trials {
       if interval.start == from { each_size.count_from_here() }
       each_size.run(interval)
@@ -74,7 +103,9 @@ pub fn compare_sizes(id: Str, database: Database, past: History, question: Quest
 
   answer.from = calendar.timestamp(from)
   answer.until = calendar.timestamp(ledger.until)
-  answer.sizes = trials.map(tried => tried.outcome(question.allowed_slow_seconds))
+  allowed = question.allowed_slow_seconds else (ledger.until - from) / seconds_per_slow_second
+  answer.allowed_slow_seconds = allowed
+  answer.sizes = trials.map(tried => tried.outcome(allowed))
 
   // Less than a day may have missed the busy hours.
   if ledger.until - from < day { return answer }

@@ -83,19 +83,21 @@ fn change_in(before: ModelMeter, after: ModelMeter, excess: Int) -> MeterOutcome
 
 fn Past.expect_right_answer(self, question: Question) {
   real = @twins.model
-  answer =
-    compare_sizes("db", Database { name: "shop", ledger: @twins.ledger }, @twins.past, question)
+  database = Database { name: "shop", ledger: @twins.ledger }
+  answer = compare_sizes("db", database, @twins.past, question)
   chosen = real.waiting.last()?.plan else real.plan
-  overdraft = question.overdraft else chosen.overdraft
+  overdraft = (question.overdraft else none) else chosen.overdraft
   expect answer.current == chosen.size and answer.overdraft == overdraft
 
   from = @opening(real.until - question.days * day).until
   expect calendar.timestamp(from) == answer.from and calendar.timestamp(real.until) == answer.until
 
-  outcomes = DatabaseSize.all.map(
-    size => @outcome_on(from, Plan { size, overdraft }, question.allowed_slow_seconds)
-  )
-  expect answer.sizes == outcomes
+  allowed = question.allowed_slow_seconds else (real.until - from) / 10_000
+  outcomes = DatabaseSize.all.map(size => @outcome_on(from, Plan { size, overdraft }, allowed))
+  expect answer.allowed_slow_seconds == allowed and answer.sizes == outcomes
+
+  sent_back = Question { ..question, allowed_slow_seconds: answer.allowed_slow_seconds }
+  expect compare_sizes("db", database, @twins.past, sent_back) == answer
 
   var best: Outcome? = none
   for outcome in outcomes {
@@ -121,8 +123,8 @@ test "any question gets the model's answer, whatever the customer has changed" (
   later: Phases,
   closing: Closing?,
   days: FewDays,
-  overdraft: Bool?,
-  allowed_slow_seconds: SlowSeconds,
+  overdraft: Bool??,
+  allowed_slow_seconds: SlowSeconds?,
 ) {
   set_time_limit(120s)
   run(first, [phase] + later, closing)
@@ -153,7 +155,9 @@ test "a replay of days in debt, between changes of plan, gets the model's answer
 
   past = run(nano, phases, closing: none)
   for days in 1..=3 {
-    for overdraft in [none, some(true)] { past.expect_right_answer(Question { days, overdraft }) }
+    for overdraft in [none, some(some(true))] {
+      past.expect_right_answer(Question { days, overdraft })
+    }
   }
 }
 

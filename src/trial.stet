@@ -16,6 +16,8 @@ pub type Trial {
 }
   claim @balances.fits_size() and @balances.plan == @opening.plan
 
+pub spec fn Trial.plan(self) -> Plan { @balances.plan }
+
 // Starts as if a database with these balances had been moved to `plan`.
 pub fn Trial.new(actual: Balances, plan: Plan) -> Trial {
   claim result.balances.plan == plan
