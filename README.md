@@ -92,6 +92,10 @@ trust the store to read back what it saved.
 - A change of plan or a closing applies from the second after both the clock and the reports,
   whatever else is waiting. Each second is metered on the plan that was chosen for it, however late
   it's reported. That the routes pass on the right plan and the right time is only tested.
+- The limit on waiting changes never refuses one that keeps the plan, or that just turns the
+  overdraft off. It refuses any other just if more than 100 would be left waiting. No debt grows in
+  a second whose plan has no overdraft. That nothing else in the route refuses such a request for an
+  open database is only tested.
 
 **Reports**
 - Cutting a steady interval in two leaves the same balances and the same listed charges, across any
@@ -124,6 +128,10 @@ trust the store to read back what it saved.
   a shortfall of processor or disk rules a size out. A size costs its hourly price, plus its charges
   or, with an overdraft, the price of its shortfall if that's more. Finding the starting balances and
   the load, adding that load up, and leaving out the week before the replay are only tested.
+- A replay's `allowed_slow_seconds` is the customer's, or else one for each whole 10,000 seconds
+  between its `from` and `until`. A size keeps up just if neither balance is slowed for longer than
+  that, and it has an overdraft or no shortfall. That sending the number back gives the same answer
+  in every other way too is only tested.
 - A size is recommended just if there's a day of history. If any size keeps up, the one that's
   recommended does, and no other that does costs less. That every size is tried, that a tie goes to
   the smaller, and what's recommended if none keeps up, are only tested.
@@ -134,6 +142,7 @@ trust the store to read back what it saved.
   moved past the server's clock. These rules don't say by how much balances move, and don't cover the
   saved history of load.
 - Only a customer chooses a plan or closes a database, and closing is final.
+- At most 101 changes of plan are left waiting, or 100 if the latest plan has an overdraft.
 - A database is never given terms other than those of its size.
 - A charge is never changed, and the cents of all listed charges add up to those of all databases.
 
