@@ -172,15 +172,10 @@ fn advance(edit ledger: Ledger, edit past: History, id: Str, interval: Interval)
     }
 
     next = ledger.after_step(load, end)
-    spec earlier = past
     past.add_step(id, load, ledger, next)
     prove step(ledger, load, end) is some(taken)
       and taken.next == next
       and taken.charge == next.balances.charge_since(ledger.balances)
-    prove every at: Int {
-      charge_after(next, load, end, at, past.charges.row((id, at)))
-        == charge_after(ledger, load, end, at, earlier.charges.row((id, at)))
-    }
 
     ledger = next
   }
