@@ -25,6 +25,7 @@ pub data Question {
   allowed_slow_seconds: SlowSeconds? = none,
 }
 
+// An empty `allowed_slow_seconds` is refused, and not taken as left out.
 pub Question is http.Query { null_is_none = false }
 
 pub type Reason = cheapest_that_keeps_up | none_keeps_up | too_little_history
