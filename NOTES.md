@@ -1,7 +1,11 @@
 # Notes
 
 ## Open questions
-None.
+1. Should `throttle_at` allow for when a waiting change applies? It's worked out as of
+   `reported_until` on the plan chosen last, as `can_borrow` is, but load from before the change is
+   still metered on the old plan. So rule 13 is exact only once the reports have reached the change.
+2. Should a closed database show a `can_borrow` of 0? For now it shows what its plan would allow, as
+   its `limit` does.
 
 ## Rules that must always hold
 1. However my host splits a steady interval into reports, my balances and charges are the same.
@@ -15,6 +19,10 @@ None.
    second on.
 9. No series of requests leaves more than 101 changes waiting for a database.
 10. A replay gives the same answer when I send back the `allowed_slow_seconds` that it showed.
+11. I never borrow a credit that would take this month's charges, plus what I owe, past my budget.
+12. If I registered with both budgets and haven't changed them, no month's charges come to more
+    cents than their sum, even if I close the database.
+13. At a steady load, my budget throttles me just when `throttle_at` says.
 
 ## Other rules
 - Only reports move balances. If a host goes quiet, nothing is earned and nothing falls due until it
@@ -39,7 +47,20 @@ None.
   with 409 `too_many_changes`, unless it leaves the plan as it is or just turns the overdraft off.
   A closed database gets 409 `closed` for any change.
 - A resize keeps debts and starter credits, and trims savings to the new cap.
-- An overdraft has no limit. With it on, a database is held only to its size's peak.
+- An overdraft with no budget has no limit, and the database is held only to its size's peak.
+- A budget is a whole number of cents from 0 to 1,000,000, or null for none, which is how a database
+  starts. Budgets are part of the plan, and are kept through a resize and while the overdraft is off.
+- The processor and the disk each have a budget, which buys credits at the listed price for each UTC
+  calendar month. A balance may borrow that many, less this month's charges, less all that it owes.
+  Then it's throttled as it is with the overdraft off.
+- A charge at the midnight that ends a month belongs to that month, even a closing's. What's still
+  owed then counts against the new month. Unused budget isn't carried over.
+- The month's charges count even if they're from before there was a budget, or from before the
+  service had budgets. Lowering a budget forgives no debt, and makes none due sooner.
+- `can_borrow` is as of `reported_until`, on the plan chosen last. It's 0 with the overdraft off, and
+  null with it on and no budget.
+- `throttle_at` is the start of the first second that credits and borrowing wouldn't fully pay for,
+  allowing for each new month's budget. Load above the peak spends nothing.
 - Turning the overdraft off stops new borrowing. The debt can still be earned back before it's due.
 - Closing is final. What's still owed is charged when the reports reach the closing time, and load
   after that is accepted and ignored. The database, its history and its charges stay.
@@ -53,16 +74,20 @@ None.
   report. Each size starts from the real balances a week before that, or at the first report, as if
   the database had been resized. That week isn't counted in its outcome. Later changes of plan are
   left out, and so are a closing and its charge. Debt at the end shows only as `overdraft_left`.
+- A replay shows the budgets chosen last, and with an overdraft it holds every size to them. Its
+  count of the month's charges starts from zero with the week before, and again at `from`.
 - A replay shows the `allowed_slow_seconds` that it used. That's the customer's value, even 0, or
   else one for each whole 10,000 seconds between its `from` and `until`, and 0 with no history.
 - A size keeps up if neither balance is slowed for more than `allowed_slow_seconds`, and, with no
-  overdraft, its baselines cover the average load. Its `long_run_cents` is its hourly price plus the
-  larger of its charges and, with an overdraft, the price of the load that its baselines couldn't
-  earn back.
+  overdraft, its baselines cover the average load. With an overdraft and a budget, neither that
+  balance's `charged` nor its `shortfall` may be more than the budget's credits times the seconds
+  replayed, divided by the seconds in 30 days.
+- A size's `long_run_cents` is its hourly price plus the larger of its charges and, with an
+  overdraft, the price of the load that its baselines couldn't earn back.
 - The cheapest size that keeps up is recommended, and the smaller on a tie. If none does, it's the
   largest. Nothing is recommended from less than 24 hours of history.
-- A forecast's time is null if the credits don't run out, if nothing has been reported, or if the
-  database is closed. Times count from `reported_until`, so one may already be past.
+- A `runs_out_at` or a `throttle_at` is null if that time never comes, if nothing has been reported,
+  or if the database is closed. Times count from `reported_until`, so one may already be past.
 - Any host may report for any database. Hosts can't use the customers' routes for databases.
 - A customer has at most 10,000 databases, counting closed ones. An account can't be deleted.
 - Nothing can be changed while the server's disk is full, not even to stop borrowing or to close.
