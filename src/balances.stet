@@ -59,6 +59,11 @@ pub fn Balances.at_midnight(self) -> Balances { @billed(@cpu.at_midnight(), @dis
 
 pub fn Balances.at_closing(self) -> Balances { @billed(@cpu.at_closing(), @disk.at_closing()) }
 
+// Starts the count of the month's charges again. What's still owed stays as it is.
+pub fn Balances.in_new_month(self) -> Balances {
+  Balances { ..self, cpu: @cpu.with_month_charges(0), disk: @disk.with_month_charges(0) }
+}
+
 pub fn Balances.on_plan(self, plan: Plan) -> Balances {
   claim result.plan == plan and result.fits_size()
 

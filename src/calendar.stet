@@ -11,6 +11,19 @@ pub fn is_midnight(at: Time) -> Bool { at % day == 0 }
 
 pub fn next_midnight(after: Time) -> Int { (after / day + 1) * day }
 
+// The midnight at which this second's month began.
+pub fn month_start(at: Time) -> Int { (at / day - (date_of(at).day - 1)) * day }
+
+// The midnight at which this second's month ends.
+pub fn next_month(after: Time) -> Int {
+  date = date_of(after)
+  month_start(after) + time.days_in_month(date.year, date.month) * day
+}
+
+pub fn is_month_start(at: Time) -> Bool { is_midnight(at) and date_of(at).day == 1 }
+
+fn date_of(at: Time) -> time.Date { time.Date.from_day_number(at / day) }
+
 // The second that the server's clock is in.
 pub fn second_of(now: Moment) -> Time {
   Time.of(now.seconds()) else panic("the clock is between 1970 and 9999")

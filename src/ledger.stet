@@ -239,6 +239,9 @@ pub fn Ledger.after_step(self, load: Load, end: Time) -> Ledger {
     next.balances = next.balances.at_midnight()
   }
 
+  // This comes last, since a charge at the midnight that ends a month belongs to that month.
+  if calendar.is_month_start(stop) { next.balances = next.balances.in_new_month() }
+
   next
 }
 

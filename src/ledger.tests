@@ -92,6 +92,21 @@ test "a closing at midnight is one charge, so it drops a part of a cent only onc
   expect ledger.balances.charged_cents == 3 + 3
 }
 
+test "a charge at the midnight that ends a month isn't counted in the next, even a closing's" {
+  february = 31 * day
+  var ledger = nano(february - 3 * day)
+  if each(false, true) { ledger.close(now: february - 1) }
+  ledger.run(flat_out, february - 1)
+  expect ledger.balances.cpu.charged_this_month == 900 * day - 1_800_000
+
+  ledger.run(flat_out, february)
+  expect ledger.balances.cpu.charged_this_month == 0
+  expect ledger.balances.disk.charged_this_month == 0
+
+  ledger.run(flat_out, february + day)
+  expect ledger.balances.cpu.charged_this_month == if ledger.is_closed() { 0 } else { 900 * day }
+}
+
 test "the first report starts on the plan that was chosen by then" {
   var ledger = nano(0)
   ledger.change_plan(Plan { size: :micro, overdraft: true }, now: 10)

@@ -22,6 +22,7 @@ pub type Meter {
   pub readonly charged: Credits = 0,
   pub readonly unserved: Credits = 0,  // Work that was asked for, and held back.
   pub readonly slowed_seconds: Seconds = 0,
+  pub readonly charged_this_month: Credits = 0,
 }
   // Savings never pass their cap.
   claim @savings <= @terms.cap
@@ -142,14 +143,30 @@ pub fn Meter.at_midnight(self) -> Meter {
   claim result.charged == @charged + @due_tonight
   claim result.due_tonight == @due_tomorrow and result.worth() == @worth()
 
-  Meter { ..self, charged: @charged + @due_tonight, due_tonight: @due_tomorrow, due_tomorrow: 0 }
+  Meter {
+    ..self,
+    charged: @charged + @due_tonight,
+    charged_this_month: @charged_this_month + @due_tonight,
+    due_tonight: @due_tomorrow,
+    due_tomorrow: 0,
+  }
 }
 
 // Nothing more can be earned back, so all of the debt becomes a charge.
 pub fn Meter.at_closing(self) -> Meter {
   claim result.charged == @charged + @owed() and result.worth() == @worth()
 
-  Meter { ..self, charged: @charged + @overdraft(), due_tonight: 0, due_tomorrow: 0 }
+  Meter {
+    ..self,
+    charged: @charged + @overdraft(),
+    charged_this_month: @charged_this_month + @overdraft(),
+    due_tonight: 0,
+    due_tomorrow: 0,
+  }
+}
+
+pub fn Meter.with_month_charges(self, credits: Credits) -> Meter {
+  Meter { ..self, charged_this_month: credits }
 }
 
 // Whether this is `earlier`, apart from its terms and any savings that it has lost.
@@ -157,6 +174,7 @@ pub spec fn Meter.is_resized(self, earlier: Meter) -> Bool {
   @starter == earlier.starter
     and @savings <= earlier.savings
     and @charged == earlier.charged
+    and @charged_this_month == earlier.charged_this_month
     and @due_tonight == earlier.due_tonight
     and @due_tomorrow == earlier.due_tomorrow
 }

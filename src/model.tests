@@ -1,5 +1,6 @@
 // A slow model of a database, which goes a second at a time and remembers the deadline of each
 // loan. It's written from the rules, and calls none of the real code.
+import time
 import ./balances { Charge, Load }
 import ./sizes { Plan }
 
@@ -10,6 +11,7 @@ pub data ModelMeter {
   savings: Int = 0,
   loans: List<Loan> = [],
   charged: Int = 0,
+  charged_this_month: Int = 0,
   unserved: Int = 0,
   slowed_seconds: Int = 0,
 }
@@ -57,6 +59,7 @@ fn ModelMeter.collect(edit self, deadline: Int) -> Int {
   }
 
   @charged += credits
+  @charged_this_month += credits
   credits
 }
 
@@ -105,7 +108,14 @@ fn Model.tick(edit self, load: Load) {
     @charges.push((@until, Charge { cpu_credits, disk_credits, cents }))
   }
 
+  if @until % 86_400 == 0 and time.date(Moment.from_seconds(@until)).day == 1 { @forget_month() }
+
   if @waiting.first()?.at == @until { @resize(@waiting.remove(0).plan) }
+}
+
+pub fn Model.forget_month(edit self) {
+  @cpu.charged_this_month = 0
+  @disk.charged_this_month = 0
 }
 
 pub fn price(cpu_credits: Int, disk_credits: Int) -> Int {

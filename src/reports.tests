@@ -63,7 +63,8 @@ fn send(edit ledger: Ledger, edit past: History, whole: Interval, cut: Int) {
   for interval in [part, whole, part] { apply(edit ledger, edit past, "db", interval) }
 }
 
-const first_second = 80_000
+// Late on 29 January, so that most runs go on into another month.
+const first_second = 28 * day + 80_000
 
 // A real database and its model, which are sent the same load and the same choices.
 pub data Twins {
@@ -106,6 +107,7 @@ fn expect_same(real: Balances, model: Model) {
 fn expect_same_meter(meter: Meter, model: ModelMeter) {
   expect meter.starter == model.starter and meter.savings == model.savings
   expect meter.overdraft() == model.owed() and meter.charged == model.charged
+  expect meter.charged_this_month == model.charged_this_month
   expect meter.unserved == model.unserved and meter.slowed_seconds == model.slowed_seconds
 }
 
