@@ -1,7 +1,7 @@
 // A database's two meters, and what its overdrafts have cost.
 import server/store
 import ./meter { Credits, Meter, Seconds, Speed }
-import ./sizes { Cents, Plan }
+import ./sizes { Budget, Cents, Plan }
 
 // What a database asks for in each second.
 pub data Load { cpu: Speed, disk: Speed }
@@ -14,6 +14,14 @@ pub type Balances {
 }
   // A database may borrow just if its plan says so.
   claim @cpu.terms.may_borrow == @plan.overdraft and @disk.terms.may_borrow == @plan.overdraft
+  // Each budget buys credits at the listed price. So a change of price has to upgrade saved rows.
+  claim buys(@plan.cpu_budget_cents, sizes.cpu_credits_per_cent, @cpu.terms.budget)
+    and buys(@plan.disk_budget_cents, sizes.disk_credits_per_cent, @disk.terms.budget)
+
+spec fn buys(budget: Budget?, credits_per_cent: Int, credits: Credits?) -> Bool {
+  cents = budget else return credits is none
+  credits is some(bought) and bought == cents * credits_per_cent
+}
 
 pub Balances is store.Row
 

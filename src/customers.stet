@@ -103,7 +103,7 @@ fn change(
     var database = customer.open(state, id)
     if database.ledger.closes_at is not none { fail error.conflict("it's closed", code: "closed") }
 
-    Plan { size, overdraft } = database.ledger.current().plan
+    Plan { size, overdraft, .. } = database.ledger.current().plan
     chosen = patch.applied_to(Choices { name: database.name, size, overdraft })
     database.name = chosen.name
     plan = Plan { size: chosen.size, overdraft: chosen.overdraft }

@@ -10,8 +10,13 @@ pub type Speed = Int where 0 <= it <= 10_000_000
 pub type Credits = Int where it >= 0
 pub type Seconds = Int where it >= 0
 
-pub data Terms { baseline: Speed, peak: Speed, cap: Credits, may_borrow: Bool }
-  where baseline <= peak
+pub data Terms {
+  baseline: Speed,
+  peak: Speed,
+  cap: Credits,
+  may_borrow: Bool,
+  budget: Credits? = none,  // For each month.
+} where baseline <= peak
 
 pub type Meter {
   pub readonly terms: Terms,
@@ -37,6 +42,15 @@ pub fn Meter.credits(self) -> Credits { @starter + @savings }
 
 pub fn Meter.overdraft(self) -> Credits { @due_tonight + @due_tomorrow }
 
+// The credits that may still be borrowed. Returns none if there's no limit.
+pub fn Meter.can_borrow(self) -> Credits? {
+  if not @terms.may_borrow { return 0 }
+  max((try @terms.budget) - @charged_this_month - @overdraft(), 0)
+}
+
+// The credits that are there to spend, or may be borrowed. Returns none if there's no limit.
+fn Meter.spendable(self) -> Credits? { @credits() + try @can_borrow() }
+
 pub spec fn Meter.owed(self) -> Int { @due_tonight + @due_tomorrow }
 
 // All that the database has, less all that it has borrowed and not earned back.
@@ -59,8 +73,9 @@ pub fn Meter.after(self, load: Speed, seconds: Seconds) -> Meter {
   // A burst is paid for by starter credits, then by savings, and only then by borrowing.
   spec burst = max(min(load, @terms.peak) - @terms.baseline, 0) * seconds
   claim result.starter == max(@starter - burst, 0)
-  claim if load > @terms.baseline and @terms.may_borrow {
-    result.owed() == @owed() + max(burst - @starter - @savings, 0)
+  spec lacking = max(burst - @starter - @savings, 0)
+  claim if load > @terms.baseline {
+    result.owed() == @owed() + min(lacking, @can_borrow() else lacking)
   }
 
   // The database gets its baseline, or all that it asked for if that's less.
@@ -99,11 +114,12 @@ fn Meter.after_bursting(self, load: Speed, seconds: Seconds) -> Meter {
   from_starter = min(wanted, @starter)
   from_savings = min(wanted - from_starter, @savings)
   short = wanted - from_starter - from_savings
-  (borrowed, throttled) = if @terms.may_borrow { (short, 0) } else { (0, short) }
+  borrowed = min(short, @can_borrow() else short)
+  throttled = short - borrowed
   slowed = if load > @terms.peak {
     seconds
   } else if throttled > 0 {
-    seconds - @credits() / rate
+    seconds - (wanted - throttled) / rate
   } else {
     0
   }
@@ -128,8 +144,8 @@ pub fn Meter.speed_limit(self) -> Speed {
   // A database is never throttled below its baseline.
   claim @terms.baseline <= result <= @terms.peak
 
-  if @terms.may_borrow { return @terms.peak }
-  @terms.baseline + min(@credits(), @terms.peak - @terms.baseline)
+  spendable = @spendable() else return @terms.peak
+  @terms.baseline + min(spendable, @terms.peak - @terms.baseline)
 }
 
 // How many whole seconds at `load` the credits pay for. Returns none if that load spends none.

@@ -1,5 +1,5 @@
-fn small_meter(starter: Credits, may_borrow: Bool) -> Meter {
-  Meter(Terms { baseline: 10, peak: 50, cap: 300, may_borrow }, starter)
+fn small_meter(starter: Credits, may_borrow: Bool, budget: Credits? = none) -> Meter {
+  Meter(Terms { baseline: 10, peak: 50, cap: 300, may_borrow, budget }, starter)
 }
 
 test "idle time earns savings, up to a cap that starter credits don't count toward" {
@@ -38,4 +38,26 @@ test "the speed limit falls to the baseline as the credits run out, unless there
   expect small_meter(starter: 7, may_borrow: false).speed_limit() == 17
   expect small_meter(starter: 0, may_borrow: false).speed_limit() == 10
   expect small_meter(starter: 0, may_borrow: true).speed_limit() == 50
+}
+
+test "once its budget is borrowed, a database is throttled as it is with no overdraft" {
+  meter = small_meter(starter: 20, may_borrow: true, budget: 30).after(30, 10)
+  expect meter.overdraft() == 30 and meter.can_borrow() == 0 and meter.speed_limit() == 10
+  expect meter.slowed_seconds == 8 and meter.unserved == 150
+}
+
+test "what's earned back can be borrowed again, but what's charged can't until the next month" {
+  owing = small_meter(starter: 0, may_borrow: true, budget: 100).after(50, 10)
+  expect owing.after(0, 3).can_borrow() == 30 and owing.after(0, 3).speed_limit() == 40
+
+  billed = owing.at_midnight().at_midnight()
+  expect billed.overdraft() == 0 and billed.after(0, 3).can_borrow() == 0
+  expect billed.with_month_charges(0).can_borrow() == 100
+}
+
+test "a lower budget forgives no debt, and makes none due sooner" {
+  owing = small_meter(starter: 0, may_borrow: true, budget: 100).after(50, 10)
+  lowered = owing.on_terms(Terms { ..owing.terms, budget: 40 })
+  expect lowered.overdraft() == 100 and lowered.at_midnight().charged == 0
+  expect lowered.after(0, 6).can_borrow() == 0 and lowered.after(0, 7).can_borrow() == 10
 }

@@ -18,6 +18,11 @@ pub data ModelMeter {
 
 pub fn ModelMeter.owed(self) -> Int { @loans.sum(loan => loan.credits) }
 
+fn ModelMeter.can_borrow(self, overdraft: Bool, budget_cents: Int?, per_cent: Int) -> Int? {
+  if not overdraft { return 0 }
+  max((try budget_cents) * per_cent - @charged_this_month - @owed(), 0)
+}
+
 // One second, which starts at `now`.
 fn ModelMeter.tick(
   edit self,
@@ -26,9 +31,9 @@ fn ModelMeter.tick(
   baseline: Int,
   peak: Int,
   cap: Int,
-  may_borrow: Bool,
+  can_borrow: Int?,
 ) {
-  served = min(load, if may_borrow { peak } else { min(peak, baseline + @starter + @savings) })
+  served = min(min(load, peak), baseline + @starter + @savings + (can_borrow else peak))
   @unserved += load - served
   if served < load { @slowed_seconds += 1 }
 
@@ -94,11 +99,20 @@ pub fn Model.run(edit self, load: Load, end: Int) {
   while @until < end and @closes_at != @until { @tick(load) }
 }
 
+// For the processor, and for the disk.
+pub fn Model.can_borrow(self) -> (Int?, Int?) {
+  (
+    @cpu.can_borrow(@plan.overdraft, @plan.cpu_budget_cents, 240_000),
+    @disk.can_borrow(@plan.overdraft, @plan.disk_budget_cents, 200_000),
+  )
+}
+
 fn Model.tick(edit self, load: Load) {
-  Plan { size, overdraft } = @plan
+  size = @plan.size
+  (cpu_room, disk_room) = @can_borrow()
   (cpu_cap, disk_cap) = (size.cpu_baseline * 86_400, size.disk_baseline * 21_600)
-  @cpu.tick(@until, load.cpu, size.cpu_baseline, size.cpu_peak, cpu_cap, overdraft)
-  @disk.tick(@until, load.disk, size.disk_baseline, size.disk_peak, disk_cap, overdraft)
+  @cpu.tick(@until, load.cpu, size.cpu_baseline, size.cpu_peak, cpu_cap, cpu_room)
+  @disk.tick(@until, load.disk, size.disk_baseline, size.disk_peak, disk_cap, disk_room)
   @until += 1
 
   deadline = if @closes_at == @until { Int.max_value() } else { @until }

@@ -92,7 +92,7 @@ pub fn compare_sizes(id: Str, database: Database, past: History, question: Quest
   asked_from = ledger.until - question.days * day
   from = max(since, asked_from - asked_from % day)
   (start, opening) = past.opening(id, max(since, from - lead_in))
-  var trials = DatabaseSize.all.map(size => Trial(opening, Plan { size, overdraft }))
+  var trials = DatabaseSize.all.map(size => Trial(opening, Plan { ..plan, size, overdraft }))
   past.each_interval(id, start, interval => {
     invariant every tried in trials { tried.plan().overdraft == overdraft }
 

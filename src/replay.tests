@@ -39,10 +39,12 @@ fn Past.opening(self, at: Int) -> Model {
 fn Past.outcome_on(self, from: Int, plan: Plan, allowed_slow_seconds: Int) -> Outcome {
   var opening = Model { ..@opening(from - 7 * day), waiting: [], closes_at: none }
   opening.resize(plan)
+  opening.forget_month()
   for interval in @loads { opening.run(interval.load, min(interval.end, from)) }
 
   var tried = Model { ..opening, charges: [] }
-  Plan { size, overdraft } = plan
+  tried.forget_month()
+  Plan { size, overdraft, .. } = plan
   var cpu_excess = 0, disk_excess = 0
   for interval in @loads {
     start = tried.until
@@ -93,7 +95,8 @@ fn Past.expect_right_answer(self, question: Question) {
   expect calendar.timestamp(from) == answer.from and calendar.timestamp(real.until) == answer.until
 
   allowed = question.allowed_slow_seconds else (real.until - from) / 10_000
-  outcomes = DatabaseSize.all.map(size => @outcome_on(from, Plan { size, overdraft }, allowed))
+  outcomes =
+    DatabaseSize.all.map(size => @outcome_on(from, Plan { ..chosen, size, overdraft }, allowed))
   expect answer.allowed_slow_seconds == allowed and answer.sizes == outcomes
 
   sent_back = Question { ..question, allowed_slow_seconds: answer.allowed_slow_seconds }

@@ -100,6 +100,7 @@ pub fn Twins.ask_and_send(edit self, phase: Phase, closes: Bool) -> Interval {
 
 fn expect_same(real: Balances, model: Model) {
   expect real.plan == model.plan and real.charged_cents == model.charged_cents()
+  expect (real.cpu.can_borrow(), real.disk.can_borrow()) == model.can_borrow()
   expect_same_meter(real.cpu, model.cpu)
   expect_same_meter(real.disk, model.disk)
 }
@@ -165,6 +166,31 @@ test "the model agrees when changes wait for late reports, and the closing finds
   expect_agreement(nano, phases, closing: 1)
 }
 
+test "the model agrees when budgets run out, are changed, and start again with the month" {
+  busy = Phase {
+    hours: 19,
+    extra: 7,
+    stops_at_midnight: each(false, true),
+    cpu: 15,
+    disk: 37,
+    cut: 1_000,
+    plan: none,
+    asked: :ahead(1, 1),
+  }
+
+  plan = Plan { size: :nano, overdraft: true, cpu_budget_cents: 70, disk_budget_cents: 9 }
+  phases = [
+    busy,
+    Phase { ..busy, hours: 3, cpu: 3, disk: 3 },
+    Phase { ..busy, plan: Plan { ..plan, cpu_budget_cents: each(0, 60), disk_budget_cents: 30 } },
+    busy,
+    Phase { ..busy, plan: Plan { ..plan, disk_budget_cents: none } },
+    Phase { ..busy, plan },
+  ]
+
+  expect_agreement(plan, phases, closing: 0)
+}
+
 fn run_on(plan: Plan, phases: [Phase]) -> (Ledger, History) {
   var ledger = Ledger(plan, first_second), past = History.new()
   for phase in phases {
@@ -198,7 +224,8 @@ test "a replay of the last few days shows what each size would really have gone 
   days: FewDays,
   overdraft: Bool,
 ) {
-  (ledger, past) = run_on(plan, phases)
+  // With budgets they differ, since a replay starts its count of the month's charges again.
+  (ledger, past) = run_on(Plan { ..plan, cpu_budget_cents: none, disk_budget_cents: none }, phases)
   question = Question { days, overdraft }
   comparison = replay.compare_sizes("db", Database { name: "shop", ledger }, past, question)
   expect comparison.sizes.size == if phases.is_empty() { 0 } else { DatabaseSize.all.size }

@@ -15,19 +15,43 @@ pub table DatabaseSize | cents_per_hour: Int | cpu_baseline: Speed | cpu_peak: S
 
 pub DatabaseSize is Json
 
+// The most cents that a customer will pay in a month for one balance's overdraft.
+pub type Budget = Int where 0 <= it <= 1_000_000
+
 // What a customer has chosen for a database.
-pub data Plan { size: DatabaseSize, overdraft: Bool }
+pub data Plan {
+  size: DatabaseSize,
+  overdraft: Bool,
+  cpu_budget_cents: Budget? = none,
+  disk_budget_cents: Budget? = none,
+}
 
 // Savings hold up to a day of processor earnings.
 pub fn Plan.cpu_terms(self) -> Terms {
   baseline = @size.cpu_baseline
-  Terms { baseline, peak: @size.cpu_peak, cap: baseline * 24 * 3_600, may_borrow: @overdraft }
+  Terms {
+    baseline,
+    peak: @size.cpu_peak,
+    cap: baseline * 24 * 3_600,
+    may_borrow: @overdraft,
+    budget: credits_for(@cpu_budget_cents, cpu_credits_per_cent),
+  }
 }
 
 // Savings hold up to six hours of disk earnings.
 pub fn Plan.disk_terms(self) -> Terms {
   baseline = @size.disk_baseline
-  Terms { baseline, peak: @size.disk_peak, cap: baseline * 6 * 3_600, may_borrow: @overdraft }
+  Terms {
+    baseline,
+    peak: @size.disk_peak,
+    cap: baseline * 6 * 3_600,
+    may_borrow: @overdraft,
+    budget: credits_for(@disk_budget_cents, disk_credits_per_cent),
+  }
+}
+
+fn credits_for(budget: Budget?, credits_per_cent: Credits) -> Credits? {
+  (try budget) * credits_per_cent
 }
 
 // These are the same for every size, so nothing is gained by starting large and shrinking.

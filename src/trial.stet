@@ -18,16 +18,20 @@ pub type Trial {
 
 pub spec fn Trial.plan(self) -> Plan { @balances.plan }
 
-// Starts as if a database with these balances had been moved to `plan`.
+// Starts as if a database with these balances had been moved to `plan`. Its own charges don't count
+// against the budgets.
 pub fn Trial.new(actual: Balances, plan: Plan) -> Trial {
   claim result.balances.plan == plan
 
-  opening = actual.on_plan(plan)
+  opening = actual.on_plan(plan).in_new_month()
   Trial { opening, balances: opening }
 }
 
-// Keeps the balances, and leaves what has been run so far out of the outcome.
-pub fn Trial.count_from_here(edit self) { self = Trial { opening: @balances, balances: @balances } }
+// Keeps the balances, and leaves what has been run so far out of the outcome and the budgets.
+pub fn Trial.count_from_here(edit self) {
+  opening = @balances.in_new_month()
+  self = Trial { opening, balances: opening }
+}
 
 // Runs the next interval, which doesn't cross midnight.
 pub fn Trial.run(edit self, interval: Interval) {
@@ -112,7 +116,7 @@ pub fn Trial.outcome(self, allowed_slow_seconds: Int) -> Outcome {
   claim result.charged_cents == @balances.charged_cents - @opening.charged_cents
   claim extra == max(result.charged_cents, if may_borrow { borrowing } else { 0 })
 
-  Plan { size, overdraft } = @balances.plan
+  Plan { size, overdraft, .. } = @balances.plan
   cpu = meter_outcome(@opening.cpu, @balances.cpu, @cpu_wanted, @seconds)
   disk = meter_outcome(@opening.disk, @balances.disk, @disk_wanted, @seconds)
   is_fast_enough = max(cpu.slowed_seconds, disk.slowed_seconds) <= allowed_slow_seconds
