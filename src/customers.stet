@@ -9,7 +9,7 @@ import ./calendar { Time }
 import ./forecast { Forecast }
 import ./ledger { Ledger }
 import ./replay { Comparison, Question }
-import ./sizes { DatabaseSize, Plan }
+import ./sizes { Budget, DatabaseSize, Plan }
 import ./state { storage, Database, Name }
 import ./views { ChargePage, DatabaseView, PageWanted }
 
@@ -28,15 +28,31 @@ pub fn add_routes(edit router: http.Router<Text>) {
 // A database may have been running before it's registered, and its host can report that load too.
 const max_backfill = 90 * calendar.day
 
-data NewDatabase is Json { name: Name, size: DatabaseSize, overdraft: Bool = false }
+// What a customer chooses when they register a database, and may change later.
+data Choices is Json {
+  name: Name,
+  size: DatabaseSize,
+  overdraft: Bool = false,
+  cpu_budget_cents: Budget? = none,
+  disk_budget_cents: Budget? = none,
+}
 
-fn create(caller: SignedIn<Text>, request: Request, new: NewDatabase) -> Response {
+fn Choices.of(database: Database) -> Choices {
+  Plan { size, overdraft, cpu_budget_cents, disk_budget_cents } = database.ledger.current().plan
+  Choices { name: database.name, size, overdraft, cpu_budget_cents, disk_budget_cents }
+}
+
+fn Choices.plan(self) -> Plan {
+  Choices { size, overdraft, cpu_budget_cents, disk_budget_cents, .. } = self
+  Plan { size, overdraft, cpu_budget_cents, disk_budget_cents }
+}
+
+fn create(caller: SignedIn<Text>, request: Request, new: Choices) -> Response {
   storage.write(request, caller, (state, tx) => {
     customer = access.customer_in(tx)
     id = tx.new_id()
-    plan = Plan { size: new.size, overdraft: new.overdraft }
     earliest = calendar.second_of(tx.now) - max_backfill
-    database = Database { name: new.name, ledger: Ledger(plan, earliest) }
+    database = Database { name: new.name, ledger: Ledger(new.plan(), earliest) }
     state.databases.insert(id, Private(customer.id(), database))
     Created(views.database_view(id, database)).respond()
   })
@@ -61,8 +77,6 @@ fn show(caller: SignedIn<Text>, request: Request, id: Str) -> DatabaseView {
   storage.read(request, state => views.database_view(id, access.customer(caller).open(state, id)))
 }
 
-data Choices is Json { name: Name, size: DatabaseSize, overdraft: Bool }
-
 // Changes of plan pile up only while a database's host isn't reporting. Turning the overdraft off
 // can make it one more, but only once, since turning it on again needs room.
 const max_waiting_changes = 100
@@ -85,7 +99,7 @@ fn choose_plan(edit ledger: Ledger, plan: Plan, now: Time) {
   }
 
   earlier = ledger.current().plan
-  needs_room = plan.size != earlier.size or (plan.overdraft and not earlier.overdraft)
+  needs_room = plan != earlier and plan != Plan { ..earlier, overdraft: false }
   ledger.change_plan(plan, now)
   if needs_room and ledger.waiting_changes() > max_waiting_changes {
     fail error.conflict("wait for its host to report", code: "too_many_changes")
@@ -103,11 +117,9 @@ fn change(
     var database = customer.open(state, id)
     if database.ledger.closes_at is not none { fail error.conflict("it's closed", code: "closed") }
 
-    Plan { size, overdraft, .. } = database.ledger.current().plan
-    chosen = patch.applied_to(Choices { name: database.name, size, overdraft })
+    chosen = patch.applied_to(Choices.of(database))
     database.name = chosen.name
-    plan = Plan { size: chosen.size, overdraft: chosen.overdraft }
-    choose_plan(edit database.ledger, plan, calendar.second_of(tx.now))
+    choose_plan(edit database.ledger, chosen.plan(), calendar.second_of(tx.now))
     state.databases.put(id, Private(customer.id(), database))
     http.json_of(200, views.database_view(id, database))
   })

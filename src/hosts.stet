@@ -34,6 +34,7 @@ data Advice {
   baseline: Int,
   credits: Int,
   throttle_at: Timestamp?,  // When to drop to the baseline, if the latest load goes on.
+  can_borrow: Int?,
 }
 
 Advice is Json { writes_null = true }
@@ -79,6 +80,7 @@ fn advice(ledger: Ledger, meter: Meter, load: Speed) -> Advice {
     baseline: meter.terms.baseline,
     credits: meter.credits(),
     throttle_at: throttle_at.map(at => calendar.timestamp(at)),
+    can_borrow: meter.can_borrow(),
   }
 }
 

@@ -335,10 +335,12 @@ test "a customer is shown each figure of both meters, and each part of a charge"
     shown = ann.get("/databases/{id}")
     expect shown.json_at("cpu")
       == `{"baseline":200,"peak":2000,"cap":17280000,"starter":0,"savings":0,"overdraft":8658000,`
-        + `"due_at_midnight":8640000,"charged":6840000,"slowed_seconds":10,"unserved":5000}`
+        + `"due_at_midnight":8640000,"charged":6840000,"slowed_seconds":10,"unserved":5000,`
+        + `"can_borrow":null}`
     expect shown.json_at("disk")
       == `{"baseline":250,"peak":3000,"cap":5400000,"starter":0,"savings":0,"overdraft":12987500,`
-        + `"due_at_midnight":12960000,"charged":11960000,"slowed_seconds":10,"unserved":200}`
+        + `"due_at_midnight":12960000,"charged":11960000,"slowed_seconds":10,"unserved":200,`
+        + `"can_borrow":null}`
     expect ann.get("/databases/{id}/charges").json_at("charges")
       == `[{"at":"2027-02-03T00:00:00Z","cpu_credits":6840000,"disk_credits":11960000,"cents":87}]`
   })
@@ -519,7 +521,8 @@ test "a host is told when to throttle, and when to stop" {
     id = create(ann, "nano", overdraft: false)
     busy = report(id, 0, 1_000, 1_000, 100)
     expect busy.json_at("cpu")
-      == `{"throttle":false,"limit":1000,"baseline":100,"credits":900000,"throttle_at":"2027-02-01T00:33:20Z"}`
+      == `{"throttle":false,"limit":1000,"baseline":100,"credits":900000,`
+        + `"throttle_at":"2027-02-01T00:33:20Z","can_borrow":0}`
     expect busy.json_at("disk.throttle_at") == "null"
 
     spent = report(id, 1_000, 3_000, 1_000, 100)
@@ -532,7 +535,7 @@ test "a host is told when to throttle, and when to stop" {
     _ = ann.patch("/databases/{id}", `{"overdraft":true}`)
     expect host().get("/host/databases/{id}").json_at("overdraft") == "true"
     expect host().get("/host/databases/{id}").json_at("cpu")
-      == `{"throttle":false,"limit":1000,"baseline":100,"credits":0,"throttle_at":null}`
+      == `{"throttle":false,"limit":1000,"baseline":100,"credits":0,"throttle_at":null,"can_borrow":null}`
   })
 }
 
@@ -592,7 +595,8 @@ test "advice and forecasts are on a new plan at once, while it waits for late re
     expect larger.int_at("cpu.at_average_load.load") == 14
     expect larger.int_at("disk.at_average_load.load") == 15
     expect host().get(advice).json_at("cpu")
-      == `{"throttle":false,"limit":4000,"baseline":800,"credits":9440000,"throttle_at":null}`
+      == `{"throttle":false,"limit":4000,"baseline":800,"credits":9440000,"throttle_at":null,`
+        + `"can_borrow":null}`
 
     // Late load is still metered on micro, where this spends 1,000 starter credits a second.
     _ = report(id, end, end + 100, 1_200, 0)
@@ -795,6 +799,183 @@ test "a replay goes back 30 days unless it's asked for another number" {
     _ = report(id, -10 * day, 28 * day, 0, 0)
     expect ann.get("/databases/{id}/replay").text_at("from") == at(-2 * day)
     expect ann.get("/databases/{id}/replay?days=90").text_at("from") == at(-10 * day)
+  })
+}
+
+const december = -62 * day
+const january = -31 * day
+
+// Runs a scene on 7 January, with a new nano of Ann's that has the overdraft on and these budgets.
+fn with_budgets(cpu: Int?, disk: Int?, scene: fn(TestClient, Text)) {
+  with_server(() => {
+    move_clock(Duration.from_seconds(january + 6 * day - clock()))
+    ann = sign_up("ann")
+    var body = json.object().put("name", "shop").put("size", "nano").put("overdraft", true)
+    if cpu is some(cents) { body = body.put("cpu_budget_cents", cents) }
+    if disk is some(cents) { body = body.put("disk_budget_cents", cents) }
+    scene(ann, ann.post("/databases", body.finish()).text_at("id"))
+  })
+}
+
+test "a database borrows up to its budget, and can borrow again what it earns back" {
+  with_budgets(100, none, (ann, id) => {
+    path = "/databases/{id}"
+    busy = report(id, december, december + hour, 1_000, 20)
+    expect busy.int_at("cpu.limit") == 1_000 and busy.json_at("cpu.throttle") == "false"
+    for shown in [busy, ann.get(path)] {
+      expect shown.int_at("cpu.can_borrow") == 22_560_000
+      expect shown.json_at("disk.can_borrow") == "null"
+    }
+
+    expect ann.get(path).int_at("cpu.overdraft") == 1_440_000
+
+    nearly = report(id, december, december + 7 * hour + 57 * 60 + 46, 1_000, 20)
+    expect nearly.int_at("cpu.can_borrow") == 600 and nearly.int_at("cpu.limit") == 700
+    expect nearly.json_at("cpu.throttle") == "true"
+
+    spent = report(id, december, december + 12 * hour, 1_000, 20)
+    expect spent.int_at("cpu.can_borrow") == 0 and spent.int_at("cpu.limit") == 100
+    expect ann.get(path).int_at("cpu.slowed_seconds") == 14_534
+
+    rested = report(id, december + 12 * hour, december + 13 * hour, 0, 20)
+    expect rested.int_at("cpu.can_borrow") == 360_000 and rested.int_at("cpu.limit") == 1_000
+  })
+}
+
+test "a runaway database is charged just its two budgets, and gets them again the next month" {
+  with_budgets(100, 50, (ann, id) => {
+    advice = report(id, december, january, 1_000, 1_000)
+    expect advice.int_at("cpu.can_borrow") == 24_000_000
+    expect advice.int_at("disk.can_borrow") == 10_000_000
+    expect ann.get("/databases/{id}/charges").json_at("charges")
+      == `[{"at":"2026-12-03T00:00:00Z","cpu_credits":24000000,"disk_credits":10000000,"cents":150}]`
+
+    shown = ann.get("/databases/{id}")
+    expect shown.int_at("cpu.slowed_seconds") == 2_649_734
+    expect shown.int_at("disk.slowed_seconds") == 2_666_178
+  })
+}
+
+test "a month's last charge belongs to it, and what's still owed counts against the next" {
+  with_budgets(100, none, (ann, id) => {
+    _ = report_all(id, [
+      interval(january - 26 * hour, january - 22 * hour, 1_000, 20),
+      interval(january - 22 * hour, january, 100, 20),
+    ])
+
+    expect ann.get("/databases/{id}/charges").json_at("charges")
+      == `[{"at":"2027-01-01T00:00:00Z","cpu_credits":4680000,"disk_credits":0,"cents":19}]`
+    shown = ann.get("/databases/{id}")
+    expect shown.int_at("cpu.overdraft") == 6_480_000
+    expect shown.int_at("cpu.can_borrow") == 17_520_000
+  })
+}
+
+// For a nano with no budget, which was flat out for the first hour of 1 and of 4 January.
+fn expect_earlier_charges_to_count(ann: TestClient, id: Str) {
+  (path, advice) = ("/databases/{id}", "/host/databases/{id}")
+  shown = ann.get(path)
+  expect shown.int_at("cpu.charged") == 1_440_000 and shown.int_at("cpu.overdraft") == 3_240_000
+  expect shown.json_at("cpu_budget_cents") == "null" and shown.json_at("cpu.can_borrow") == "null"
+
+  expect ann.patch(path, `{"cpu_budget_cents":20}`).int_at("cpu.can_borrow") == 120_000
+  for (client, list) in [(ann, "/databases"), (host(), "/host/databases")] {
+    expect client.get(list).int_at("databases.0.cpu.can_borrow") == 120_000
+    expect client.get("{list}/{id}").int_at("cpu.can_borrow") == 120_000
+  }
+
+  lowered = ann.patch(path, `{"cpu_budget_cents":10}`)
+  expect lowered.int_at("cpu.can_borrow") == 0 and lowered.int_at("cpu.overdraft") == 3_240_000
+  expect host().get(advice).int_at("cpu.limit") == 100
+  expect ann.patch(path, `{"cpu_budget_cents":null}`).json_at("cpu.can_borrow") == "null"
+}
+
+test "the month's charges count against a budget that's set after them" {
+  with_budgets(none, none, (ann, id) => {
+    _ = report_all(id, [
+      interval(january, january + hour, 1_000, 20),
+      interval(january + hour, january + 3 * day, 100, 20),
+      interval(january + 3 * day, january + 3 * day + hour, 1_000, 20),
+    ])
+
+    expect_earlier_charges_to_count(ann, id)
+  })
+}
+
+test "a budget is a whole number of cents up to 1,000,000, or null" {
+  with_budgets(100, 50, (ann, id) => {
+    (path, field) = ("/databases/{id}", each("cpu_budget_cents", "disk_budget_cents"))
+    body = `{"name":"other","size":"nano","FIELD":CENTS}`.replace("FIELD", field)
+    before = ann.get("/databases").body
+    for cents in ["-1", "1000001", "1.5", `"100"`, "true", "[]", "\{}"] {
+      expect ann.post("/databases", body.replace("CENTS", cents)).status() == 400
+      expect ann.patch(path, body.replace("CENTS", cents)).status() == 400
+    }
+
+    expect ann.patch(path, `{"overdraft":null}`).status() == 400
+    expect ann.get("/databases").body == before
+    for cents in ["0", "1000000", "null", "null"] {
+      expect ann.post("/databases", body.replace("CENTS", cents)).json_at(field) == cents
+      expect ann.patch(path, body.replace("CENTS", cents)).json_at(field) == cents
+    }
+  })
+}
+
+test "budgets are kept through a resize, and while the overdraft is off" {
+  with_budgets(100, 50, (ann, id) => {
+    for (body, can_borrow) in [
+      (`{"overdraft":false}`, (0, 0)),
+      (`{"size":"micro"}`, (0, 0)),
+      (`{"overdraft":true}`, (24_000_000, 10_000_000)),
+    ] {
+      shown = ann.patch("/databases/{id}", body)
+      expect shown.int_at("cpu_budget_cents") == 100 and shown.int_at("disk_budget_cents") == 50
+      expect (shown.int_at("cpu.can_borrow"), shown.int_at("disk.can_borrow")) == can_borrow
+      wait(1s)
+    }
+  })
+}
+
+test "a budget applies from the next second, and not to load that hasn't been reported yet" {
+  with_budgets(none, none, (ann, id) => {
+    expect ann.patch("/databases/{id}", `{"cpu_budget_cents":0}`).status() == 200
+    set_at = clock() + 1
+    move_clock(2h)
+    expect report(id, set_at - hour, set_at + hour, 1_000, 20).status() == 200
+    shown = ann.get("/databases/{id}")
+    expect shown.int_at("cpu.overdraft") == 1_440_000 and shown.int_at("cpu.slowed_seconds") == hour
+  })
+}
+
+test "a change of budget needs room among the waiting changes" {
+  with_budgets(100, none, (ann, id) => {
+    path = "/databases/{id}"
+    pile_up_changes(ann, id, 100)
+    for body in [
+      `{"cpu_budget_cents":50}`,
+      `{"cpu_budget_cents":null}`,
+      `{"disk_budget_cents":50}`,
+      `{"cpu_budget_cents":50,"overdraft":false}`,
+    ] {
+      expect is_too_many(ann.patch(path, body))
+    }
+
+    expect ann.patch(path, `{"cpu_budget_cents":100}`).status() == 200
+    expect ann.patch(path, `{"overdraft":false}`).status() == 200
+  })
+}
+
+test "two budgets and a report that arrive together all count" {
+  with_budgets(100, none, (ann, id) => {
+    statuses = simulate(only: [], () => tasks.map_index(3, i => match i {
+      0 => report(id, january, january + 3 * day, 1_000, 20).status()
+      1 => ann.patch("/databases/{id}", `{"cpu_budget_cents":101}`).status()
+      else => ann.patch("/databases/{id}", `{"disk_budget_cents":1}`).status()
+    }))
+
+    shown = ann.get("/databases/{id}")
+    expect statuses == [200, 200, 200] and shown.int_at("charged_cents") == 100
+    expect shown.int_at("cpu.can_borrow") == 240_000 and shown.int_at("disk.can_borrow") == 200_000
   })
 }
 

@@ -24,7 +24,10 @@ pub data MeterView {
   charged: Int,
   slowed_seconds: Int,
   unserved: Int,
+  can_borrow: Int?,
 }
+
+pub MeterView is Json { writes_null = true }
 
 fn meter_view(meter: Meter) -> MeterView {
   MeterView {
@@ -38,6 +41,7 @@ fn meter_view(meter: Meter) -> MeterView {
     charged: meter.charged,
     slowed_seconds: meter.slowed_seconds,
     unserved: meter.unserved,
+    can_borrow: meter.can_borrow(),
   }
 }
 
@@ -46,6 +50,8 @@ pub data DatabaseView {
   name: Text,
   size: DatabaseSize,
   overdraft: Bool,
+  cpu_budget_cents: Int?,
+  disk_budget_cents: Int?,
   reported_until: Timestamp?,
   closed_at: Timestamp?,
   cpu: MeterView,
@@ -62,6 +68,8 @@ pub fn database_view(id: Str, database: Database) -> DatabaseView {
     name: database.name,
     size: balances.plan.size,
     overdraft: balances.plan.overdraft,
+    cpu_budget_cents: balances.plan.cpu_budget_cents,
+    disk_budget_cents: balances.plan.disk_budget_cents,
     reported_until: database.ledger.reported_until().map(at => calendar.timestamp(at)),
     closed_at: database.ledger.closes_at.map(at => calendar.timestamp(at)),
     cpu: meter_view(balances.cpu),
