@@ -68,8 +68,10 @@ pub fn Balances.at_midnight(self) -> Balances { @billed(@cpu.at_midnight(), @dis
 pub fn Balances.at_closing(self) -> Balances { @billed(@cpu.at_closing(), @disk.at_closing()) }
 
 // Starts the count of the month's charges again. What's still owed stays as it is.
-pub fn Balances.in_new_month(self) -> Balances {
-  Balances { ..self, cpu: @cpu.with_month_charges(0), disk: @disk.with_month_charges(0) }
+pub fn Balances.in_new_month(self) -> Balances { @with_month_charges(0, 0) }
+
+pub fn Balances.with_month_charges(self, cpu: Credits, disk: Credits) -> Balances {
+  Balances { ..self, cpu: @cpu.with_month_charges(cpu), disk: @disk.with_month_charges(disk) }
 }
 
 pub fn Balances.on_plan(self, plan: Plan) -> Balances {

@@ -54,7 +54,7 @@ fn create(caller: SignedIn<Text>, request: Request, new: Choices) -> Response {
     earliest = calendar.second_of(tx.now) - max_backfill
     database = Database { name: new.name, ledger: Ledger(new.plan(), earliest) }
     state.databases.insert(id, Private(customer.id(), database))
-    Created(views.database_view(id, database)).respond()
+    Created(views.database_view(id, database, state.history)).respond()
   })
 }
 
@@ -66,7 +66,7 @@ fn list(caller: SignedIn<Text>, request: Request, wanted: PageWanted) -> Databas
     customer = access.customer(caller)
     rows = state.databases.all_with_key(it => it.customer, customer.id())
     page = rows.page(wanted.from, wanted.limit, (id, stored) => {
-      views.database_view(id, try customer.read(stored))
+      views.database_view(id, try customer.read(stored), state.history)
     })
 
     DatabasePage { databases: page.items, next: page.next }
@@ -74,7 +74,9 @@ fn list(caller: SignedIn<Text>, request: Request, wanted: PageWanted) -> Databas
 }
 
 fn show(caller: SignedIn<Text>, request: Request, id: Str) -> DatabaseView {
-  storage.read(request, state => views.database_view(id, access.customer(caller).open(state, id)))
+  storage.read(request, state => {
+    views.database_view(id, access.customer(caller).open(state, id), state.history)
+  })
 }
 
 // Changes of plan pile up only while a database's host isn't reporting. Turning the overdraft off
@@ -121,7 +123,7 @@ fn change(
     database.name = chosen.name
     choose_plan(edit database.ledger, chosen.plan(), calendar.second_of(tx.now))
     state.databases.put(id, Private(customer.id(), database))
-    http.json_of(200, views.database_view(id, database))
+    http.json_of(200, views.database_view(id, database, state.history))
   })
 }
 
@@ -132,7 +134,7 @@ fn close(caller: SignedIn<Text>, request: Request, id: Str) -> Response {
     var database = customer.open(state, id)
     database.ledger.close(calendar.second_of(tx.now))
     state.databases.put(id, Private(customer.id(), database))
-    http.json_of(200, views.database_view(id, database))
+    http.json_of(200, views.database_view(id, database, state.history))
   })
 }
 
@@ -149,7 +151,7 @@ fn charges(caller: SignedIn<Text>, request: Request, id: Str, wanted: PageWanted
 fn show_forecast(caller: SignedIn<Text>, request: Request, id: Str) -> Forecast {
   storage.read(request, state => {
     database = access.customer(caller).open(state, id)
-    forecast.for_database(id, database, state.history)
+    forecast.for_database(id, database.upgraded(id, state.history), state.history)
   })
 }
 

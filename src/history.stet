@@ -4,6 +4,7 @@ import server/store
 import ./balances { Balances, Charge, Load }
 import ./calendar { Time }
 import ./ledger { Ledger }
+import ./meter { Credits }
 
 // A steady load, from `start` up to `end`.
 pub data Interval { start: Time, end: Time, load: Load } where start < end
@@ -100,6 +101,13 @@ pub fn History.each_interval(self, id: Str, from: Time, visit: fn(Interval)) {
     span = row.value()
     visit(Interval { start: max(row.key().1, from), end: span.end, load: span.load })
   }
+}
+
+// The credits charged for the processor and for the disk, in the month that `until` is in. A charge
+// at the month's first midnight belongs to the month before.
+pub fn History.month_charges(self, id: Str, until: Time) -> (Credits, Credits) {
+  charges = @charges.all().under(id).after((id, calendar.month_start(until))).values()
+  (charges.sum(charge => charge.cpu_credits), charges.sum(charge => charge.disk_credits))
 }
 
 // The last opening balances at or before `at`, with their time. `at` has to have been reported.

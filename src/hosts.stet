@@ -129,7 +129,8 @@ HostPage is Json { writes_null = true }
 fn list(host: Staff<Text>, request: Request, wanted: PageWanted) -> HostPage {
   storage.read(request, state => {
     page = state.databases.all().page(wanted.from, wanted.limit, (id, stored) => {
-      some(host_view(id, stored.owner, access.read_as_host(host, stored)))
+      database = access.read_as_host(host, stored).upgraded(id, state.history)
+      some(host_view(id, stored.owner, database))
     })
 
     HostPage { databases: page.items, next: page.next }
@@ -139,7 +140,7 @@ fn list(host: Staff<Text>, request: Request, wanted: PageWanted) -> HostPage {
 fn show(host: Staff<Text>, request: Request, id: Str) -> HostView {
   storage.read(request, state => {
     stored = error.found(state.databases.get(id))
-    host_view(id, stored.owner, access.read_as_host(host, stored))
+    host_view(id, stored.owner, access.read_as_host(host, stored).upgraded(id, state.history))
   })
 }
 
@@ -170,7 +171,7 @@ fn take_report(host: Staff<Text>, request: Request, id: Str, report: Report) -> 
   storage.write(request, host, (state, tx) => {
     access.require_host(tx)
     stored = error.found(state.databases.get(id))
-    var database = access.read_as_host(host, stored)
+    var database = access.read_as_host(host, stored).upgraded(id, state.history)
     intervals = report.checked(calendar.second_of(tx.now))
     reports.apply_all(edit database.ledger, edit state.history, id, intervals)
     state.databases.put(id, Private(stored.owner, database))

@@ -2,7 +2,7 @@
 import server/store
 import ./balances { Balances, Load }
 import ./calendar { Time }
-import ./meter { Meter, Speed }
+import ./meter { Credits, Meter, Speed }
 import ./sizes { Plan }
 
 data PlanChange { at: Time, plan: Plan }
@@ -16,6 +16,7 @@ pub type Ledger {
   pub readonly latest_load: Load = Load { cpu: 0, disk: 0 },
   changes: List<PlanChange> = [],
   pub readonly closes_at: Time? = none,
+  pub readonly knows_month_charges: Bool = false,  // Not if it was saved before there were budgets.
 }
   claim every change in @changes { change.at > @until }
   claim every i in 1..@changes.size { @changes[i - 1].at < @changes[i].at }
@@ -49,7 +50,11 @@ pub spec fn Ledger.continues(self, earlier: Ledger) -> Bool {
 pub fn Ledger.new(plan: Plan, earliest: Time) -> Ledger {
   claim result.balances.fits_size() and every at: Int { result.plan_at(at) == plan }
 
-  Ledger { balances: Balances(plan), until: earliest }
+  Ledger { balances: Balances(plan), until: earliest, knows_month_charges: true }
+}
+
+pub fn Ledger.with_month_charges(self, cpu: Credits, disk: Credits) -> Ledger {
+  Ledger { ..self, balances: @balances.with_month_charges(cpu, disk), knows_month_charges: true }
 }
 
 // Moves to the start of the first report. Nothing is earned before that.

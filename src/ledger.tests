@@ -147,6 +147,11 @@ test "splitting a report anywhere changes nothing" (
   expect split == whole
 }
 
+// The ledger as it would be read if it had been saved before there were budgets.
+pub fn saved_before_budgets(ledger: Ledger) -> Ledger {
+  Ledger { ..ledger.with_month_charges(0, 0), knows_month_charges: false }
+}
+
 // A nano that was registered when the list of sizes gave it half of today's speeds.
 pub fn earlier_nano() -> Ledger {
   terms = Terms { baseline: 50, peak: 500, cap: 7_000, may_borrow: false }

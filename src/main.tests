@@ -902,6 +902,33 @@ test "the month's charges count against a budget that's set after them" {
   })
 }
 
+// The store's files, as the last build without budgets saved them in a scene with those reports.
+const before_budgets = embed "../test/before-budgets/"
+
+test "the month's charges count even if they were saved before there were budgets" {
+  paths = before_budgets.map(((name, _)) => "data/{name}")
+  files = List.filled_by(paths.size, i => (paths[i][..], before_budgets[i].1))
+  scenarios.run(main, settings: ["HOST_TOKENS=rack1:{host_token}"], files: files, () => {
+    ann = enter("/login", "ann")
+    id = ann.get("/databases").text_at("databases.0.id")
+    expect_earlier_charges_to_count(ann, id)
+
+    // They're counted once, beside the later charges, and only until the month ends.
+    _ = ann.patch("/databases/{id}", `{"cpu_budget_cents":100}`)
+    for (until, can_borrow) in [
+      (january + 3 * day + 2 * hour, 19_320_000),
+      (-1, 19_320_000),
+      (0, 24_000_000),
+    ] {
+      advice = report(id, january + 3 * day + hour, until, 100, 20)
+      expect advice.int_at("cpu.can_borrow") == can_borrow
+      kill()
+      start([])
+      expect ann.get("/databases/{id}").int_at("cpu.can_borrow") == can_borrow
+    }
+  })
+}
+
 test "a budget is a whole number of cents up to 1,000,000, or null" {
   with_budgets(100, 50, (ann, id) => {
     (path, field) = ("/databases/{id}", each("cpu_budget_cents", "disk_budget_cents"))

@@ -124,6 +124,10 @@ fn expect_agreement(first: Plan, phases: [Phase], closing: Closing?) {
     var shown = copy twins.model
     for choice in twins.model.waiting { shown.resize(choice.plan) }
     expect_same(twins.ledger.current(), shown)
+
+    // The month's charges are found again, if they weren't counted as they were made.
+    earlier = Database { name: "shop", ledger: ledger.saved_before_budgets(twins.ledger) }
+    expect earlier.upgraded("db", twins.past).ledger == twins.ledger
   }
 
   expect twins.past.charges.all().to_list().map(((key, charge)) => (key.1, charge))
