@@ -1,4 +1,4 @@
-// When a database's credits will run out.
+// When a database's credits will run out, and when it will be throttled.
 import json { Json }
 import time { Timestamp }
 import ./balances { Load }
@@ -8,7 +8,7 @@ import ./ledger { Ledger }
 import ./meter { Meter, Speed }
 import ./state { Database }
 
-pub data Outlook { load: Int, runs_out_at: Timestamp? }
+pub data Outlook { load: Int, runs_out_at: Timestamp?, throttle_at: Timestamp? }
 pub Outlook is Json { writes_null = true }
 
 pub data MeterForecast {
@@ -69,7 +69,11 @@ fn for_meter(ledger: Ledger, meter: Meter, latest: Speed, average: Speed) -> Met
 }
 
 fn outlook(ledger: Ledger, meter: Meter, load: Speed) -> Outlook {
-  Outlook { load, runs_out_at: ledger.runs_out_at(meter, load).map(at => calendar.timestamp(at)) }
+  Outlook {
+    load,
+    runs_out_at: ledger.runs_out_at(meter, load).map(at => calendar.timestamp(at)),
+    throttle_at: ledger.throttle_at(meter, load).map(at => calendar.timestamp(at)),
+  }
 }
 
 // Load above the peak spends nothing, so it's left out. The average is rounded up, so that a slow

@@ -73,13 +73,12 @@ fn advice(ledger: Ledger, meter: Meter, load: Speed) -> Advice {
   }
 
   limit = meter.speed_limit()
-  throttle_at = if meter.terms.may_borrow { none } else { ledger.runs_out_at(meter, load) }
   Advice {
     throttle: limit < meter.terms.peak,
     limit,
     baseline: meter.terms.baseline,
     credits: meter.credits(),
-    throttle_at: throttle_at.map(at => calendar.timestamp(at)),
+    throttle_at: ledger.throttle_at(meter, load).map(at => calendar.timestamp(at)),
     can_borrow: meter.can_borrow(),
   }
 }

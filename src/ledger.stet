@@ -1,6 +1,7 @@
 // A database's balances through time. Only reported load moves them: the server's clock never does.
 import server/store
 import ./balances { Balances, Load }
+import ./budgets
 import ./calendar { Time }
 import ./meter { Credits, Meter, Speed }
 import ./sizes { Plan }
@@ -118,6 +119,14 @@ pub spec fn Ledger.credits_last_until(self, meter: Meter, load: Int, end: Int?) 
   if rate <= 0 or @since is none or @closes_at is not none { return end is none }
   end is some(at)
     and rate * (at - @until) <= meter.starter + meter.savings < rate * (at - @until + 1)
+}
+
+// When credits and borrowing will no longer pay for a steady `load`, on one of the `current`
+// meters. Returns none if they always will, or if the database isn't running.
+pub fn Ledger.throttle_at(self, meter: Meter, load: Speed) -> Time? {
+  if not meter.terms.may_borrow { return @runs_out_at(meter, load) }
+  if @since is none or @closes_at is not none { return none }
+  budgets.spent_at(meter, load, @until)
 }
 
 pub fn Ledger.waiting_changes(self) -> Size { @changes.size }

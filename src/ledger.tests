@@ -147,6 +147,62 @@ test "splitting a report anywhere changes nothing" (
   expect split == whole
 }
 
+// Expects the processor to be throttled from just when it's told, or else not for 15 years, which
+// is longer than any credits last.
+fn Ledger.expect_throttling_on_time(self, cpu: Speed) {
+  told = @throttle_at(@balances.cpu, cpu)
+  end = told else @until + 15 * 365 * day
+  (load, over_peak) = (Load { cpu, disk: 0 }, max(cpu - @balances.cpu.terms.peak, 0))
+  var ledger = copy self
+  ledger.run(load, end)
+  expect ledger.balances.cpu.unserved - @balances.cpu.unserved == over_peak * (end - @until)
+  expect ledger.throttle_at(ledger.balances.cpu, cpu) == told
+  if told is none { return }
+
+  next = ledger.after_step(load, end + 1)
+  expect next.balances.cpu.unserved - ledger.balances.cpu.unserved > over_peak
+}
+
+type Month = Int where 1 <= it <= 36
+type Hours = Int where 1 <= it <= 72
+type Excess = Int where 0 <= it <= 1_000
+type TenthsOfDays = Int where 0 <= it <= 400
+
+test "a steady load is throttled just when it's told, whatever went before" (
+  month: Month,
+  hours_left: Hours,
+  earlier: (Gap, Speed),
+  excess: Excess,
+  budget: TenthsOfDays,
+) {
+  // The budget would pay for about a month of this load, more or less.
+  cents = min(excess, 900) * (400 - budget) * (day / 10) / 240_000
+  now = calendar.month_start(month * 31 * day) - hours_left * hour + 7
+  var ledger = nano(0)
+  ledger.begin(now - earlier.0)
+  ledger.change_plan(Plan { size: :nano, overdraft: true, cpu_budget_cents: cents }, now - 1)
+  ledger.run(Load { cpu: earlier.1, disk: 0 }, now)
+  ledger.expect_throttling_on_time(100 + excess)
+}
+
+test "a budget that's near a month's load is used up in the first month that's too long for it" {
+  // At this load, a day costs 9 cents. February 1972 has 29 days.
+  cents = each(29, 30, 31, 32, 33) * 9 + each(-1, 0)
+  end = each(31, 59, 181, 365 + 365 + 31) * day
+  var ledger = Ledger(Plan { size: :nano, overdraft: true, cpu_budget_cents: cents }, 0)
+  ledger.begin(end - each(hour, 2 * hour, day + hour))
+  ledger.run(Load { cpu: each(100, 1_000), disk: 0 }, ledger.until + hour)
+  ledger.expect_throttling_on_time(125)
+}
+
+test "savings that last for years are followed by the budget of the month that they run out in" {
+  cents = each(0, 5, 11, 12)
+  var ledger = Ledger(Plan { size: :xlarge, overdraft: true, cpu_budget_cents: cents }, 0)
+  ledger.begin(0)
+  ledger.run(idle, day)
+  ledger.expect_throttling_on_time(3_201)
+}
+
 // The ledger as it would be read if it had been saved before there were budgets.
 pub fn saved_before_budgets(ledger: Ledger) -> Ledger {
   Ledger { ..ledger.with_month_charges(0, 0), knows_month_charges: false }

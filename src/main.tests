@@ -553,8 +553,10 @@ test "a forecast says when credits run out at the latest, the average and the hi
     expect shown.text_at("cpu.at_latest_load.runs_out_at") == at(end + 1_136)
     expect shown.int_at("cpu.at_average_load.load") == 109
     expect shown.text_at("cpu.at_average_load.runs_out_at") == at(end + 113_600)
-    expect shown.json_at("disk.at_latest_load") == `{"load":40,"runs_out_at":null}`
+    expect shown.json_at("disk.at_latest_load")
+      == `{"load":40,"runs_out_at":null,"throttle_at":null}`
     expect shown.int_at("disk.at_average_load.load") == 1
+    expect shown.text_at("disk.at_peak.throttle_at") == at(end + 3_511)
     expect shown.text_at("disk.at_peak.runs_out_at") == at(end + 3_511)
 
     _ = ann.delete("/databases/{id}")
@@ -822,6 +824,7 @@ test "a database borrows up to its budget, and can borrow again what it earns ba
     path = "/databases/{id}"
     busy = report(id, december, december + hour, 1_000, 20)
     expect busy.int_at("cpu.limit") == 1_000 and busy.json_at("cpu.throttle") == "false"
+    expect busy.text_at("cpu.throttle_at") == "2026-12-01T07:57:46Z"
     for shown in [busy, ann.get(path)] {
       expect shown.int_at("cpu.can_borrow") == 22_560_000
       expect shown.json_at("disk.can_borrow") == "null"
@@ -847,6 +850,8 @@ test "a runaway database is charged just its two budgets, and gets them again th
     advice = report(id, december, january, 1_000, 1_000)
     expect advice.int_at("cpu.can_borrow") == 24_000_000
     expect advice.int_at("disk.can_borrow") == 10_000_000
+    expect advice.text_at("cpu.throttle_at") == "2027-01-01T07:24:26Z"
+    expect advice.text_at("disk.throttle_at") == "2027-01-01T03:05:11Z"
     expect ann.get("/databases/{id}/charges").json_at("charges")
       == `[{"at":"2026-12-03T00:00:00Z","cpu_credits":24000000,"disk_credits":10000000,"cents":150}]`
 
@@ -871,6 +876,33 @@ test "a month's last charge belongs to it, and what's still owed counts against 
   })
 }
 
+test "the time of throttling allows for each new month's budget" {
+  with_budgets(100, none, (ann, id) => {
+    (path, advice) = ("/databases/{id}", "/host/databases/{id}")
+    expect host().get(advice).json_at("cpu.throttle_at") == "null"
+
+    _ = report(id, december + 14 * day, december + 14 * day + hour, 110, 20)
+    shown = ann.get("{path}/forecast")
+    expect shown.text_at("cpu.at_latest_load.runs_out_at") == "2026-12-17T02:00:00Z"
+    expect shown.text_at("cpu.at_average_load.throttle_at") == "2027-01-27T18:40:00Z"
+    expect shown.text_at("cpu.at_peak.throttle_at") == "2026-12-15T08:57:06Z"
+    expect shown.json_at("disk.at_peak.throttle_at") == "null"
+
+    for (cents, expected) in [
+      (100, `"2027-01-27T18:40:00Z"`),
+      (115, `"2027-01-31T22:40:00Z"`),
+      (116, "null"),
+    ] {
+      _ = ann.patch(path, json.object().put("cpu_budget_cents", cents).finish())
+      expect ann.get("{path}/forecast").json_at("cpu.at_latest_load.throttle_at") == expected
+      expect host().get(advice).json_at("cpu.throttle_at") == expected
+    }
+
+    _ = ann.delete(path)
+    expect ann.get("{path}/forecast").json_at("cpu.at_peak.throttle_at") == "null"
+  })
+}
+
 // For a nano with no budget, which was flat out for the first hour of 1 and of 4 January.
 fn expect_earlier_charges_to_count(ann: TestClient, id: Str) {
   (path, advice) = ("/databases/{id}", "/host/databases/{id}")
@@ -883,6 +915,8 @@ fn expect_earlier_charges_to_count(ann: TestClient, id: Str) {
     expect client.get(list).int_at("databases.0.cpu.can_borrow") == 120_000
     expect client.get("{list}/{id}").int_at("cpu.can_borrow") == 120_000
   }
+
+  expect ann.get("{path}/forecast").text_at("cpu.at_peak.throttle_at") == "2027-01-04T01:02:13Z"
 
   lowered = ann.patch(path, `{"cpu_budget_cents":10}`)
   expect lowered.int_at("cpu.can_borrow") == 0 and lowered.int_at("cpu.overdraft") == 3_240_000

@@ -135,7 +135,7 @@ fn Meter.after_bursting(self, load: Speed, seconds: Seconds) -> Meter {
 }
 
 // The credits that each second at `load` costs. Nothing is served above the peak, so that's free.
-fn Meter.spending_rate(self, load: Speed) -> Speed {
+pub fn Meter.spending_rate(self, load: Speed) -> Speed {
   max(min(load, @terms.peak) - @terms.baseline, 0)
 }
 
