@@ -861,6 +861,56 @@ test "a runaway database is charged just its two budgets, and gets them again th
   })
 }
 
+test "a replay holds every size to the budgets, and doesn't count the real size's charges" {
+  with_budgets(100, 50, (ann, id) => {
+    path = "/databases/{id}/replay?days=10"
+    expect ann.get(path).int_at("cpu_budget_cents") == 100
+
+    _ = report(id, december, january, 1_000, 1_000)
+    shown = ann.get(path)
+    expect shown.int_at("cpu_budget_cents") == 100 and shown.int_at("disk_budget_cents") == 50
+    expect shown.int_at("sizes.0.charged_cents") == 150
+    expect shown.int_at("sizes.0.cpu.slowed_seconds") == 837_334
+    expect shown.json_at("sizes.0.keeps_up") == "false" and shown.text_at("recommended") == "large"
+  })
+}
+
+test "a short replay gets only its share of a month's budget" {
+  with_budgets(100, none, (ann, id) => {
+    path = "/databases/{id}/replay"
+    _ = report(id, december, december + 2 * day, 104, 20)
+    for (cents, recommended) in [(43, "micro"), (44, "nano")] {
+      _ = ann.patch("/databases/{id}", json.object().put("cpu_budget_cents", cents).finish())
+      shown = ann.get(path)
+      expect shown.int_at("sizes.0.cpu.shortfall") == 691_200
+      expect shown.int_at("sizes.0.cpu.slowed_seconds") == 0
+      expect shown.text_at("recommended") == recommended
+    }
+
+    without = ann.get("{path}?overdraft=false")
+    expect without.text_at("recommended") == "micro" and without.int_at("cpu_budget_cents") == 44
+    expect without.json_at("disk_budget_cents") == "null"
+  })
+}
+
+test "a size keeps up on charges of just its share of a budget, and not on a credit more" {
+  with_budgets(none, 30, (ann, id) => {
+    // Four days' share is 800,000 credits. The idle days leave no shortfall.
+    extra = each(0, 1)
+    _ = report_all(id, [
+      interval(december, december + 2_000, 20, 1_000),
+      interval(december + 2_000, december + 2_001, 20, 100 + extra),
+      interval(december + 2_001, december + 2 * day, 20, 100),
+      interval(december + 2 * day, december + 4 * day, 20, 0),
+    ])
+
+    shown = ann.get("/databases/{id}/replay")
+    expect shown.int_at("sizes.0.disk.charged") == 800_000 + extra
+    expect shown.int_at("sizes.0.disk.shortfall") == 0
+    expect shown.text_at("recommended") == if extra == 0 { "nano" } else { "micro" }
+  })
+}
+
 test "a month's last charge belongs to it, and what's still owed counts against the next" {
   with_budgets(100, none, (ann, id) => {
     _ = report_all(id, [

@@ -4,9 +4,10 @@ import time { Timestamp }
 import server/http
 import ./calendar { day }
 import ./history { History }
-import ./sizes { DatabaseSize, Plan }
+import ./meter { Credits }
+import ./sizes { Budget, DatabaseSize, Plan }
 import ./state { Database }
-import ./trial { MeterOutcome, Outcome, Trial }
+import ./trial { Allowance, MeterOutcome, Outcome, Trial }
 
 // A replay reads every interval, so this limits the work that one request can ask for.
 pub type Days = Int where 1 <= it <= 90
@@ -36,6 +37,8 @@ pub data Comparison {
   from: Timestamp? = none,
   until: Timestamp? = none,
   overdraft: Bool,
+  cpu_budget_cents: Budget?,
+  disk_budget_cents: Budget?,
   allowed_slow_seconds: SlowSeconds,
   current: DatabaseSize,
   recommended: DatabaseSize? = none,
@@ -55,6 +58,15 @@ spec fn is_within(meter: MeterOutcome, answer: Comparison) -> Bool {
   meter.slowed_seconds <= answer.allowed_slow_seconds and (answer.overdraft or meter.shortfall == 0)
 }
 
+// Whether a balance needs no more of its monthly budget than the replay's share of 30 days.
+spec fn is_affordable(meter: MeterOutcome, budget: Budget?, per_cent: Int, seconds: Int) -> Bool {
+  cents = budget else return true
+  max(meter.charged, meter.shortfall) * 2_592_000 <= cents * per_cent * seconds
+}
+
+// A short replay isn't given a whole month's budget to spend.
+fn share_of(budget: Credits?, seconds: Int) -> Int? { (try budget) * seconds / (30 * day) }
+
 pub fn compare_sizes(id: Str, database: Database, past: History, question: Question) -> Comparison {
   // A day of history is enough for a recommendation, and less isn't.
   spec reported = database.ledger.until - (database.ledger.since else database.ledger.until)
@@ -70,9 +82,22 @@ pub fn compare_sizes(id: Str, database: Database, past: History, question: Quest
     (calendar.seconds_of(result.until) else 0) - (calendar.seconds_of(result.from) else 0)
   claim result.allowed_slow_seconds == (question.allowed_slow_seconds else shown / 10_000)
 
-  // Each size is judged by the allowance that's shown, which doesn't excuse a shortfall.
+  spec latest = database.ledger.chosen_plan()
+  claim result.cpu_budget_cents == latest.cpu_budget_cents
+  claim result.disk_budget_cents == latest.disk_budget_cents
+
+  // Each size is judged by the allowance that's shown, which doesn't excuse a shortfall, and with
+  // an overdraft by the budgets too.
   claim every outcome in result.sizes {
-    outcome.keeps_up == (is_within(outcome.cpu, result) and is_within(outcome.disk, result))
+    outcome.keeps_up
+      == (is_within(outcome.cpu, result)
+        and is_within(outcome.disk, result)
+        and if result.overdraft {
+          is_affordable(outcome.cpu, result.cpu_budget_cents, sizes.cpu_credits_per_cent, shown)
+            and is_affordable(
+              outcome.disk, result.disk_budget_cents, sizes.disk_credits_per_cent, shown,
+            )
+        })
   }
 
   ledger = database.ledger
@@ -82,6 +107,8 @@ pub fn compare_sizes(id: Str, database: Database, past: History, question: Quest
     id,
     name: database.name,
     overdraft,
+    cpu_budget_cents: plan.cpu_budget_cents,
+    disk_budget_cents: plan.disk_budget_cents,
     allowed_slow_seconds: question.allowed_slow_seconds else 0,
     current: plan.size,
   }
@@ -104,12 +131,18 @@ pub fn compare_sizes(id: Str, database: Database, past: History, question: Quest
 
   answer.from = calendar.timestamp(from)
   answer.until = calendar.timestamp(ledger.until)
-  allowed = question.allowed_slow_seconds else (ledger.until - from) / seconds_per_slow_second
-  answer.allowed_slow_seconds = allowed
+  seconds = ledger.until - from
+  answer.allowed_slow_seconds = question.allowed_slow_seconds else seconds / seconds_per_slow_second
+  var allowed = Allowance { slow_seconds: answer.allowed_slow_seconds }
+  if overdraft {
+    allowed.cpu_credits = share_of(plan.cpu_terms().budget, seconds)
+    allowed.disk_credits = share_of(plan.disk_terms().budget, seconds)
+  }
+
   answer.sizes = trials.map(tried => tried.outcome(allowed))
 
   // Less than a day may have missed the busy hours.
-  if ledger.until - from < day { return answer }
+  if seconds < day { return answer }
 
   if trial.cheapest_that_keeps_up(answer.sizes) is some(best) {
     answer.recommended = best.size

@@ -59,9 +59,16 @@ fn Past.outcome_on(self, from: Int, plan: Plan, allowed_slow_seconds: Int) -> Ou
   disk = change_in(opening.disk, tried.disk, disk_excess)
   size_cents = size.cents_per_hour * (tried.until - opening.until) / 3_600
   borrowing_cents = if overdraft { model.price(cpu.shortfall, disk.shortfall) } else { 0 }
+  budgets = [(cpu, plan.cpu_budget_cents, 240_000), (disk, plan.disk_budget_cents, 200_000)]
+  is_over_budget = overdraft and budgets.any(((meter, budget, per_cent)) => {
+    share =
+      F64((budget else return false) * per_cent) * F64(tried.until - opening.until) / F64(30 * day)
+    F64(meter.charged) > share or F64(meter.shortfall) > share
+  })
+
   Outcome {
     size,
-    keeps_up: [cpu, disk].all(meter => {
+    keeps_up: not is_over_budget and [cpu, disk].all(meter => {
       meter.slowed_seconds <= allowed_slow_seconds and (overdraft or meter.shortfall == 0)
     }),
     size_cents,
@@ -90,6 +97,8 @@ fn Past.expect_right_answer(self, question: Question) {
   chosen = real.waiting.last()?.plan else real.plan
   overdraft = (question.overdraft else none) else chosen.overdraft
   expect answer.current == chosen.size and answer.overdraft == overdraft
+  expect answer.cpu_budget_cents == chosen.cpu_budget_cents
+  expect answer.disk_budget_cents == chosen.disk_budget_cents
 
   from = @opening(real.until - question.days * day).until
   expect calendar.timestamp(from) == answer.from and calendar.timestamp(real.until) == answer.until
@@ -148,12 +157,14 @@ test "a replay of days in debt, between changes of plan, gets the model's answer
   }
 
   nano = Plan { size: :nano, overdraft: true }
+  small = Plan { size: :small, overdraft: false }
+  budgeted = Plan { ..small, cpu_budget_cents: 120, disk_budget_cents: 300 }
   phases = [
     busy,
     Phase { ..busy, plan: Plan { ..nano, size: :micro } },
     Phase { ..busy, cpu: 3, plan: Plan { size: :large, overdraft: false } },
     Phase { ..busy, disk: 3, plan: nano },
-    Phase { ..busy, hours: 2, plan: Plan { size: :small, overdraft: false } },
+    Phase { ..busy, hours: 2, plan: each(small, budgeted) },
   ]
 
   past = run(nano, phases, closing: none)

@@ -89,24 +89,35 @@ fn meter_outcome(opening: Meter, closing: Meter, wanted: Int, seconds: Int) -> M
   }
 }
 
+// What a size may go through and still keep up. The credits are none if there's no limit on them.
+pub data Allowance { slow_seconds: Int, cpu_credits: Int? = none, disk_credits: Int? = none }
+
+pub fn MeterOutcome.fits(self, credits: Int?) -> Bool {
+  max(@charged, @shortfall) <= (credits else return true)
+}
+
 // Starter credits and old savings can hide a shortfall for a while, but not for good. In the end
 // it's either throttled or charged for, so it counts against a size now.
-pub fn Trial.outcome(self, allowed_slow_seconds: Int) -> Outcome {
+pub fn Trial.outcome(self, allowed: Allowance) -> Outcome {
   claim result.cpu.slowed_seconds == @balances.cpu.slowed_seconds - @opening.cpu.slowed_seconds
   claim result.disk.slowed_seconds == @balances.disk.slowed_seconds - @opening.disk.slowed_seconds
   claim if result.keeps_up {
-    max(result.cpu.slowed_seconds, result.disk.slowed_seconds) <= allowed_slow_seconds
+    max(result.cpu.slowed_seconds, result.disk.slowed_seconds) <= allowed.slow_seconds
   }
 
-  // With no overdraft, a size is ruled out if either baseline can't cover the load. Only that or
-  // slowness rules one out.
+  // With no overdraft, a size is ruled out if either baseline can't cover the load. Only that,
+  // slowness or needing more credits than are allowed rules one out.
   spec tried = @balances.plan.size
   spec may_borrow = @balances.plan.overdraft
   spec cpu_short = max(@cpu_wanted - tried.cpu_baseline * @seconds, 0)
   spec disk_short = max(@disk_wanted - tried.disk_baseline * @seconds, 0)
   claim result.size == tried
-  claim if max(result.cpu.slowed_seconds, result.disk.slowed_seconds) <= allowed_slow_seconds {
-    result.keeps_up == (may_borrow or cpu_short + disk_short == 0)
+  claim result.cpu.shortfall == cpu_short and result.disk.shortfall == disk_short
+  claim if max(result.cpu.slowed_seconds, result.disk.slowed_seconds) <= allowed.slow_seconds {
+    result.keeps_up
+      == ((may_borrow or cpu_short + disk_short == 0)
+        and result.cpu.fits(allowed.cpu_credits)
+        and result.disk.fits(allowed.disk_credits))
   }
 
   // A size costs its hourly price, and its charges or what it would have to borrow, if that's more.
@@ -119,15 +130,16 @@ pub fn Trial.outcome(self, allowed_slow_seconds: Int) -> Outcome {
   Plan { size, overdraft, .. } = @balances.plan
   cpu = meter_outcome(@opening.cpu, @balances.cpu, @cpu_wanted, @seconds)
   disk = meter_outcome(@opening.disk, @balances.disk, @disk_wanted, @seconds)
-  is_fast_enough = max(cpu.slowed_seconds, disk.slowed_seconds) <= allowed_slow_seconds
+  is_fast_enough = max(cpu.slowed_seconds, disk.slowed_seconds) <= allowed.slow_seconds
   can_last = overdraft or (cpu.shortfall == 0 and disk.shortfall == 0)
+  is_in_budget = cpu.fits(allowed.cpu_credits) and disk.fits(allowed.disk_credits)
 
   size_cents = size.cents_per_hour * @seconds / 3_600
   charged_cents = @balances.charged_cents - @opening.charged_cents
   shortfall_cents = if overdraft { sizes.overdraft_price(cpu.shortfall, disk.shortfall) } else { 0 }
   Outcome {
     size,
-    keeps_up: is_fast_enough and can_last,
+    keeps_up: is_fast_enough and can_last and is_in_budget,
     size_cents,
     charged_cents,
     long_run_cents: size_cents + max(charged_cents, shortfall_cents),

@@ -24,7 +24,7 @@ fn outcomes(
       }
     }
 
-    trial.outcome(allowed)
+    trial.outcome(Allowance { slow_seconds: allowed })
   })
 }
 
