@@ -39,10 +39,12 @@ spec fn MeterForecast.is_right_for(self, ledger: Ledger, meter: Meter, latest: S
 
 spec fn Outlook.is_right_for(self, ledger: Ledger, meter: Meter) -> Bool {
   ledger.credits_last_until(meter, @load, calendar.seconds_of(@runs_out_at))
+    and ledger.is_throttled_at(meter, @load, calendar.seconds_of(@throttle_at))
 }
 
 pub fn for_database(id: Str, database: Database, past: History) -> Forecast {
-  // Each time is just when the credits run out, on the plan that the customer has chosen last.
+  // Each time is just when the credits run out, or throttling starts, on the plan that the customer
+  // has chosen last.
   spec shown = database.ledger.current()
   claim result.cpu.is_right_for(database.ledger, shown.cpu, database.ledger.latest_load.cpu)
   claim result.disk.is_right_for(database.ledger, shown.disk, database.ledger.latest_load.disk)

@@ -39,18 +39,21 @@ data Advice {
 
 Advice is Json { writes_null = true }
 
-// A host is told to throttle just when it can't be sure that the next second is paid for, and is
-// told to do so later just when the credits run out. One that may borrow is never told either.
+// A host is told to throttle just when it can't be sure that the next second is paid for. With no
+// overdraft, it's told to do so later just when the credits run out. One that may borrow without
+// limit is never told either.
 spec fn Advice.is_right_for(self, ledger: Ledger, meter: Meter, load: Speed) -> Bool {
-  Terms { baseline, peak, may_borrow, .. } = meter.terms
+  Terms { baseline, peak, may_borrow, budget, .. } = meter.terms
   if @baseline != baseline or @credits != meter.starter + meter.savings { return false }
-  if may_borrow {
-    return @limit == peak and not @throttle and @throttle_at is none
+  if may_borrow and budget is none {
+    return @limit == peak and not @throttle and @throttle_at is none and @can_borrow is none
   }
 
-  @limit == min(baseline + @credits, peak)
-    and @throttle == (baseline + @credits < peak)
-    and ledger.credits_last_until(meter, load, calendar.seconds_of(@throttle_at))
+  can_borrow = @can_borrow else return false
+  can_borrow == (if may_borrow { max((budget else 0) - meter.committed(), 0) } else { 0 })
+    and @limit == min(baseline + @credits + can_borrow, peak)
+    and @throttle == (baseline + @credits + can_borrow < peak)
+    and ledger.is_throttled_at(meter, load, calendar.seconds_of(@throttle_at))
 }
 
 fn advice(ledger: Ledger, meter: Meter, load: Speed) -> Advice {
@@ -64,7 +67,10 @@ fn advice(ledger: Ledger, meter: Meter, load: Speed) -> Advice {
   }
 
   // At a steady load, the meter holds nothing back before `throttle_at`, and does from then on.
-  claim if load <= meter.terms.peak and calendar.seconds_of(result.throttle_at) is some(at) {
+  // With an overdraft that depends on the months, so it's proved in budget_proofs.stet.
+  claim if not meter.terms.may_borrow
+      and load <= meter.terms.peak
+      and calendar.seconds_of(result.throttle_at) is some(at) {
     every seconds: Seconds {
       if meter.after(load, seconds) returns later {
         (later.unserved > meter.unserved) == (ledger.until + seconds > at)

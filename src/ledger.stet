@@ -124,9 +124,17 @@ pub spec fn Ledger.credits_last_until(self, meter: Meter, load: Int, end: Int?) 
 // When credits and borrowing will no longer pay for a steady `load`, on one of the `current`
 // meters. Returns none if they always will, or if the database isn't running.
 pub fn Ledger.throttle_at(self, meter: Meter, load: Speed) -> Time? {
+  claim @is_throttled_at(meter, load, result)
+
   if not meter.terms.may_borrow { return @runs_out_at(meter, load) }
   if @since is none or @closes_at is not none { return none }
   budgets.spent_at(meter, load, @until)
+}
+
+pub spec fn Ledger.is_throttled_at(self, meter: Meter, load: Int, at: Int?) -> Bool {
+  if not meter.terms.may_borrow { return @credits_last_until(meter, load, at) }
+  if @since is none or @closes_at is not none { return at is none }
+  at == budgets.first_unpaid(meter, load, @until)
 }
 
 pub fn Ledger.waiting_changes(self) -> Size { @changes.size }
@@ -228,6 +236,10 @@ pub fn Ledger.after_step(self, load: Load, end: Time) -> Ledger {
       and is_fairly_charged(@balances.disk, result.balances.disk, result.until)
   }
 
+  // The month's count has each of its charges, up to and including the one at its last midnight.
+  claim is_counted(@balances.cpu, result.balances.cpu, result.until)
+    and is_counted(@balances.disk, result.balances.disk, result.until)
+
   // A database that owes nothing and may not borrow pays nothing, even if it closes.
   claim if can_never_owe(@balances.cpu) and can_never_owe(@balances.disk) {
     result.balances.charged_cents == @balances.charged_cents
@@ -280,6 +292,11 @@ spec fn is_settled(before: Meter, after: Meter, at: Int, is_closing: Bool) -> Bo
 spec fn is_fairly_charged(before: Meter, after: Meter, at: Int) -> Bool {
   if at % 86_400 == 0 { return after.charged <= before.charged + before.due_tonight }
   after.charged == before.charged and after.due_tonight <= before.due_tonight
+}
+
+spec fn is_counted(before: Meter, after: Meter, at: Time) -> Bool {
+  if calendar.starts_month(at) { return after.charged_this_month == 0 }
+  after.charged_this_month == before.charged_this_month + after.charged - before.charged
 }
 
 spec fn can_never_owe(meter: Meter) -> Bool {

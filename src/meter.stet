@@ -44,6 +44,14 @@ pub fn Meter.overdraft(self) -> Credits { @due_tonight + @due_tomorrow }
 
 // The credits that may still be borrowed. Returns none if there's no limit.
 pub fn Meter.can_borrow(self) -> Credits? {
+  claim if not @terms.may_borrow {
+    result == 0
+  } else if @terms.budget is some(budget) {
+    result is some(credits) and credits == max(budget - @committed(), 0)
+  } else {
+    result is none
+  }
+
   if not @terms.may_borrow { return 0 }
   max((try @terms.budget) - @charged_this_month - @overdraft(), 0)
 }
@@ -52,6 +60,9 @@ pub fn Meter.can_borrow(self) -> Credits? {
 fn Meter.spendable(self) -> Credits? { @credits() + try @can_borrow() }
 
 pub spec fn Meter.owed(self) -> Int { @due_tonight + @due_tomorrow }
+
+// This month's charges, and all that's owed.
+pub spec fn Meter.committed(self) -> Int { @charged_this_month + @owed() }
 
 // All that the database has, less all that it has borrowed and not earned back.
 spec fn Meter.worth(self) -> Int { @starter + @savings - @owed() - @charged }
@@ -78,6 +89,10 @@ pub fn Meter.after(self, load: Speed, seconds: Seconds) -> Meter {
     result.owed() == @owed() + min(lacking, @can_borrow() else lacking)
   }
 
+  // What can't be borrowed either is held back, as is any load above the peak.
+  claim result.unserved - @unserved
+    == max(load - @terms.peak, 0) * seconds + lacking - min(lacking, @can_borrow() else lacking)
+
   // The database gets its baseline, or all that it asked for if that's less.
   claim min(load, @terms.baseline) * seconds <= served <= min(load, @terms.peak) * seconds
 
@@ -89,6 +104,12 @@ pub fn Meter.after(self, load: Speed, seconds: Seconds) -> Meter {
   // Only a customer who chose to may borrow, and what's borrowed today isn't due tonight.
   claim if not @terms.may_borrow { result.owed() <= @owed() }
   claim result.due_tonight <= @due_tonight
+
+  // No credit is borrowed that would take this month's charges, and what's owed, past the budget.
+  claim result.charged_this_month == @charged_this_month
+  claim if result.owed() > @owed() and @terms.budget is some(budget) {
+    result.committed() <= budget
+  }
 
   if load <= @terms.baseline {
     @after_earning((@terms.baseline - load) * seconds)
@@ -236,7 +257,13 @@ proof fn bursting_splits(meter: Meter, load: Speed, first: Seconds, second: Seco
 
   rate = meter.spending_rate(load)
   if rate > 0 {
-    paid_seconds_split(meter.starter + meter.savings, rate, first, second)
+    room = if meter.terms.may_borrow {
+      max((meter.terms.budget else 0) - meter.committed(), 0)
+    } else {
+      0
+    }
+
+    paid_seconds_split(meter.starter + meter.savings + room, rate, first, second)
   }
 }
 

@@ -4,7 +4,7 @@ import time { Timestamp }
 import server/http
 import ./calendar { day }
 import ./history { History }
-import ./meter { Credits }
+import ./meter { Credits, Seconds }
 import ./sizes { Budget, DatabaseSize, Plan }
 import ./state { Database }
 import ./trial { Allowance, MeterOutcome, Outcome, Trial }
@@ -65,7 +65,7 @@ spec fn is_affordable(meter: MeterOutcome, budget: Budget?, per_cent: Int, secon
 }
 
 // A short replay isn't given a whole month's budget to spend.
-fn share_of(budget: Credits?, seconds: Int) -> Int? { (try budget) * seconds / (30 * day) }
+fn share_of(budget: Credits?, seconds: Seconds) -> Int? { (try budget) * seconds / (30 * day) }
 
 pub fn compare_sizes(id: Str, database: Database, past: History, question: Question) -> Comparison {
   // A day of history is enough for a recommendation, and less isn't.

@@ -37,8 +37,11 @@ pub fn Trial.count_from_here(edit self) {
 pub fn Trial.run(edit self, interval: Interval) {
   seconds = interval.seconds()
   @balances = @balances.after(interval.load, seconds)
-  if calendar.is_midnight(interval.end) { @balances = @balances.at_midnight() }
-  if calendar.is_month_start(interval.end) { @balances = @balances.in_new_month() }
+  if calendar.is_midnight(interval.end) {
+    @balances = @balances.at_midnight()
+    if calendar.is_month_start(interval.end) { @balances = @balances.in_new_month() }
+  }
+
   @seconds += seconds
   @cpu_wanted += min(interval.load.cpu, @balances.cpu.terms.peak) * seconds
   @disk_wanted += min(interval.load.disk, @balances.disk.terms.peak) * seconds
