@@ -1,10 +1,11 @@
 // When a steady load will use up a monthly budget.
-part budget_proofs
+part budget_bills, budget_proofs
 
 import ./balances { Load }
 import ./calendar { Time, day }
 import ./ledger { Ledger }
 import ./meter { Meter, Speed }
+import ./sizes { Budget, DatabaseSize, Plan }
 
 // The start of the first second that credits and borrowing won't fully pay for, if `load` goes on
 // from `from`. Returns none if that never comes.

@@ -63,6 +63,8 @@ pub fn Ledger.begin(edit self, start: Time) {
   require @since is none, @until <= start
 
   claim @balances.plan == (old self).plan_at(@until) and @continues(old self)
+  claim @balances.cpu.is_resized(old @balances.cpu)
+    and @balances.disk.is_resized(old @balances.disk)
   claim every at: Int {
     if at >= @until { @plan_at(at) == (old self).plan_at(at) }
   }
