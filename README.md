@@ -14,6 +14,9 @@ speed in operations per second. A **credit** is one unit of speed for one second
   savings. Nothing is served above the size's **peak**.
 - When the credits are gone, the database is throttled to its baseline. With **overdraft** on, it
   borrows instead. What isn't earned back by the end of the next UTC day becomes a **charge**.
+- Each balance may have a **budget**, in cents for each UTC calendar month. It may then borrow the
+  credits that those buy, less the month's charges and all that it owes. That's its `can_borrow`,
+  and when that's gone too, it's throttled.
 
 A replay runs each size for a week before the days that it counts, so that the size has savings of
 its own. A job that saves up for longer than a week can make a size look worse than it is.
@@ -43,6 +46,9 @@ NOTES.md has the finer rules.
 
 The host is told to throttle the processor to 100 millicores, and the replay recommends `micro`.
 
+Data from before there were budgets opens as it is. Once this build has written to it, going back to
+a build without budgets takes a backup.
+
 Anyone who can reach the service may sign up. A provider who wants sign-up closed has to do that in
 front of the service, such as by having a proxy refuse `POST /join`.
 
@@ -54,13 +60,13 @@ page's `next`. An error is `{"error": code, "message": text}`.
 |-|-|
 | `POST /join`, `/login`, `/logout` | The first two take `name` and `password`, and return a bearer `token` |
 | `GET /sizes` | Sizes and prices. It needs no token |
-| `POST /databases` | Registers one, with `name`, `size` and optionally `overdraft` |
+| `POST /databases` | Registers one, with `name`, `size` and optionally `overdraft`, `cpu_budget_cents` and `disk_budget_cents`. A budget is from 0 to 1,000,000, or null for none |
 | `GET /databases`, `/databases/:id` | Balances, as of `reported_until` |
-| `PATCH /databases/:id` | Changes any of `name`, `size` and `overdraft`. Up to 100 changes of plan may wait for the host's reports, and the overdraft can be turned off even then |
+| `PATCH /databases/:id` | Changes any of `name`, `size`, `overdraft` and the two budgets. Up to 100 changes of plan may wait for the host's reports, and the overdraft can be turned off even then |
 | `DELETE /databases/:id` | Closes it |
 | `GET /databases/:id/charges` | Charges, newest first |
-| `GET /databases/:id/forecast` | When credits run out at the latest load, at the last 24 hours' average, and at the peak |
-| `GET /databases/:id/replay` | The outcome on each size, and a `recommended` one. It takes `days` (30, up to 90), `overdraft` (the database's setting) and `allowed_slow_seconds` (one in 10,000 of the seconds replayed, so 259 for 30 days), and shows the number that it used |
+| `GET /databases/:id/forecast` | When credits run out (`runs_out_at`), and when throttling starts (`throttle_at`), at the latest load, at the last 24 hours' average, and at the peak |
+| `GET /databases/:id/replay` | The outcome on each size, and a `recommended` one. It takes `days` (30, up to 90), `overdraft` (the database's setting) and `allowed_slow_seconds` (one in 10,000 of the seconds replayed, so 259 for 30 days), and shows the number that it used. With an overdraft, each size is held to the budgets, and keeps up only within the replay's share of them |
 
 | For hosts | |
 |-|-|
@@ -69,8 +75,9 @@ page's `next`. An error is `{"error": code, "message": text}`.
 | `GET /host/databases/:id/charges` | Charges, for the provider's billing |
 
 The advice for `cpu` and for `disk` has the `limit` to enforce now, and `throttle`, which says
-whether that's below the peak. Between reports, a host drops to `baseline` once `credits` are spent,
-unless `overdraft` is true. At the latest load, that will be at `throttle_at`.
+whether that's below the peak. Between reports, a host drops to `baseline` once `credits` and
+`can_borrow` are both spent. A null `can_borrow` has no limit. At the latest load, that will be at
+`throttle_at`, which allows for each new month's budget.
 
 A report has to start at or before `reported_until`, or it gets 409 `gap`. Sending time again is
 harmless if the load is the same, and gets 409 `overlap` if it isn't, or if it's from before the
@@ -115,23 +122,36 @@ trust the store to read back what it saved.
 - A charge costs its credits at the listed prices, less any part of a cent for the processor and for
   the disk. It's listed at the time that it fell due.
 
+**Budgets**
+- A budget buys credits at the listed price. No credit is borrowed that would take the month's
+  charges, plus what's owed, past it, and all that fits is lent.
+- The month's count has each of its charges, including the one at its last midnight, and then starts
+  from zero. Finding the month's charges in data from before there were budgets is only tested.
+- If a database is registered with both budgets and they aren't changed, no month's charges come to
+  more cents than their sum, whatever its load, resizes and closing.
+- With the overdraft on and no change or closing waiting, a steady load is throttled just from its
+  `throttle_at`, however many months away that is, and never if that's null. Load above the peak is
+  held back regardless.
+
 **Advice, forecasts and replays**
 - A host's `limit` is never below the baseline, and is exactly what the balance would serve.
-  `throttle` is true just when a second at the peak would be held back. `throttle_at` is just when
-  the credits stop paying for the latest load. It's null if they never do, or if the database may
-  borrow, has no reports or is closed.
-- Each time in a forecast is just when the credits stop paying for its load. Finding the average
-  load is only tested.
-- Both are worked out on the plan that was chosen last, with the real debts and starter credits.
-  How far a waiting change trims the savings is only tested.
+  `throttle` is true just when a second at the peak would be held back. `can_borrow` is what's left
+  of the budget. `throttle_at` is just when credits and borrowing stop paying for the latest load.
+  It's null if they never do, or if the database has no reports or is closed.
+- Each `runs_out_at` in a forecast is just when the credits stop paying for its load, and each
+  `throttle_at` is worked out as a host's is. Finding the average load is only tested.
+- Both are worked out on the plan that was chosen last, with the real debts, starter credits and
+  month's charges. How far a waiting change trims the savings is only tested.
 - A replay moves each size's balances through an interval as a real report would. With no overdraft,
   a shortfall of processor or disk rules a size out. A size costs its hourly price, plus its charges
   or, with an overdraft, the price of its shortfall if that's more. Finding the starting balances and
-  the load, adding that load up, and leaving out the week before the replay are only tested.
+  the load, adding that load up, leaving out the week before the replay, giving each size the
+  budgets, and starting their count again are only tested.
 - A replay's `allowed_slow_seconds` is the customer's, or else one for each whole 10,000 seconds
   between its `from` and `until`. A size keeps up just if neither balance is slowed for longer than
-  that, and it has an overdraft or no shortfall. That sending the number back gives the same answer
-  in every other way too is only tested.
+  that, and it has an overdraft or no shortfall, and with an overdraft, neither balance's charges or
+  shortfall pass the replay's share of its budget. The budgets shown are those chosen last. That
+  sending the number back gives the same answer in every other way too is only tested.
 - A size is recommended just if there's a day of history. If any size keeps up, the one that's
   recommended does, and no other that does costs less. That every size is tried, that a tie goes to
   the smaller, and what's recommended if none keeps up, are only tested.
@@ -155,9 +175,10 @@ A customer has at most 10,000 databases.
 
 ## What's only tested
 - The whole of the accounting, against a second-by-second model that has late reports, waiting
-  changes of plan and closings. Replays are compared with that model for varied questions, and with
+  changes of plan, budgets and closings. Replays are compared with that model for varied questions, and with
   real runs on each size.
-- The count of slowed seconds, the limits on a report, and how balances and charges are shown.
+- The count of slowed seconds, the limits on a report and on a budget, and how balances and charges
+  are shown.
 - That an acknowledged report survives crashes, power loss and disk faults, and that simultaneous
   reports, changes and closings each count once.
 - That the server goes on serving when strangers register more databases than fit in its memory.
@@ -165,4 +186,4 @@ A customer has at most 10,000 databases.
   anything of another's databases. How long a reply takes isn't compared.
 
 On a four-core machine, a batch of 1,000 intervals took 18 ms. With a different load in every second,
-a replay of 90 days (7.8 million intervals) took 3 s, and the server peaked at 80 MB.
+a replay of 90 days (7.8 million intervals) took under 4 s, and the server peaked at 80 MB.
