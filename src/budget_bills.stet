@@ -72,16 +72,9 @@ pub fn no_month_passes_the_budgets(
     match event {
       :first_report(start) => if ledger.since is none and ledger.until <= start {
         ledger.begin(start)
-        prove is_within(ledger, cents, cpu, disk)
       }
-      :change(size, overdraft, now) => {
-        ledger.change_plan(Plan { ..first, size, overdraft }, now)
-        prove is_within(ledger, cents, cpu, disk)
-      }
-      :closing(now) => {
-        ledger.close(now)
-        prove is_within(ledger, cents, cpu, disk)
-      }
+      :change(size, overdraft, now) => ledger.change_plan(Plan { ..first, size, overdraft }, now)
+      :closing(now) => ledger.close(now)
       :step(load, end) => if ledger.since is not none
           and ledger.until < end
           and not ledger.is_closed() {

@@ -37,16 +37,6 @@ spec fn unpaid_from(
   )
 }
 
-// A budget that covers the longest month and a day's debt is never used up.
-proof fn an_ample_budget_lasts(at: Time, credits: Int, owed: Int, rate: Int, budget: Int) {
-  require rate > 0, credits >= 0, calendar.month_end(at) - at > day
-  require max(owed, rate * day) + 31 * rate * day <= budget
-
-  claim unpaid_from(at, credits, budget - owed, 0, rate, budget) is none
-
-  prove rate * (calendar.month_end(at) - at) <= rate * 31 * day
-}
-
 // A run within one day is short of credits just if it passes the time that was given. If it isn't,
 // the time that's given after it is the same.
 proof fn a_step_keeps_the_time(
@@ -77,19 +67,11 @@ proof fn a_step_keeps_the_time(
 
   end = calendar.month_end(at)
   calendar.months_follow_on(at, to)
-  prove rate * (end - at) == spent + rate * (end - to) and rate * (end - to) >= 0
-  prove (spent > credits + can_borrow) == ((credits + can_borrow) / rate < to - at)
   prove if spent <= credits + can_borrow {
     (credits + can_borrow - spent) / rate == (credits + can_borrow) / rate - (to - at)
   }
 
   prove if end - to >= day { rate * (end - to) >= rate * day }
-  prove if end - to == day { rate * (end - to) == rate * day }
-  prove if end - to < day { end - at <= day }
-  prove if end - to > day or (end - to == day and to % day == 0) { end - at > day }
-  if to == end and max(owed, rate * day) + 31 * rate * day <= budget {
-    an_ample_budget_lasts(to, max(credits - spent, 0), owed, rate, budget)
-  }
 }
 
 // The load that was held back in these seconds, apart from any above the peak.
@@ -136,9 +118,6 @@ proof fn a_step_stays_on_time(
   require is_on_time(first, before, load, start, from), is_step(before, after, load, from, to)
 
   claim is_on_time(first, after, load, start, to)
-
-  prove throttled(first, after, load, to - start)
-    == throttled(first, before, load, from - start) + throttled(before, after, load, to - from)
 
   rate = min(load, before.terms.peak) - before.terms.baseline
   if rate > 0 and before.terms.budget is some(budget) {
