@@ -1,11 +1,11 @@
 # Notes
 
 ## Open questions
-1. Should `throttle_at` allow for when a waiting change applies? It's worked out as of
-   `reported_until` on the plan chosen last, as `can_borrow` is, but load from before the change is
-   still metered on the old plan. So rule 13 is exact only once the reports have reached the change.
-2. Should a closed database show a `can_borrow` of 0? For now it shows what its plan would allow, as
-   its `limit` does.
+1. What should a top speed below the size's baseline do? The ticket has it stand in for the peak, but
+   rule 4 says that a database is never throttled below its baseline, and outranks it. So for now
+   such a top speed is accepted and shown as given, and the database is held to its baseline. That
+   spends no credits, so rule 14 holds too. A resize can bring this about: a top speed of 400 is
+   under a medium's baseline of 800.
 
 ## Rules that must always hold
 1. However my host splits a steady interval into reports, my balances and charges are the same.
@@ -22,7 +22,9 @@
 11. I never borrow a credit that would take this month's charges, plus what I owe, past my budget.
 12. If I registered with both budgets and haven't changed them, no month's charges come to more
     cents than their sum, even if I close the database.
-13. At a steady load, my budget throttles me just when `throttle_at` says.
+13. At a steady load, my budget throttles me just when `throttle_at` says, once the reports have
+    reached my last change of plan.
+14. I never spend or borrow a credit to run faster than my top speed.
 
 ## Other rules
 - Only reports move balances. If a host goes quiet, nothing is earned and nothing falls due until it
@@ -47,7 +49,17 @@
   with 409 `too_many_changes`, unless it leaves the plan as it is or just turns the overdraft off.
   A closed database gets 409 `closed` for any change.
 - A resize keeps debts and starter credits, and trims savings to the new cap.
-- An overdraft with no budget has no limit, and the database is held only to its size's peak.
+- A top speed is a whole number from 1 to 10,000,000, or null for none, which is how a database
+  starts. The processor and the disk each have one. They're part of the plan, and are kept through a
+  resize.
+- A balance's ceiling is its size's peak, or its top speed if that's lower, but never less than its
+  baseline. With the overdraft on or off, load above the ceiling is held back, spends nothing, and
+  counts in `unserved` and `slowed_seconds`.
+- A customer is shown the top speeds as given, and the size's own `peak`. A host's `limit` is at most
+  the ceiling, and `throttle` says whether it's below the size's own peak.
+- A forecast's load `at_peak` is the ceiling, and its average counts each second's load up to the
+  ceiling, on the plan chosen last. The latest load is shown as it was reported.
+- An overdraft with no budget has no limit, and the database is held only to its ceiling.
 - A budget is a whole number of cents from 0 to 1,000,000, or null for none, which is how a database
   starts. Budgets are part of the plan, and are kept through a resize and while the overdraft is off.
 - The processor and the disk each have a budget, which buys credits at the listed price for each UTC
@@ -58,9 +70,10 @@
 - The month's charges count even if they're from before there was a budget, or from before the
   service had budgets. Lowering a budget forgives no debt, and makes none due sooner.
 - `can_borrow` is as of `reported_until`, on the plan chosen last. It's 0 with the overdraft off, and
-  null with it on and no budget.
+  null with it on and no budget. A closed database goes on showing what its plan would allow.
 - `throttle_at` is the start of the first second that credits and borrowing wouldn't fully pay for,
-  allowing for each new month's budget. Load above the peak spends nothing.
+  allowing for each new month's budget. It's on the plan chosen last, and leaves out load above the
+  ceiling.
 - Turning the overdraft off stops new borrowing. The debt can still be earned back before it's due.
 - Closing is final. What's still owed is charged when the reports reach the closing time, and load
   after that is accepted and ignored. The database, its history and its charges stay.
@@ -74,6 +87,7 @@
   report. Each size starts from the real balances a week before that, or at the first report, as if
   the database had been resized. That week isn't counted in its outcome. Later changes of plan are
   left out, and so are a closing and its charge. Debt at the end shows only as `overdraft_left`.
+- A replay tries each size with no top speed, in the week before too.
 - A replay shows the budgets chosen last, and with an overdraft it holds every size to them. Its
   count of the month's charges starts from zero with the week before, and again at `from`.
 - A replay shows the `allowed_slow_seconds` that it used. That's the customer's value, even 0, or
