@@ -7,6 +7,7 @@ import server/store
 
 // Millicores, or disk operations per second.
 pub type Speed = Int where 0 <= it <= 10_000_000
+pub type TopSpeed = Int where 1 <= it <= 10_000_000
 pub type Credits = Int where it >= 0
 pub type Seconds = Int where it >= 0
 
@@ -16,7 +17,20 @@ pub data Terms {
   cap: Credits,
   may_borrow: Bool,
   budget: Credits? = none,  // For each month.
+  top_speed: TopSpeed? = none,
 } where baseline <= peak
+
+// The most that's ever served. A top speed stands in for a higher peak, but a database is never
+// throttled below its baseline.
+pub fn Terms.ceiling(self) -> Speed {
+  claim if @top_speed is some(top) and top < @peak {
+    result == if top < @baseline { @baseline } else { top }
+  } else {
+    result == @peak
+  }
+
+  max(min(@top_speed else @peak, @peak), @baseline)
+}
 
 pub type Meter {
   pub readonly terms: Terms,
@@ -82,19 +96,21 @@ pub fn Meter.after(self, load: Speed, seconds: Seconds) -> Meter {
   claim result.due_tonight == max(@due_tonight - max(@terms.baseline - load, 0) * seconds, 0)
 
   // A burst is paid for by starter credits, then by savings, and only then by borrowing.
-  spec burst = max(min(load, @terms.peak) - @terms.baseline, 0) * seconds
+  spec burst = max(min(load, @terms.ceiling()) - @terms.baseline, 0) * seconds
   claim result.starter == max(@starter - burst, 0)
   spec lacking = max(burst - @starter - @savings, 0)
   claim if load > @terms.baseline {
     result.owed() == @owed() + min(lacking, @can_borrow() else lacking)
   }
 
-  // What can't be borrowed either is held back, as is any load above the peak.
+  // What can't be borrowed either is held back, as is any load above the ceiling.
   claim result.unserved - @unserved
-    == max(load - @terms.peak, 0) * seconds + lacking - min(lacking, @can_borrow() else lacking)
+    == max(load - @terms.ceiling(), 0) * seconds
+      + lacking
+      - min(lacking, @can_borrow() else lacking)
 
   // The database gets its baseline, or all that it asked for if that's less.
-  claim min(load, @terms.baseline) * seconds <= served <= min(load, @terms.peak) * seconds
+  claim min(load, @terms.baseline) * seconds <= served <= min(load, @terms.ceiling()) * seconds
 
   // No credit is made up, and none is lost unless savings are at their cap.
   claim result.worth() <= @worth() + @terms.baseline * seconds - served
@@ -137,7 +153,7 @@ fn Meter.after_bursting(self, load: Speed, seconds: Seconds) -> Meter {
   short = wanted - from_starter - from_savings
   borrowed = min(short, @can_borrow() else short)
   throttled = short - borrowed
-  slowed = if load > @terms.peak {
+  slowed = if load > @terms.ceiling() {
     seconds
   } else if throttled > 0 {
     seconds - (wanted - throttled) / rate
@@ -150,23 +166,23 @@ fn Meter.after_bursting(self, load: Speed, seconds: Seconds) -> Meter {
     starter: @starter - from_starter,
     savings: @savings - from_savings,
     due_tomorrow: @due_tomorrow + borrowed,
-    unserved: @unserved + throttled + max(load - @terms.peak, 0) * seconds,
+    unserved: @unserved + throttled + max(load - @terms.ceiling(), 0) * seconds,
     slowed_seconds: @slowed_seconds + slowed,
   }
 }
 
-// The credits that each second at `load` costs. Nothing is served above the peak, so that's free.
+// The credits that each second at `load` costs. Load above the ceiling isn't served, so it's free.
 pub fn Meter.spending_rate(self, load: Speed) -> Speed {
-  max(min(load, @terms.peak) - @terms.baseline, 0)
+  max(min(load, @terms.ceiling()) - @terms.baseline, 0)
 }
 
 // The most that the database may be served in the next second.
 pub fn Meter.speed_limit(self) -> Speed {
   // A database is never throttled below its baseline.
-  claim @terms.baseline <= result <= @terms.peak
+  claim @terms.baseline <= result <= @terms.ceiling()
 
-  spendable = @spendable() else return @terms.peak
-  @terms.baseline + min(spendable, @terms.peak - @terms.baseline)
+  spendable = @spendable() else return @terms.ceiling()
+  @terms.baseline + min(spendable, @terms.ceiling() - @terms.baseline)
 }
 
 // How many whole seconds at `load` the credits pay for. Returns none if that load spends none.
@@ -231,7 +247,7 @@ pub proof fn the_limit_is_exact(meter: Meter, load: Speed) {
 
 // A database is throttled or starts to borrow just when the forecast says, and not before.
 pub proof fn the_forecast_is_exact(meter: Meter, load: Speed, seconds: Seconds) {
-  require load <= meter.terms.peak
+  require load <= meter.terms.ceiling()
 
   claim if meter.after(load, seconds) returns later {
     (later.unserved > meter.unserved or later.owed() > meter.owed())

@@ -61,3 +61,31 @@ test "a lower budget forgives no debt, and makes none due sooner" {
   expect lowered.overdraft() == 100 and lowered.at_midnight().charged == 0
   expect lowered.after(0, 6).can_borrow() == 0 and lowered.after(0, 7).can_borrow() == 10
 }
+
+fn Meter.held_to(self, top_speed: TopSpeed) -> Meter { @on_terms(Terms { ..@terms, top_speed }) }
+
+test "load above a top speed isn't served, and costs nothing" {
+  held = small_meter(starter: 1_000, may_borrow: each(false, true)).held_to(30)
+  expect held.speed_limit() == 30 and held.seconds_left(50) == 50
+  expect held.after(30, 10).starter == 800 and held.after(30, 10).slowed_seconds == 0
+
+  busy = held.after(80, 10)
+  expect busy.starter == 800 and busy.unserved == 500 and busy.slowed_seconds == 10
+  expect small_meter(starter: 0, may_borrow: true).held_to(30).after(80, 10).overdraft() == 200
+}
+
+test "a top speed at or above the peak changes nothing" {
+  free = small_meter(starter: 100, may_borrow: each(false, true))
+  held = free.held_to(each(50, 51, 10_000_000))
+  expect held.speed_limit() == 50 and held.after(80, 10).on_terms(free.terms) == free.after(80, 10)
+}
+
+test "a top speed below the baseline holds a database to its baseline, and spends nothing" {
+  held = small_meter(starter: 100, may_borrow: each(false, true)).held_to(each(1, 9, 10))
+  expect held.speed_limit() == 10 and held.seconds_left(50) is none
+  expect held.after(10, 10) == held and held.after(4, 10).savings == 60
+
+  busy = held.after(30, 10)
+  expect busy.credits() == 100 and busy.overdraft() == 0
+  expect busy.unserved == 200 and busy.slowed_seconds == 10
+}
