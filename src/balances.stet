@@ -17,6 +17,9 @@ pub type Balances {
   // Each budget buys credits at the listed price. So a change of price has to upgrade saved rows.
   claim buys(@plan.cpu_budget_cents, sizes.cpu_credits_per_cent, @cpu.terms.budget)
     and buys(@plan.disk_budget_cents, sizes.disk_credits_per_cent, @disk.terms.budget)
+  // Each meter has the top speed that was chosen for it.
+  claim @cpu.terms.top_speed == @plan.cpu_top_speed
+    and @disk.terms.top_speed == @plan.disk_top_speed
 
 spec fn buys(budget: Budget?, credits_per_cent: Int, credits: Credits?) -> Bool {
   cents = budget else return credits is none

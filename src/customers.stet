@@ -8,6 +8,7 @@ import ./access
 import ./calendar { Time }
 import ./forecast { Forecast }
 import ./ledger { Ledger }
+import ./meter { TopSpeed }
 import ./replay { Comparison, Question }
 import ./sizes { Budget, DatabaseSize, Plan }
 import ./state { storage, Database, Name }
@@ -35,16 +36,36 @@ data Choices is Json {
   overdraft: Bool = false,
   cpu_budget_cents: Budget? = none,
   disk_budget_cents: Budget? = none,
+  cpu_top_speed: TopSpeed? = none,
+  disk_top_speed: TopSpeed? = none,
 }
 
 fn Choices.of(database: Database) -> Choices {
-  Plan { size, overdraft, cpu_budget_cents, disk_budget_cents } = database.ledger.current().plan
-  Choices { name: database.name, size, overdraft, cpu_budget_cents, disk_budget_cents }
+  Plan { size, overdraft, cpu_budget_cents, disk_budget_cents, cpu_top_speed, disk_top_speed } =
+    database.ledger.current().plan
+  Choices {
+    name: database.name,
+    size,
+    overdraft,
+    cpu_budget_cents,
+    disk_budget_cents,
+    cpu_top_speed,
+    disk_top_speed,
+  }
 }
 
 fn Choices.plan(self) -> Plan {
-  Choices { size, overdraft, cpu_budget_cents, disk_budget_cents, .. } = self
-  Plan { size, overdraft, cpu_budget_cents, disk_budget_cents }
+  Choices {
+    size,
+    overdraft,
+    cpu_budget_cents,
+    disk_budget_cents,
+    cpu_top_speed,
+    disk_top_speed,
+    ..,
+  } = self
+
+  Plan { size, overdraft, cpu_budget_cents, disk_budget_cents, cpu_top_speed, disk_top_speed }
 }
 
 fn create(caller: SignedIn<Text>, request: Request, new: Choices) -> Response {

@@ -152,15 +152,15 @@ test "splitting a report anywhere changes nothing" (
 fn Ledger.expect_throttling_on_time(self, cpu: Speed) {
   told = @throttle_at(@balances.cpu, cpu)
   end = told else @until + 15 * 365 * day
-  (load, over_peak) = (Load { cpu, disk: 0 }, max(cpu - @balances.cpu.terms.peak, 0))
+  (load, too_fast) = (Load { cpu, disk: 0 }, max(cpu - @balances.cpu.terms.ceiling(), 0))
   var ledger = copy self
   ledger.run(load, end)
-  expect ledger.balances.cpu.unserved - @balances.cpu.unserved == over_peak * (end - @until)
+  expect ledger.balances.cpu.unserved - @balances.cpu.unserved == too_fast * (end - @until)
   expect ledger.throttle_at(ledger.balances.cpu, cpu) == told
   if told is none { return }
 
   next = ledger.after_step(load, end + 1)
-  expect next.balances.cpu.unserved - ledger.balances.cpu.unserved > over_peak
+  expect next.balances.cpu.unserved - ledger.balances.cpu.unserved > too_fast
 }
 
 type Month = Int where 1 <= it <= 36
@@ -183,6 +183,20 @@ test "a steady load is throttled just when it's told, whatever went before" (
   ledger.change_plan(Plan { size: :nano, overdraft: true, cpu_budget_cents: cents }, now - 1)
   ledger.run(Load { cpu: earlier.1, disk: 0 }, now)
   ledger.expect_throttling_on_time(100 + excess)
+}
+
+test "a load that's held to a top speed is throttled to its baseline just when it's told" {
+  var ledger = Ledger(
+    Plan {
+      size: :nano,
+      overdraft: each(false, true),
+      cpu_budget_cents: each(100, 280),
+      cpu_top_speed: each(50, 101, 125, 400),
+    },
+    0,
+  )
+  ledger.begin(45 * day)
+  ledger.expect_throttling_on_time(each(125, 5_000))
 }
 
 test "a budget that's near a month's load is used up in the first month that's too long for it" {

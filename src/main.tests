@@ -959,6 +959,7 @@ fn expect_earlier_charges_to_count(ann: TestClient, id: Str) {
   shown = ann.get(path)
   expect shown.int_at("cpu.charged") == 1_440_000 and shown.int_at("cpu.overdraft") == 3_240_000
   expect shown.json_at("cpu_budget_cents") == "null" and shown.json_at("cpu.can_borrow") == "null"
+  expect shown.json_at("cpu_top_speed") == "null" and shown.json_at("disk_top_speed") == "null"
 
   expect ann.patch(path, `{"cpu_budget_cents":20}`).int_at("cpu.can_borrow") == 120_000
   for (client, list) in [(ann, "/databases"), (host(), "/host/databases")] {
@@ -1087,6 +1088,211 @@ test "two budgets and a report that arrive together all count" {
     shown = ann.get("/databases/{id}")
     expect statuses == [200, 200, 200] and shown.int_at("charged_cents") == 100
     expect shown.int_at("cpu.can_borrow") == 240_000 and shown.int_at("disk.can_borrow") == 200_000
+  })
+}
+
+// Runs a scene on 7 January, with a new nano of Ann's that's registered with these fields too.
+fn with_nano(fields: Str, scene: fn(TestClient, Text)) {
+  with_server(() => {
+    move_clock(Duration.from_seconds(january + 6 * day - clock()))
+    ann = sign_up("ann")
+    scene(ann, ann.post("/databases", `{"name":"shop","size":"nano",` + fields + "}").text_at("id"))
+  })
+}
+
+test "a top speed makes credits last, and the load above it is held back" {
+  with_nano(`"cpu_top_speed":400`, (ann, id) => {
+    path = "/databases/{id}"
+    new = ann.get(path)
+    expect new.int_at("cpu_top_speed") == 400 and new.json_at("disk_top_speed") == "null"
+    expect new.int_at("cpu.peak") == 1_000
+
+    advice = host().get("/host/databases/{id}")
+    expect advice.int_at("cpu.limit") == 400 and advice.json_at("cpu.throttle") == "true"
+    expect advice.int_at("disk.limit") == 1_000 and advice.json_at("disk.throttle") == "false"
+
+    expect report(id, december, december + hour, 1_000, 20).text_at("cpu.throttle_at")
+      == "2026-12-01T01:40:00Z"
+    busy = ann.get(path)
+    expect busy.int_at("cpu.starter") == 720_000 and busy.int_at("cpu.unserved") == 2_160_000
+    expect busy.int_at("cpu.slowed_seconds") == 3_600
+
+    kill()
+    start([])
+    expect report(id, december, december + 2 * hour, 1_000, 20).int_at("cpu.limit") == 100
+    spent = ann.get(path)
+    expect spent.int_at("cpu.starter") == 0 and spent.int_at("cpu.unserved") == 4_680_000
+  })
+}
+
+test "a load at the top speed isn't slowed, and one just above it is" {
+  with_nano(`"cpu_top_speed":400`, (ann, id) => {
+    _ = report(id, december, december + hour, 400, 20)
+    level = ann.get("/databases/{id}")
+    expect level.int_at("cpu.starter") == 720_000
+    expect level.int_at("cpu.unserved") == 0 and level.int_at("cpu.slowed_seconds") == 0
+
+    _ = report(id, december + hour, december + hour + 60, 401, 20)
+    above = ann.get("/databases/{id}")
+    expect above.int_at("cpu.starter") == 702_000
+    expect above.int_at("cpu.unserved") == 60 and above.int_at("cpu.slowed_seconds") == 60
+  })
+}
+
+test "a top speed makes a budget last" {
+  with_nano(`"cpu_top_speed":400,"overdraft":true,"cpu_budget_cents":100`, (ann, id) => {
+    advice = report(id, december, december + 2 * hour, 1_000, 20)
+    expect advice.int_at("cpu.can_borrow") == 23_640_000 and advice.int_at("cpu.limit") == 400
+    expect advice.text_at("cpu.throttle_at") == "2026-12-01T23:53:20Z"
+    expect ann.get("/databases/{id}").int_at("cpu.overdraft") == 360_000
+  })
+}
+
+test "an overdraft with no budget is held to the top speed" {
+  with_nano(`"cpu_top_speed":400,"overdraft":true`, (ann, id) => {
+    advice = report(id, december, december + 2 * day, 1_000, 20)
+    expect advice.int_at("cpu.limit") == 400 and advice.json_at("cpu.throttle") == "true"
+    expect advice.json_at("cpu.throttle_at") == "null"
+    expect ann.get("/databases/{id}/charges").json_at("charges")
+      == `[{"at":"2026-12-03T00:00:00Z","cpu_credits":24120000,"disk_credits":0,"cents":100}]`
+  })
+}
+
+test "the disk's top speed holds back only the disk" {
+  with_nano(`"disk_top_speed":300`, (ann, id) => {
+    advice = report(id, december, december + hour, 500, 1_000)
+    expect advice.int_at("cpu.limit") == 1_000 and advice.int_at("disk.limit") == 300
+    expect advice.text_at("disk.throttle_at") == "2026-12-01T01:23:20Z"
+
+    shown = ann.get("/databases/{id}")
+    expect shown.int_at("cpu.starter") == 360_000 and shown.int_at("cpu.unserved") == 0
+    expect shown.int_at("disk.starter") == 280_000 and shown.int_at("disk.unserved") == 2_520_000
+  })
+}
+
+test "a top speed is kept through a resize, and counts only where it's below the peak" {
+  with_nano(`"cpu_top_speed":1500`, (ann, id) => {
+    for (body, top_speed, peak, limit, throttle) in [
+      (`{"name":"other"}`, "1500", 1_000, 1_000, "false"),
+      (`{"size":"micro"}`, "1500", 2_000, 1_500, "true"),
+      (`{"cpu_top_speed":null}`, "null", 2_000, 2_000, "false"),
+    ] {
+      shown = ann.patch("/databases/{id}", body)
+      expect shown.json_at("cpu_top_speed") == top_speed and shown.int_at("cpu.peak") == peak
+      advice = host().get("/host/databases/{id}")
+      expect advice.int_at("cpu.limit") == limit and advice.json_at("cpu.throttle") == throttle
+    }
+  })
+}
+
+test "a top speed never throttles a database below its baseline, even after a resize" {
+  (top_speed, size, baseline) = each((50, "nano", 100), (400, "medium", 800))
+  with_nano(`"overdraft":true,"cpu_top_speed":` + "{top_speed}", (ann, id) => {
+    path = "/databases/{id}"
+    expect ann.patch(path, json.object().put("size", size).finish()).status() == 200
+    set_at = clock() + 1
+    move_clock(2h)
+    advice = report(id, set_at, set_at + hour, 1_000, 20)
+    expect advice.int_at("cpu.limit") == baseline and advice.json_at("cpu.throttle") == "true"
+
+    shown = ann.get(path)
+    expect shown.int_at("cpu_top_speed") == top_speed
+    expect shown.int_at("cpu.unserved") == (1_000 - baseline) * hour
+    expect shown.int_at("cpu.starter") == 1_800_000 and shown.int_at("cpu.overdraft") == 0
+  })
+}
+
+test "a top speed applies from the next second, and not to load that hasn't been reported yet" {
+  with_nano(`"cpu_top_speed":null`, (ann, id) => {
+    expect ann.patch("/databases/{id}", `{"cpu_top_speed":400}`).status() == 200
+    set_at = clock()
+    move_clock(1h)
+    expect report(id, set_at - hour, set_at + 600, 500, 20).status() == 200
+    shown = ann.get("/databases/{id}")
+    expect shown.int_at("cpu.starter") == 179_900 and shown.int_at("cpu.unserved") == 59_900
+    expect shown.int_at("cpu.slowed_seconds") == 599
+  })
+}
+
+test "a replay tries each size with no top speed" {
+  with_nano(`"cpu_top_speed":400`, (ann, id) => {
+    free = ann.post("/databases", `{"name":"shop","size":"nano"}`).text_at("id")
+    daily_job = [december, december + day].flat_map(midnight => [
+      interval(midnight, midnight + 1_800, 1_000, 20),
+      interval(midnight + 1_800, midnight + day, 20, 20),
+    ])
+
+    for reported in [id, free] { expect report_all(reported, daily_job).status() == 200 }
+    expect ann.get("/databases/{id}").int_at("cpu.slowed_seconds") == 3_600
+
+    shown = ann.get("/databases/{id}/replay")
+    expect shown.int_at("sizes.0.cpu.slowed_seconds") == 0
+    expect shown.json_at("sizes.0.keeps_up") == "true" and shown.text_at("recommended") == "nano"
+    expect shown.body == ann.get("/databases/{free}/replay").body.replace(free, id)
+  })
+}
+
+test "a replay has no top speed in the week before it either" {
+  with_nano(`"cpu_top_speed":400,"disk_top_speed":300`, (ann, id) => {
+    _ = report_all(id, [
+      interval(december, december + 1_000, 1_000, 1_000),
+      interval(december + 1_000, december + 2 * day, 100, 100),
+    ])
+
+    shown = ann.get("/databases/{id}/replay?days=1")
+    expect shown.text_at("from") == at(december + day)
+    expect shown.int_at("sizes.0.cpu.credits_left") == 900_000
+    expect shown.int_at("sizes.0.disk.credits_left") == 100_000
+  })
+}
+
+test "a top speed is a whole number from 1 to 10,000,000, or null" {
+  with_nano(`"cpu_top_speed":400`, (ann, id) => {
+    (path, field) = ("/databases/{id}", each("cpu_top_speed", "disk_top_speed"))
+    body = `{"name":"other","size":"nano","FIELD":SPEED}`.replace("FIELD", field)
+    before = ann.get("/databases").body
+    for speed in ["0", "-1", "10000001", "400.5", `"400"`, "true", "[]", "\{}"] {
+      expect ann.post("/databases", body.replace("SPEED", speed)).status() == 400
+      expect ann.patch(path, body.replace("SPEED", speed)).status() == 400
+    }
+
+    expect ann.get("/databases").body == before
+    for speed in ["1", "10000000", "null"] {
+      expect ann.post("/databases", body.replace("SPEED", speed)).json_at(field) == speed
+      expect ann.patch(path, body.replace("SPEED", speed)).json_at(field) == speed
+    }
+  })
+}
+
+test "a change of top speed needs room among the waiting changes" {
+  with_nano(`"cpu_top_speed":400,"overdraft":true`, (ann, id) => {
+    path = "/databases/{id}"
+    pile_up_changes(ann, id, 100)
+    for body in [
+      `{"cpu_top_speed":500}`,
+      `{"cpu_top_speed":null}`,
+      `{"disk_top_speed":500}`,
+      `{"cpu_top_speed":300,"overdraft":false}`,
+    ] {
+      expect is_too_many(ann.patch(path, body))
+    }
+
+    expect ann.patch(path, `{"cpu_top_speed":400}`).status() == 200
+    expect ann.patch(path, `{"overdraft":false}`).int_at("cpu_top_speed") == 400
+  })
+}
+
+test "two top speeds and a report that arrive together all count" {
+  with_nano(`"cpu_top_speed":400`, (ann, id) => {
+    statuses = simulate(only: [], () => tasks.map_index(3, i => match i {
+      0 => report(id, december, december + hour, 1_000, 20).status()
+      1 => ann.patch("/databases/{id}", `{"cpu_top_speed":500}`).status()
+      else => ann.patch("/databases/{id}", `{"disk_top_speed":300}`).status()
+    }))
+
+    advice = host().get("/host/databases/{id}")
+    expect statuses == [200, 200, 200] and advice.int_at("cpu.credits") == 720_000
+    expect advice.int_at("cpu.limit") == 500 and advice.int_at("disk.limit") == 300
   })
 }
 

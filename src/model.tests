@@ -30,10 +30,15 @@ fn ModelMeter.tick(
   load: Int,
   baseline: Int,
   peak: Int,
+  top_speed: Int?,
   cap: Int,
   can_borrow: Int?,
 ) {
-  served = min(min(load, peak), baseline + @starter + @savings + (can_borrow else peak))
+  var served = min(min(load, peak), baseline + @starter + @savings + (can_borrow else peak))
+  if top_speed is some(top) and served > top { served = top }
+
+  // Nothing throttles a database below its baseline.
+  if served < baseline { served = min(load, baseline) }
   @unserved += load - served
   if served < load { @slowed_seconds += 1 }
 
@@ -111,8 +116,9 @@ fn Model.tick(edit self, load: Load) {
   size = @plan.size
   (cpu_room, disk_room) = @can_borrow()
   (cpu_cap, disk_cap) = (size.cpu_baseline * 86_400, size.disk_baseline * 21_600)
-  @cpu.tick(@until, load.cpu, size.cpu_baseline, size.cpu_peak, cpu_cap, cpu_room)
-  @disk.tick(@until, load.disk, size.disk_baseline, size.disk_peak, disk_cap, disk_room)
+  (cpu_top, disk_top) = (@plan.cpu_top_speed, @plan.disk_top_speed)
+  @cpu.tick(@until, load.cpu, size.cpu_baseline, size.cpu_peak, cpu_top, cpu_cap, cpu_room)
+  @disk.tick(@until, load.disk, size.disk_baseline, size.disk_peak, disk_top, disk_cap, disk_room)
   @until += 1
 
   deadline = if @closes_at == @until { Int.max_value() } else { @until }

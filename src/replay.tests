@@ -104,8 +104,8 @@ fn Past.expect_right_answer(self, question: Question) {
   expect calendar.timestamp(from) == answer.from and calendar.timestamp(real.until) == answer.until
 
   allowed = question.allowed_slow_seconds else (real.until - from) / 10_000
-  outcomes =
-    DatabaseSize.all.map(size => @outcome_on(from, Plan { ..chosen, size, overdraft }, allowed))
+  tried = Plan { ..chosen, overdraft, cpu_top_speed: none, disk_top_speed: none }
+  outcomes = DatabaseSize.all.map(size => @outcome_on(from, Plan { ..tried, size }, allowed))
   expect answer.allowed_slow_seconds == allowed and answer.sizes == outcomes
 
   sent_back = Question { ..question, allowed_slow_seconds: answer.allowed_slow_seconds }

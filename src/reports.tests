@@ -195,6 +195,41 @@ test "the model agrees when budgets run out, are changed, and start again with t
   expect_agreement(plan, phases, closing: 0)
 }
 
+test "the model agrees when top speeds are changed, and when a resize takes the baseline past them" {
+  set_time_limit(120s)
+  busy = Phase {
+    hours: 9,
+    extra: 7,
+    stops_at_midnight: false,
+    cpu: 29,
+    disk: 37,
+    cut: 1_000,
+    plan: none,
+    asked: :ahead(1, 1),
+  }
+
+  (cpu_top_speed, disk_top_speed) =
+    each((1, 101), (101, 99), (400, 1_200), (840, 1_369), (841, 1_368))
+  plan = Plan {
+    size: :nano,
+    overdraft: each(false, true),
+    cpu_budget_cents: 70,
+    cpu_top_speed,
+    disk_top_speed,
+  }
+
+  phases = [
+    busy,
+    Phase { ..busy, cpu: 7, disk: 3 },
+    Phase { ..busy, plan: Plan { ..plan, size: :medium } },
+    Phase { ..busy, plan: Plan { ..plan, cpu_top_speed: none, disk_top_speed: 300 } },
+    Phase { ..busy, plan: Plan { ..plan, size: :micro } },
+    busy,
+  ]
+
+  expect_agreement(plan, phases, closing: 0)
+}
+
 fn run_on(plan: Plan, phases: [Phase]) -> (Ledger, History) {
   var ledger = Ledger(plan, first_second), past = History.new()
   for phase in phases {
@@ -208,8 +243,9 @@ test "a replay shows what would really have happened on each size" (plan: Plan, 
   (ledger, past) = run_on(plan, phases)
   comparison = replay.compare_sizes("db", Database { name: "shop", ledger }, past, Question {})
   expect comparison.sizes.size == if phases.is_empty() { 0 } else { DatabaseSize.all.size }
+  full_speed = Plan { ..plan, cpu_top_speed: none, disk_top_speed: none }
   for outcome in comparison.sizes {
-    real = run_on(Plan { ..plan, size: outcome.size }, phases).0.balances
+    real = run_on(Plan { ..full_speed, size: outcome.size }, phases).0.balances
     expect outcome.charged_cents == real.charged_cents
     for (shown, meter) in [(outcome.cpu, real.cpu), (outcome.disk, real.disk)] {
       expect shown.slowed_seconds == meter.slowed_seconds and shown.unserved == meter.unserved

@@ -1,6 +1,6 @@
 // The sizes on offer. Processor speed is in millicores, and disk speed in operations per second.
 import json { Json }
-import ./meter { Credits, Speed, Terms }
+import ./meter { Credits, Speed, Terms, TopSpeed }
 
 // From the cheapest to the largest.
 pub table DatabaseSize | cents_per_hour: Int | cpu_baseline: Speed | cpu_peak: Speed
@@ -24,6 +24,8 @@ pub data Plan {
   overdraft: Bool,
   cpu_budget_cents: Budget? = none,
   disk_budget_cents: Budget? = none,
+  cpu_top_speed: TopSpeed? = none,
+  disk_top_speed: TopSpeed? = none,
 }
 
 // Savings hold up to a day of processor earnings.
@@ -35,6 +37,7 @@ pub fn Plan.cpu_terms(self) -> Terms {
     cap: baseline * 24 * 3_600,
     may_borrow: @overdraft,
     budget: credits_for(@cpu_budget_cents, cpu_credits_per_cent),
+    top_speed: @cpu_top_speed,
   }
 }
 
@@ -47,6 +50,7 @@ pub fn Plan.disk_terms(self) -> Terms {
     cap: baseline * 6 * 3_600,
     may_borrow: @overdraft,
     budget: credits_for(@disk_budget_cents, disk_credits_per_cent),
+    top_speed: @disk_top_speed,
   }
 }
 

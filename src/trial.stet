@@ -15,15 +15,18 @@ pub type Trial {
   disk_wanted: Int = 0,
 }
   claim @balances.fits_size() and @balances.plan == @opening.plan
+  // A trial asks what size the workload needs, so no top speed holds it back.
+  claim @balances.plan.cpu_top_speed is none and @balances.plan.disk_top_speed is none
 
 pub spec fn Trial.plan(self) -> Plan { @balances.plan }
 
-// Starts as if a database with these balances had been moved to `plan`. Its own charges don't count
-// against the budgets.
+// Starts as if a database with these balances had been moved to `plan`, with no top speeds. Its own
+// charges don't count against the budgets.
 pub fn Trial.new(actual: Balances, plan: Plan) -> Trial {
-  claim result.balances.plan == plan
+  claim result.balances.plan == Plan { ..plan, cpu_top_speed: none, disk_top_speed: none }
 
-  opening = actual.on_plan(plan).in_new_month()
+  full_speed = Plan { ..plan, cpu_top_speed: none, disk_top_speed: none }
+  opening = actual.on_plan(full_speed).in_new_month()
   Trial { opening, balances: opening }
 }
 

@@ -52,6 +52,8 @@ pub data DatabaseView {
   overdraft: Bool,
   cpu_budget_cents: Int?,
   disk_budget_cents: Int?,
+  cpu_top_speed: Int?,
+  disk_top_speed: Int?,
   reported_until: Timestamp?,
   closed_at: Timestamp?,
   cpu: MeterView,
@@ -70,6 +72,8 @@ pub fn database_view(id: Str, database: Database, past: History) -> DatabaseView
     overdraft: balances.plan.overdraft,
     cpu_budget_cents: balances.plan.cpu_budget_cents,
     disk_budget_cents: balances.plan.disk_budget_cents,
+    cpu_top_speed: balances.plan.cpu_top_speed,
+    disk_top_speed: balances.plan.disk_top_speed,
     reported_until: database.ledger.reported_until().map(at => calendar.timestamp(at)),
     closed_at: database.ledger.closes_at.map(at => calendar.timestamp(at)),
     cpu: meter_view(balances.cpu),
