@@ -15,7 +15,7 @@ pub data MeterForecast {
   credits: Int,
   at_latest_load: Outlook,
   at_average_load: Outlook,  // The average is over the last 24 hours that were reported.
-  at_peak: Outlook,
+  at_peak: Outlook,          // A top speed stands in for the peak.
 }
 
 pub data Forecast {
@@ -32,7 +32,7 @@ spec fn MeterForecast.is_right_for(self, ledger: Ledger, meter: Meter, latest: S
   @credits == meter.starter + meter.savings
     and @at_latest_load.load == latest
     and @at_latest_load.is_right_for(ledger, meter)
-    and @at_peak.load == meter.terms.peak
+    and @at_peak.load == meter.terms.ceiling()
     and @at_peak.is_right_for(ledger, meter)
     and @at_average_load.is_right_for(ledger, meter)
 }
@@ -66,7 +66,7 @@ fn for_meter(ledger: Ledger, meter: Meter, latest: Speed, average: Speed) -> Met
     credits: meter.credits(),
     at_latest_load: outlook(ledger, meter, latest),
     at_average_load: outlook(ledger, meter, average),
-    at_peak: outlook(ledger, meter, meter.terms.peak),
+    at_peak: outlook(ledger, meter, meter.terms.ceiling()),
   }
 }
 
@@ -78,8 +78,8 @@ fn outlook(ledger: Ledger, meter: Meter, load: Speed) -> Outlook {
   }
 }
 
-// Load above the peak spends nothing, so it's left out. The average is rounded up, so that a slow
-// drain isn't shown as none.
+// Load above the ceiling spends nothing, so it's left out. The average is rounded up, so that a
+// slow drain isn't shown as none.
 fn average_load(ledger: Ledger, past: History, id: Str) -> Load {
   from = max(ledger.since else ledger.until, ledger.until - day)
   seconds = ledger.until - from
@@ -88,8 +88,8 @@ fn average_load(ledger: Ledger, past: History, id: Str) -> Load {
   current = ledger.current()
   var cpu = 0, disk = 0
   past.each_interval(id, from, interval => {
-    cpu += min(interval.load.cpu, current.cpu.terms.peak) * interval.seconds()
-    disk += min(interval.load.disk, current.disk.terms.peak) * interval.seconds()
+    cpu += min(interval.load.cpu, current.cpu.terms.ceiling()) * interval.seconds()
+    disk += min(interval.load.disk, current.disk.terms.ceiling()) * interval.seconds()
   })
 
   Load { cpu: cpu.ceil_div(seconds), disk: disk.ceil_div(seconds) }

@@ -1214,6 +1214,37 @@ test "a top speed applies from the next second, and not to load that hasn't been
   })
 }
 
+test "a forecast uses the top speed for the average load, the peak and every time" {
+  with_nano(`"cpu_top_speed":400`, (ann, id) => {
+    _ = report(id, december, december + hour, 1_000, 20)
+    shown = ann.get("/databases/{id}/forecast")
+    for (outlook, load) in [("at_latest_load", 1_000), ("at_average_load", 400), ("at_peak", 400)] {
+      expect shown.int_at("cpu.{outlook}.load") == load
+      expect shown.text_at("cpu.{outlook}.runs_out_at") == "2026-12-01T01:40:00Z"
+      expect shown.text_at("cpu.{outlook}.throttle_at") == "2026-12-01T01:40:00Z"
+    }
+  })
+}
+
+test "a forecast is on a new top speed at once, and on the baseline if that's higher" {
+  with_nano(`"overdraft":true,"disk_budget_cents":1`, (ann, id) => {
+    end = december + 2_000
+    _ = report_all(id, [
+      interval(december, end - 1_000, 20, 100),
+      interval(end - 1_000, end, 20, 700),
+    ])
+    _ = ann.patch("/databases/{id}", `{"cpu_top_speed":10,"disk_top_speed":300}`)
+    shown = ann.get("/databases/{id}/forecast")
+    expect shown.int_at("disk.at_average_load.load") == 200
+    expect shown.int_at("disk.at_peak.load") == 300
+    expect shown.text_at("disk.at_latest_load.runs_out_at") == at(end + 2_000)
+    expect shown.text_at("disk.at_latest_load.throttle_at") == at(end + 3_000)
+
+    expect shown.int_at("cpu.at_average_load.load") == 20
+    expect shown.json_at("cpu.at_peak") == `{"load":100,"runs_out_at":null,"throttle_at":null}`
+  })
+}
+
 test "a replay tries each size with no top speed" {
   with_nano(`"cpu_top_speed":400`, (ann, id) => {
     free = ann.post("/databases", `{"name":"shop","size":"nano"}`).text_at("id")
