@@ -4,7 +4,7 @@ part of budgets
 // What `spent_at` returns, as a recursion that a proof can follow.
 pub spec fn first_unpaid(meter: Meter, load: Int, from: Int) -> Int? {
   budget = try meter.terms.budget
-  rate = min(load, meter.terms.peak) - meter.terms.baseline
+  rate = min(load, meter.terms.ceiling()) - meter.terms.baseline
   can_borrow = max(budget - meter.committed(), 0)
   unpaid_from(from, meter.starter + meter.savings, can_borrow, meter.due_tomorrow, rate, budget)
 }
@@ -74,9 +74,9 @@ proof fn a_step_keeps_the_time(
   prove if end - to >= day { rate * (end - to) >= rate * day }
 }
 
-// The load that was held back in these seconds, apart from any above the peak.
+// The load that was held back in these seconds, apart from any above the ceiling.
 spec fn throttled(before: Meter, after: Meter, load: Int, seconds: Int) -> Int {
-  after.unserved - before.unserved - max(load - before.terms.peak, 0) * seconds
+  after.unserved - before.unserved - max(load - before.terms.ceiling(), 0) * seconds
 }
 
 // Whether load has been held back just if `to` is past the time that was given at `from`. Until
@@ -89,7 +89,7 @@ spec fn is_on_time(before: Meter, after: Meter, load: Int, from: Int, to: Int) -
 
 // Whether a ledger's step, with no change of plan or closing, could have led from one to the other.
 spec fn is_step(before: Meter, after: Meter, load: Int, from: Int, to: Int) -> Bool {
-  rate = min(load, before.terms.peak) - before.terms.baseline
+  rate = min(load, before.terms.ceiling()) - before.terms.baseline
   if after.terms != before.terms { return false }
   if rate <= 0 { return throttled(before, after, load, to - from) == 0 }
   budget = before.terms.budget else return throttled(before, after, load, to - from) == 0
@@ -119,7 +119,7 @@ proof fn a_step_stays_on_time(
 
   claim is_on_time(first, after, load, start, to)
 
-  rate = min(load, before.terms.peak) - before.terms.baseline
+  rate = min(load, before.terms.ceiling()) - before.terms.baseline
   if rate > 0 and before.terms.budget is some(budget) {
     can_borrow = max(budget - before.committed(), 0)
     a_step_keeps_the_time(

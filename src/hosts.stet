@@ -39,20 +39,24 @@ data Advice {
 
 Advice is Json { writes_null = true }
 
-// A host is told to throttle just when it can't be sure that the next second is paid for. With no
-// overdraft, it's told to do so later just when the credits run out. One that may borrow without
-// limit is never told either.
+// A host is told to throttle just when the ceiling is below the peak, or it can't be sure that the
+// next second is paid for. With no overdraft, it's told to drop to the baseline just when the
+// credits run out. One that may borrow without limit is never told to.
 spec fn Advice.is_right_for(self, ledger: Ledger, meter: Meter, load: Speed) -> Bool {
   Terms { baseline, peak, may_borrow, budget, .. } = meter.terms
+  ceiling = meter.terms.ceiling()
   if @baseline != baseline or @credits != meter.starter + meter.savings { return false }
   if may_borrow and budget is none {
-    return @limit == peak and not @throttle and @throttle_at is none and @can_borrow is none
+    return @limit == ceiling
+      and @throttle == (ceiling < peak)
+      and @throttle_at is none
+      and @can_borrow is none
   }
 
   can_borrow = @can_borrow else return false
   can_borrow == (if may_borrow { max((budget else 0) - meter.committed(), 0) } else { 0 })
-    and @limit == min(baseline + @credits + can_borrow, peak)
-    and @throttle == (baseline + @credits + can_borrow < peak)
+    and @limit == min(baseline + @credits + can_borrow, ceiling)
+    and @throttle == (baseline + @credits + can_borrow < peak or ceiling < peak)
     and ledger.is_throttled_at(meter, load, calendar.seconds_of(@throttle_at))
 }
 
@@ -69,7 +73,7 @@ fn advice(ledger: Ledger, meter: Meter, load: Speed) -> Advice {
   // At a steady load, the meter holds nothing back before `throttle_at`, and does from then on.
   // With an overdraft that depends on the months, so it's proved in budget_proofs.stet.
   claim if not meter.terms.may_borrow
-      and load <= meter.terms.peak
+      and load <= meter.terms.ceiling()
       and calendar.seconds_of(result.throttle_at) is some(at) {
     every seconds: Seconds {
       if meter.after(load, seconds) returns later {
@@ -112,6 +116,15 @@ fn host_view(id: Str, customer: Str, database: Database) -> HostView {
   // No database is throttled below the baseline of its size.
   claim if database.ledger.balances.fits_size() {
     result.cpu.limit >= result.size.cpu_baseline and result.disk.limit >= result.size.disk_baseline
+  }
+
+  // Nor is it let past a top speed, except to reach its baseline.
+  claim if shown.plan.cpu_top_speed is some(top) {
+    result.cpu.limit <= max(top, result.cpu.baseline)
+  }
+
+  claim if shown.plan.disk_top_speed is some(top) {
+    result.disk.limit <= max(top, result.disk.baseline)
   }
 
   ledger = database.ledger

@@ -3,7 +3,7 @@ import server/store
 import ./balances { Balances, Load }
 import ./budgets
 import ./calendar { Time }
-import ./meter { Credits, Meter, Speed }
+import ./meter { Credits, Meter, Speed, TopSpeed }
 import ./sizes { Plan }
 
 data PlanChange { at: Time, plan: Plan }
@@ -117,7 +117,7 @@ pub fn Ledger.runs_out_at(self, meter: Meter, load: Speed) -> Time? {
 // Whether a running database's credits pay for every second of `load` before `end`, and not for the
 // next one. `end` is none just if the load spends nothing, or the database isn't running.
 pub spec fn Ledger.credits_last_until(self, meter: Meter, load: Int, end: Int?) -> Bool {
-  rate = min(load, meter.terms.peak) - meter.terms.baseline
+  rate = min(load, meter.terms.ceiling()) - meter.terms.baseline
   if rate <= 0 or @since is none or @closes_at is not none { return end is none }
   end is some(at)
     and rate * (at - @until) <= meter.starter + meter.savings < rate * (at - @until + 1)
@@ -303,6 +303,34 @@ spec fn is_counted(before: Meter, after: Meter, at: Time) -> Bool {
 
 spec fn can_never_owe(meter: Meter) -> Bool {
   not meter.terms.may_borrow and meter.due_tonight == 0 and meter.due_tomorrow == 0
+}
+
+// What a step took from starter credits and savings, and what it borrowed, even if that has been
+// charged since. Savings that don't fit under a new cap are lost, and not spent.
+spec fn paid(before: Meter, after: Meter) -> Int {
+  max(before.starter - after.starter, 0)
+    + max(min(before.savings, after.terms.cap) - after.savings, 0)
+    + max(after.owed() + after.charged - before.owed() - before.charged, 0)
+}
+
+// Whether a step paid for no more than it takes to get from the baseline to the top speed.
+spec fn pays_within(before: Meter, after: Meter, top_speed: TopSpeed?, seconds: Int) -> Bool {
+  top = top_speed else return true
+  paid(before, after) <= max(top - before.terms.baseline, 0) * seconds
+}
+
+// No credit is spent or borrowed to run faster than the top speed that was chosen for those
+// seconds. A step may be a single second, and splitting it changes nothing.
+pub proof fn nothing_is_paid_to_pass_a_top_speed(ledger: Ledger, load: Load, end: Time) {
+  require ledger.until < end, not ledger.is_closed()
+
+  claim if ledger.after_step(load, end) returns next {
+    every at in ledger.until..next.until {
+      (plan, seconds) = (ledger.plan_at(at), next.until - ledger.until)
+      pays_within(ledger.balances.cpu, next.balances.cpu, plan.cpu_top_speed, seconds)
+        and pays_within(ledger.balances.disk, next.balances.disk, plan.disk_top_speed, seconds)
+    }
+  }
 }
 
 // A report that's cut in two at `cut` either takes the same first step as the whole report, or

@@ -112,6 +112,11 @@ pub fn Meter.after(self, load: Speed, seconds: Seconds) -> Meter {
   // The database gets its baseline, or all that it asked for if that's less.
   claim min(load, @terms.baseline) * seconds <= served <= min(load, @terms.ceiling()) * seconds
 
+  // No credit is spent or borrowed to run faster than the top speed.
+  claim if @terms.top_speed is some(top) {
+    @worth() - result.worth() <= max(top - @terms.baseline, 0) * seconds
+  }
+
   // No credit is made up, and none is lost unless savings are at their cap.
   claim result.worth() <= @worth() + @terms.baseline * seconds - served
   claim result.worth() == @worth() + @terms.baseline * seconds - served
