@@ -5,7 +5,7 @@ part of budgets
 pub type Event =
   | first_report(start: Time)
   | step(load: Load, end: Time)
-  | change(size: DatabaseSize, overdraft: Bool, now: Time)
+  | change(plan: Plan, now: Time)  // The plan's own budgets are ignored.
   | closing(now: Time)
 
 spec fn has_budgets(plan: Plan, cpu: Int, disk: Int) -> Bool {
@@ -73,7 +73,9 @@ pub fn no_month_passes_the_budgets(
       :first_report(start) => if ledger.since is none and ledger.until <= start {
         ledger.begin(start)
       }
-      :change(size, overdraft, now) => ledger.change_plan(Plan { ..first, size, overdraft }, now)
+      :change(plan, now) => {
+        ledger.change_plan(Plan { ..plan, cpu_budget_cents: cpu, disk_budget_cents: disk }, now)
+      }
       :closing(now) => ledger.close(now)
       :step(load, end) => if ledger.since is not none
           and ledger.until < end

@@ -5,7 +5,7 @@ import ./balances { Load }
 import ./calendar { Time, day }
 import ./ledger { Ledger }
 import ./meter { Meter, Speed }
-import ./sizes { Budget, DatabaseSize, Plan }
+import ./sizes { Budget, Plan }
 
 // The start of the first second that credits and borrowing won't fully pay for, if `load` goes on
 // from `from`. Returns none if that never comes.
