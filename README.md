@@ -17,9 +17,13 @@ speed in operations per second. A **credit** is one unit of speed for one second
 - Each balance may have a **budget**, in cents for each UTC calendar month. It may then borrow the
   credits that those buy, less the month's charges and all that it owes. That's its `can_borrow`,
   and when that's gone too, it's throttled.
+- Each balance may have a **top speed**, to make its credits last. Its **ceiling** is the peak, or
+  the top speed if that's lower, but never less than the baseline. Load above the ceiling is held
+  back, and spends nothing.
 
 A replay runs each size for a week before the days that it counts, so that the size has savings of
-its own. A job that saves up for longer than a week can make a size look worse than it is.
+its own. A job that saves up for longer than a week can make a size look worse than it is. A replay
+asks what size the workload needs, so it has no top speed.
 
 NOTES.md has the finer rules.
 
@@ -46,8 +50,8 @@ NOTES.md has the finer rules.
 
 The host is told to throttle the processor to 100 millicores, and the replay recommends `micro`.
 
-Data from before there were budgets opens as it is. Once this build has written to it, going back to
-a build without budgets takes a backup.
+Data from before there were budgets or top speeds opens as it is. Once this build has written to it,
+going back to a build without them takes a backup.
 
 Anyone who can reach the service may sign up. A provider who wants sign-up closed has to do that in
 front of the service, such as by having a proxy refuse `POST /join`.
@@ -60,12 +64,12 @@ page's `next`. An error is `{"error": code, "message": text}`.
 |-|-|
 | `POST /join`, `/login`, `/logout` | The first two take `name` and `password`, and return a bearer `token` |
 | `GET /sizes` | Sizes and prices. It needs no token |
-| `POST /databases` | Registers one, with `name`, `size` and optionally `overdraft`, `cpu_budget_cents` and `disk_budget_cents`. A budget is from 0 to 1,000,000, or null for none |
+| `POST /databases` | Registers one, with `name`, `size` and optionally `overdraft`, `cpu_budget_cents`, `disk_budget_cents`, `cpu_top_speed` and `disk_top_speed`. A budget is from 0 to 1,000,000, and a top speed from 1 to 10,000,000. Either is null for none |
 | `GET /databases`, `/databases/:id` | Balances, as of `reported_until` |
-| `PATCH /databases/:id` | Changes any of `name`, `size`, `overdraft` and the two budgets. Up to 100 changes of plan may wait for the host's reports, and the overdraft can be turned off even then |
+| `PATCH /databases/:id` | Changes any of `name`, `size`, `overdraft`, the two budgets and the two top speeds. Up to 100 changes of plan may wait for the host's reports, and the overdraft can be turned off even then |
 | `DELETE /databases/:id` | Closes it |
 | `GET /databases/:id/charges` | Charges, newest first |
-| `GET /databases/:id/forecast` | When credits run out (`runs_out_at`), and when throttling starts (`throttle_at`), at the latest load, at the last 24 hours' average, and at the peak |
+| `GET /databases/:id/forecast` | When credits run out (`runs_out_at`), and when throttling starts (`throttle_at`), at the latest load, at the last 24 hours' average, and at the ceiling (`at_peak`) |
 | `GET /databases/:id/replay` | The outcome on each size, and a `recommended` one. It takes `days` (30, up to 90), `overdraft` (the database's setting) and `allowed_slow_seconds` (one in 10,000 of the seconds replayed, so 259 for 30 days), and shows the number that it used. With an overdraft, each size is held to the budgets, and keeps up only within the replay's share of them |
 
 | For hosts | |
@@ -75,9 +79,10 @@ page's `next`. An error is `{"error": code, "message": text}`.
 | `GET /host/databases/:id/charges` | Charges, for the provider's billing |
 
 The advice for `cpu` and for `disk` has the `limit` to enforce now, and `throttle`, which says
-whether that's below the peak. Between reports, a host drops to `baseline` once `credits` and
-`can_borrow` are both spent. A null `can_borrow` has no limit. At the latest load, that will be at
-`throttle_at`, which allows for each new month's budget.
+whether that's below the size's peak, as it is under a lower top speed. Between reports, a host drops
+to `baseline` once `credits` and `can_borrow` are both spent. A null `can_borrow` has no limit. At
+the latest load, that will be at `throttle_at`, which allows for the top speed and for each new
+month's budget.
 
 A report has to start at or before `reported_until`, or it gets 409 `gap`. Sending time again is
 harmless if the load is the same, and gets 409 `overlap` if it isn't, or if it's from before the
@@ -92,7 +97,7 @@ trust the store to read back what it saved.
 - Savings never pass their cap.
 - Earnings repay an overdraft, oldest first, before they build savings. No credit is made up, and
   earnings are lost only at the cap. A burst spends starter credits, then savings, and then borrows.
-- A database is served its baseline, or all that it asks for if that's less.
+- A database is served its baseline, or all that it asks for if that's less, whatever its top speed.
 - A new database, and each change of plan, gets the baseline, peak and cap of its size, and keeps
   them until the next change. It may borrow just if its plan says so. That choosing the same plan
   again makes no change is only tested.
@@ -128,10 +133,17 @@ trust the store to read back what it saved.
 - The month's count has each of its charges, including the one at its last midnight, and then starts
   from zero. Finding the month's charges in data from before there were budgets is only tested.
 - If a database is registered with both budgets and they aren't changed, no month's charges come to
-  more cents than their sum, whatever its load, resizes and closing.
+  more cents than their sum, whatever its load, resizes, top speeds and closing.
 - With the overdraft on and no change or closing waiting, a steady load is throttled just from its
-  `throttle_at`, however many months away that is, and never if that's null. Load above the peak is
-  held back regardless.
+  `throttle_at`, however many months away that is, and never if that's null. Load above the ceiling
+  is held back regardless.
+
+**Top speeds**
+- No credit is spent or borrowed to run faster than the top speed that was chosen for that second.
+- All load above the ceiling is held back, and load up to it is served while it can be paid for.
+- A host's `limit` is never above the top speed chosen last, or the baseline if that's higher.
+- A forecast's load `at_peak` is the ceiling.
+- No size in a replay has a top speed, even in the week before.
 
 **Advice, forecasts and replays**
 - A host's `limit` is never below the baseline, and is exactly what the balance would serve.
@@ -175,15 +187,15 @@ A customer has at most 10,000 databases.
 
 ## What's only tested
 - The whole of the accounting, against a second-by-second model that has late reports, waiting
-  changes of plan, budgets and closings. Replays are compared with that model for varied questions, and with
-  real runs on each size.
-- The count of slowed seconds, the limits on a report and on a budget, and how balances and charges
-  are shown.
+  changes of plan, budgets, top speeds and closings. Replays are compared with that model for varied
+  questions, and with real runs on each size.
+- The count of slowed seconds, the limits on a report, a budget and a top speed, and how balances,
+  top speeds and charges are shown. That a resize keeps the top speeds.
 - That an acknowledged report survives crashes, power loss and disk faults, and that simultaneous
   reports, changes and closings each count once.
 - That the server goes on serving when strangers register more databases than fit in its memory.
 - That signing in finds the right caller, and that no reply, including a list, shows one customer
   anything of another's databases. How long a reply takes isn't compared.
 
-On a four-core machine, a batch of 1,000 intervals took 18 ms. With a different load in every second,
-a replay of 90 days (7.8 million intervals) took under 4 s, and the server peaked at 80 MB.
+On a four-core machine, a batch of 1,000 intervals took 18 to 24 ms. With a different load in every
+second, a replay of 90 days (7.8 million intervals) took 4 to 6 s, and the server peaked at 80 MB.
