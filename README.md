@@ -90,97 +90,116 @@ first report. A batch is saved whole or not at all. One that ends up to 30 secon
 server's clock is answered when the clock gets there.
 
 ## What's proved
-These hold for every input, unless a total overflows 64 bits, which fails the request. The proofs
-trust the store to read back what it saved.
+These hold for every input, unless a total overflows 64 bits, which fails the request. They share
+three gaps:
+- They trust the store to read back what it saved, and hosts to follow their advice.
+- They go by the server's clock. A change or a closing that's made while the clock is fast waits for
+  that later time, even once the clock is put right. Borrowing until then can still be charged.
+- Apart from those under "Every route", they're about the code that the routes call. That a route
+  gives it the right plan, time and load, and saves the result, is only tested.
+
+A change of plan or a closing is **waiting** until the host's reports reach the time when it applies.
 
 **Balances**
 - Savings never pass their cap.
 - Earnings repay an overdraft, oldest first, before they build savings. No credit is made up, and
   earnings are lost only at the cap. A burst spends starter credits, then savings, and then borrows.
 - A database is served its baseline, or all that it asks for if that's less, whatever its top speed.
-- A new database, and each change of plan, gets the baseline, peak and cap of its size, and keeps
-  them until the next change. It may borrow just if its plan says so. That choosing the same plan
-  again makes no change is only tested.
-- A change of plan or a closing applies from the second after both the clock and the reports,
-  whatever else is waiting. Each second is metered on the plan that was chosen for it, however late
-  it's reported. That the routes pass on the right plan and the right time is only tested.
-- The limit on waiting changes never refuses one that keeps the plan, or that just turns the
-  overdraft off. It refuses any other just if more than 100 would be left waiting. No debt grows in
-  a second whose plan has no overdraft. That nothing else in the route refuses such a request for an
-  open database is only tested.
+- No debt grows in a second whose plan has the overdraft off.
+
+**Changes of plan**
+- A database gets its size's baseline, peak and cap when it's registered and at each change of plan,
+  and keeps them until the next. That choosing the same plan again makes no change is only tested.
+- A change or a closing applies from the next second, or from a second after `reported_until` if
+  that's later, whatever else is waiting.
+- Each second is metered on the plan that was chosen for it, however late it's reported.
+- The limit on waiting changes never refuses one that keeps the plan, or that only turns the
+  overdraft off. It refuses any other just if more than 100 would be left waiting. That the route
+  doesn't refuse such a change for some other reason is only tested.
 
 **Reports**
-- Cutting a steady interval in two leaves the same balances and the same listed charges, across any
-  midnights, changes of plan and closing, even if the second part repeats some of the first. The
-  proof doesn't compare the saved history of load, and has no other request between the two parts.
-  That a customer's request there makes no difference is only tested, and isn't so if the server's
-  clock has been set back behind the reports.
+- Cutting a steady interval in two leaves the same balances and charges, even if the second part
+  repeats some of the first. That holds across midnights, waiting changes and a closing.
+  - The proof doesn't compare the saved history of load, which forecasts and replays read.
+  - That a customer's request between the two parts makes no difference is only tested. It can make
+    one if the server's clock has been set back behind the reports.
 - Each interval is read as it was sent, and all of an accepted one is counted, up to any closing.
-  One that starts at `reported_until` is accepted, once it has passed the checks on its times.
+  One that starts at `reported_until` is accepted if its times are valid.
 - Time that has been reported is never counted again. Telling a true repeat from a different load is
   only tested.
 
 **Charges**
-- Each midnight charges just what's left of the debt from the day before the one that's ending. A
-  closing charges all that's owed, and nothing is charged at any other time. What's charged is no
-  longer owed, so it's charged once.
+- A debt is charged at the end of the day after it was borrowed, less what has been earned back. A
+  closing charges all that's owed, and nothing is charged at any other time.
+- What's charged is no longer owed, so it's charged once.
 - A charge costs its credits at the listed prices, less any part of a cent for the processor and for
   the disk. It's listed at the time that it fell due.
 
 **Budgets**
 - A budget buys credits at the listed price. No credit is borrowed that would take the month's
   charges, plus what's owed, past it, and all that fits is lent.
-- The month's count has each of its charges, including the one at its last midnight, and then starts
-  from zero. Finding the month's charges in data from before there were budgets is only tested.
+- Each charge counts against its month's budget, including one at the midnight that ends the month.
+  Finding the month's charges in data from before there were budgets is only tested.
 - If a database is registered with both budgets and they aren't changed, no month's charges come to
   more cents than their sum, whatever its load, resizes, top speeds and closing.
-- With the overdraft on and no change or closing waiting, a steady load is throttled just from its
-  `throttle_at`, however many months away that is, and never if that's null. Load above the ceiling
-  is held back regardless.
+- With the overdraft on and nothing waiting, a steady load is throttled just from its `throttle_at`,
+  however many months away that is, and never if that's null. Load above the ceiling is held back
+  regardless.
 
 **Top speeds**
 - No credit is spent or borrowed to run faster than the top speed that was chosen for that second.
 - All load above the ceiling is held back, and load up to it is served while it can be paid for.
 - A host's `limit` is never above the top speed chosen last, or the baseline if that's higher.
-- A forecast's load `at_peak` is the ceiling.
-- No size in a replay has a top speed, even in the week before.
 
-**Advice, forecasts and replays**
+**Advice and forecasts**
 - A host's `limit` is never below the baseline, and is exactly what the balance would serve.
   `throttle` is true just when a second at the peak would be held back. `can_borrow` is what's left
-  of the budget. `throttle_at` is just when credits and borrowing stop paying for the latest load.
-  It's null if they never do, or if the database has no reports or is closed.
-- Each `runs_out_at` in a forecast is just when the credits stop paying for its load, and each
-  `throttle_at` is worked out as a host's is. Finding the average load is only tested.
-- Both are worked out on the plan that was chosen last, with the real debts, starter credits and
-  month's charges. How far a waiting change trims the savings is only tested.
-- A replay moves each size's balances through an interval as a real report would. With no overdraft,
-  a shortfall of processor or disk rules a size out. A size costs its hourly price, plus its charges
-  or, with an overdraft, the price of its shortfall if that's more. Finding the starting balances and
-  the load, adding that load up, leaving out the week before the replay, giving each size the
-  budgets, and starting their count again are only tested.
-- A replay's `allowed_slow_seconds` is the customer's, or else one for each whole 10,000 seconds
-  between its `from` and `until`. A size keeps up just if neither balance is slowed for longer than
-  that, and it has an overdraft or no shortfall, and with an overdraft, neither balance's charges or
-  shortfall pass the replay's share of its budget. The budgets shown are those chosen last. That
-  sending the number back gives the same answer in every other way too is only tested.
-- A size is recommended just if there's a day of history. If any size keeps up, the one that's
-  recommended does, and no other that does costs less. That every size is tried, that a tie goes to
-  the smaller, and what's recommended if none keeps up, are only tested.
+  of the budget.
+- `runs_out_at` is just when credits stop paying for a load, and `throttle_at` is just when credits
+  and borrowing both do. Each is null if that never comes, or if the database has no reports or is
+  closed.
+- A host's `throttle_at` is for the latest load, and a forecast's load `at_peak` is the ceiling.
+  Finding the average load is only tested.
+- All of these use the real debts, starter credits and month's charges, as if the plan chosen last
+  had applied since `reported_until`. So while a change is waiting, the times can be off. How far a
+  waiting resize trims the savings is only tested.
 
-**Every route**, including any that's added. These are also checked as each change is saved.
+**Replays**
+- An interval moves each size's balances as a real report would.
+- No size has a top speed, even in the week before. But each starts that week from the real
+  balances, so credits that a top speed saved earlier can make a size look better.
+- `allowed_slow_seconds` is the customer's number, or else one for each whole 10,000 seconds between
+  `from` and `until`. The budgets shown are those chosen last.
+- A size keeps up just if, for both the processor and the disk:
+  - it's slowed for no more than `allowed_slow_seconds`
+  - with no overdraft, it has no `shortfall`, which is load that its baseline can't earn back
+  - with an overdraft and a budget, neither its charges nor its shortfall pass the replay's share of
+    that budget.
+- A size costs its hourly price plus its charges. With an overdraft, the price of its shortfall
+  stands in for the charges if it's more.
+- A size is recommended just if there's a day of history. If any size keeps up, the one that's
+  recommended does, and no other that does costs less.
+- The rest of a replay is only tested:
+  - that it uses the `days` and `overdraft` that were asked for, and tries every size
+  - finding the starting balances and the load, adding that load up, and leaving out the week before
+  - giving each size the budgets, and starting their count again
+  - that a tie goes to the smaller size, and what's recommended if none keeps up
+  - that sending back `allowed_slow_seconds` gives the same answer.
+
+**Every route**, including any that's added. These are also checked as each change is saved. They
+don't cover the saved history of load.
 - A customer changes only their own databases, and none is removed or changes hands.
-- Only a host moves a database's balances or its `reported_until`, which never goes back and is never
-  moved past the server's clock. These rules don't say by how much balances move, and don't cover the
-  saved history of load.
+- Only a host moves a database's saved balances, though these rules don't say by how much. A resize
+  is shown at once, with its savings trimmed to the new cap.
+- Only a host moves `reported_until`, and never back or past the server's clock.
 - Only a customer chooses a plan or closes a database, and closing is final.
 - At most 101 changes of plan are left waiting, or 100 if the latest plan has an overdraft.
-- A database is never given terms other than those of its size.
+- A database is never given a baseline, peak or cap other than its size's.
 - A charge is never changed, and the cents of all listed charges add up to those of all databases.
 
 **Privacy**
-- Looking a database up by its id succeeds just for its own customer. Nobody else's database makes
-  any difference to the answer or to the refusal. A customer's route lists charges only after that.
+- A customer can look up only their own databases by id, and list only those databases' charges.
+  Nobody else's database makes any difference to a lookup's answer or refusal. Hosts see them all.
 
 ## What's only checked on each change
 A customer has at most 10,000 databases.
