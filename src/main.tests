@@ -804,6 +804,7 @@ test "a replay goes back 30 days unless it's asked for another number" {
   })
 }
 
+const november = -92 * day
 const december = -62 * day
 const january = -31 * day
 
@@ -908,6 +909,65 @@ test "a size keeps up on charges of just its share of a budget, and not on a cre
     expect shown.int_at("sizes.0.disk.charged") == 800_000 + extra
     expect shown.int_at("sizes.0.disk.shortfall") == 0
     expect shown.text_at("recommended") == if extra == 0 { "nano" } else { "micro" }
+  })
+}
+
+// The same day again and again, from `first` up to `until`. Each part of it is given as the time of
+// day when it ends, and its `cpu`.
+fn daily(first: Int, until: Int, parts: [(Int, Int)]) -> List<Text> {
+  var intervals = List<Text>(), start = first
+  for midnight in first..until by day {
+    for (ends, cpu) in parts {
+      end = min(midnight + ends, until)
+      if start < end { intervals.push(interval(start, end, cpu, 20)) }
+      start = end
+    }
+  }
+
+  intervals
+}
+
+test "a replay shows the throttling of a month that it starts partway through" {
+  with_budgets(220, none, (ann, id) => {
+    _ = report(id, november, january + 6 * day, 120, 20)
+    expect ann.get("/databases/{id}").int_at("cpu.slowed_seconds") == 124_800
+
+    shown = ann.get("/databases/{id}/replay")
+    expect shown.text_at("from") == "2026-12-08T00:00:00Z"
+    expect shown.int_at("sizes.0.cpu.slowed_seconds") == 124_800
+    expect shown.int_at("sizes.0.cpu.unserved") == 2_496_000
+    expect shown.int_at("sizes.0.cpu.charged") == 49_344_000
+    expect shown.int_at("sizes.0.cpu.shortfall") == 51_840_000
+    expect shown.int_at("sizes.0.charged_cents") == 200
+    expect shown.json_at("sizes.0.keeps_up") == "false" and shown.text_at("recommended") == "micro"
+  })
+}
+
+test "a size keeps up only if its budget would last for 32 days" {
+  (cents, keeps_up, recommended) = each((230, "false", "micro"), (231, "true", "nano"))
+  with_budgets(cents, none, (ann, id) => {
+    _ = report(id, november, december + 14 * day, 120, 20)
+    shown = ann.get("/databases/{id}/replay")
+    expect shown.int_at("sizes.0.cpu.slowed_seconds") == 0
+    expect shown.int_at("sizes.0.cpu.charged") == 51_840_000
+    expect shown.int_at("sizes.0.cpu.shortfall") == 51_840_000
+    expect shown.int_at("sizes.0.long_run_cents") == 936
+    expect shown.json_at("sizes.0.keeps_up") == keeps_up
+    expect shown.text_at("recommended") == recommended
+  })
+}
+
+test "a size that's within its share of a budget doesn't keep up if that budget throttles it" {
+  with_budgets(240, none, (ann, id) => {
+    office_hours = [(9 * hour, 20), (17 * hour, 320), (day, 20)]
+    _ = report_all(id, daily(november, january + 6 * day, office_hours))
+    expect ann.get("/databases/{id}").int_at("cpu.slowed_seconds") == 19_638
+
+    shown = ann.get("/databases/{id}/replay")
+    expect shown.int_at("sizes.0.cpu.slowed_seconds") == 19_638
+    expect shown.int_at("sizes.0.cpu.charged") == 47_520_000
+    expect shown.int_at("sizes.0.cpu.shortfall") == 51_840_000
+    expect shown.text_at("recommended") == "micro"
   })
 }
 
