@@ -2,9 +2,10 @@
 import json { Json }
 import time { Timestamp }
 import server/http
-import ./calendar { day }
+import ./budgets
+import ./calendar { Time, day }
 import ./history { History }
-import ./meter { Credits, Seconds }
+import ./meter { Credits, Meter, Seconds, Speed }
 import ./sizes { Budget, DatabaseSize, Plan }
 import ./state { Database }
 import ./trial { Allowance, MeterOutcome, Outcome, Trial }
@@ -62,6 +63,25 @@ spec fn is_within(meter: MeterOutcome, answer: Comparison) -> Bool {
 spec fn is_affordable(meter: MeterOutcome, budget: Budget?, per_cent: Int, seconds: Int) -> Bool {
   cents = budget else return true
   max(meter.charged, meter.shortfall) * 2_592_000 <= cents * per_cent * seconds
+}
+
+// If a steady load's shortfall is affordable, the budget never throttles that load in any month, on
+// a balance that starts with no debt or charges.
+pub proof fn an_affordable_load_is_never_throttled(
+  shown: MeterOutcome,
+  seconds: Seconds,
+  cents: Budget,
+  per_cent: Credits,
+  meter: Meter,
+  load: Speed,
+  start: Time,
+) {
+  require seconds > 0, shown.shortfall == meter.spending_rate(load) * seconds
+  require meter.terms.budget is some(budget) and budget == cents * per_cent, meter.committed() == 0
+
+  claim if is_affordable(shown, cents, per_cent, seconds) {
+    budgets.first_unpaid(meter, load, start) is none
+  }
 }
 
 // A short replay isn't given a whole month's budget to spend.

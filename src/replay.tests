@@ -217,3 +217,101 @@ test "a quiet nano is told to stay, just if its spikes are brief, however high t
   answer = compare_sizes("db", Database { name: "shop", ledger }, past, Question { days })
   expect (answer.recommended == :nano) == [cpu, disk].all(spike => spike.length != :a_second_more)
 }
+
+// A database that's sent whole days of load, for longer than the model could follow.
+data Running { ledger: Ledger, past: History = History.new() }
+
+// Each day starts with `seconds` of the `busy` load.
+data Routine { seconds: Int, busy: Load, otherwise: Load }
+
+fn steady(load: Load) -> Routine { Routine { seconds: day, busy: load, otherwise: load } }
+
+fn Running.run(edit self, routine: Routine, until: Time) {
+  while @ledger.until < until {
+    start = @ledger.until
+    (load, part_ends) = if start % day < routine.seconds {
+      (routine.busy, routine.seconds)
+    } else {
+      (routine.otherwise, day)
+    }
+
+    end = min(start - start % day + part_ends, until)
+    reports.apply(edit @ledger, edit @past, "db", Interval { start, end, load })
+  }
+}
+
+fn Running.replay(self, question: Question) -> Comparison {
+  compare_sizes("db", Database { name: "shop", ledger: @ledger }, @past, question)
+}
+
+type DayOfYear = Int where 0 <= it < 365
+type Excess = Int where 1 <= it <= 900
+type TenthsOfDays = Int where 0 <= it <= 40
+
+test "a size keeps up with a steady load just if its budget would never throttle it" (
+  size: DatabaseSize,
+  is_disk: Bool,
+  excess: Excess,
+  tenths: TenthsOfDays,
+  first_day: DayOfYear,
+  hours: Hours,
+  days: Days,
+) {
+  // The budget pays for 29 to 33 days of this load.
+  credits = excess * (290 + tenths) * (day / 10)
+  var plan = Plan { size, overdraft: true }, load = Load { cpu: 0, disk: 0 }
+  if is_disk {
+    plan.disk_budget_cents = credits / 200_000
+    load.disk = size.disk_baseline + excess
+  } else {
+    plan.cpu_budget_cents = credits / 240_000
+    load.cpu = size.cpu_baseline + excess
+  }
+
+  var database = Running { ledger: Ledger(plan, first_day * day) }
+  database.run(steady(load), first_day * day + hours * 3_600)
+  outcome = database.replay(Question { days }).sizes[Int(size)]
+
+  database.run(steady(load), (first_day + 200) * day)
+  real = database.ledger.balances
+  expect outcome.keeps_up == (real.cpu.unserved + real.disk.unserved == 0)
+}
+
+type JobHours = Int where 3 <= it <= 24
+type BudgetDays = Int where 12 <= it <= 33
+
+test "a replay shows the throttling that a budget really caused, wherever in a month it starts" (
+  is_disk: Bool,
+  job_hours: JobHours,
+  lasts: BudgetDays,
+  from_day: DayOfYear,
+  days: Days,
+) {
+  quiet = Load { cpu: 20, disk: 20 }
+  busy = if is_disk { Load { ..quiet, disk: 1_000 } } else { Load { ..quiet, cpu: 1_000 } }
+  routine = Routine { seconds: job_hours * 3_600, busy, otherwise: quiet }
+  credits = lasts * (900 * job_hours - 80 * (24 - job_hours)) * 3_600
+  unlimited = Plan { size: :nano, overdraft: true }
+  plan = if is_disk {
+    Plan { ..unlimited, disk_budget_cents: credits / 200_000 }
+  } else {
+    Plan { ..unlimited, cpu_budget_cents: credits / 240_000 }
+  }
+
+  // A replay sees only the last week of the month before. So the real database has no budget in
+  // that month, and this one is enough for a week, an inherited debt and a job.
+  from = (365 + from_day) * day
+  var database = Running { ledger: Ledger(unlimited, from - 45 * day) }
+  database.ledger.change_plan(plan, now: calendar.month_start(from) - 1)
+  database.run(routine, from)
+  first = database.ledger.balances
+  database.run(routine, from + days * day)
+  last = database.ledger.balances
+
+  nano = database.replay(Question { days }).sizes[0]
+  for (shown, was, now) in [(nano.cpu, first.cpu, last.cpu), (nano.disk, first.disk, last.disk)] {
+    expect shown.slowed_seconds == now.slowed_seconds - was.slowed_seconds
+    expect shown.unserved == now.unserved - was.unserved
+    expect shown.charged == now.charged - was.charged
+  }
+}

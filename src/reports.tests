@@ -264,14 +264,21 @@ test "a replay of the last few days shows what each size would really have gone 
   days: FewDays,
   overdraft: Bool,
 ) {
-  // With budgets they differ, since a replay starts its count of the month's charges again.
-  (ledger, past) = run_on(Plan { ..plan, cpu_budget_cents: none, disk_budget_cents: none }, phases)
+  (ledger, past) = run_on(plan, phases)
   question = Question { days, overdraft }
   comparison = replay.compare_sizes("db", Database { name: "shop", ledger }, past, question)
   expect comparison.sizes.size == if phases.is_empty() { 0 } else { DatabaseSize.all.size }
   from = (comparison.from else return).to_parts().0
   for outcome in comparison.sizes {
-    (real, real_past) = run_on(Plan { size: outcome.size, overdraft }, phases)
+    tried = Plan {
+      ..plan,
+      size: outcome.size,
+      overdraft,
+      cpu_top_speed: none,
+      disk_top_speed: none,
+    }
+
+    (real, real_past) = run_on(tried, phases)
     (first, last) = (real_past.opening("db", from).1, real.balances)
     expect outcome.charged_cents == last.charged_cents - first.charged_cents
     for (shown, was, now) in [
