@@ -25,6 +25,8 @@
 13. At a steady load, my budget throttles me just when `throttle_at` says, once the reports have
     reached my last change of plan.
 14. I never spend or borrow a credit to run faster than my top speed.
+15. If my budget would throttle a steady load on some size in any month, a replay of that load with
+    an overdraft never says that the size keeps up.
 
 ## Other rules
 - Only reports move balances. If a host goes quiet, nothing is earned and nothing falls due until it
@@ -88,14 +90,16 @@
   the database had been resized. That week isn't counted in its outcome. Later changes of plan are
   left out, and so are a closing and its charge. Debt at the end shows only as `overdraft_left`.
 - A replay tries each size with no top speed, in the week before too.
-- A replay shows the budgets chosen last, and with an overdraft it holds every size to them. Its
-  count of the month's charges starts from zero with the week before, and again at `from`.
+- A replay shows the budgets chosen last, and with an overdraft it holds every size to them. With an
+  overdraft and either budget, each size starts a week before the start of the month that `from` is
+  in, or at the first report if that's later. Its count of the month's charges starts from zero
+  there and with each month, but not at `from`.
 - A replay shows the `allowed_slow_seconds` that it used. That's the customer's value, even 0, or
   else one for each whole 10,000 seconds between its `from` and `until`, and 0 with no history.
 - A size keeps up if neither balance is slowed for more than `allowed_slow_seconds`, and, with no
   overdraft, its baselines cover the average load. With an overdraft and a budget, neither that
   balance's `charged` nor its `shortfall` may be more than the budget's credits times the seconds
-  replayed, divided by the seconds in 30 days.
+  replayed, divided by the seconds in 32 days.
 - A size's `long_run_cents` is its hourly price plus the larger of its charges and, with an
   overdraft, the price of the load that its baselines couldn't earn back.
 - The cheapest size that keeps up is recommended, and the smaller on a tie. If none does, it's the

@@ -862,7 +862,7 @@ test "a runaway database is charged just its two budgets, and gets them again th
   })
 }
 
-test "a replay holds every size to the budgets, and doesn't count the real size's charges" {
+test "a replay holds every size to the budgets, which its month may have used up already" {
   with_budgets(100, 50, (ann, id) => {
     path = "/databases/{id}/replay?days=10"
     expect ann.get(path).int_at("cpu_budget_cents") == 100
@@ -870,9 +870,32 @@ test "a replay holds every size to the budgets, and doesn't count the real size'
     _ = report(id, december, january, 1_000, 1_000)
     shown = ann.get(path)
     expect shown.int_at("cpu_budget_cents") == 100 and shown.int_at("disk_budget_cents") == 50
-    expect shown.int_at("sizes.0.charged_cents") == 150
-    expect shown.int_at("sizes.0.cpu.slowed_seconds") == 837_334
+    expect shown.int_at("sizes.0.charged_cents") == 0
+    expect shown.int_at("sizes.0.cpu.slowed_seconds") == 10 * day
+    expect shown.int_at("sizes.3.cpu.slowed_seconds") == 10 * day
     expect shown.json_at("sizes.0.keeps_up") == "false" and shown.text_at("recommended") == "large"
+  })
+}
+
+test "a replay with a budget starts a week before the month, and without the real size's charges" {
+  with_budgets(none, 100, (ann, id) => {
+    _ = report_all(id, [
+      interval(november, november + day, 190, 1_000),
+      interval(november + day, december - hour, 190, 100),
+      interval(december - hour, december, 190, 1_000),
+      interval(december, december + 10 * day, 190, 100),
+    ])
+
+    // A micro starts on 24 November, or with no overdraft a week before `from`. It earns 10 a
+    // second, and the first day's go to the real nano's debt.
+    path = "/databases/{id}/replay"
+    for (query, days_saved) in [("days=1", 16), ("days=1&overdraft=false", 7)] {
+      expect ann.get("{path}?{query}").int_at("sizes.1.cpu.credits_left") == days_saved * day * 10
+    }
+
+    // The real nano had no budget left for November's last hour, but the replay's does.
+    expect ann.get("/databases/{id}").int_at("disk.charged") == 20_000_000
+    expect ann.get("{path}?days=10").int_at("sizes.0.disk.charged") == 900 * hour
   })
 }
 
@@ -880,7 +903,7 @@ test "a short replay gets only its share of a month's budget" {
   with_budgets(100, none, (ann, id) => {
     path = "/databases/{id}/replay"
     _ = report(id, december, december + 2 * day, 104, 20)
-    for (cents, recommended) in [(43, "micro"), (44, "nano")] {
+    for (cents, recommended) in [(46, "micro"), (47, "nano")] {
       _ = ann.patch("/databases/{id}", json.object().put("cpu_budget_cents", cents).finish())
       shown = ann.get(path)
       expect shown.int_at("sizes.0.cpu.shortfall") == 691_200
@@ -889,13 +912,13 @@ test "a short replay gets only its share of a month's budget" {
     }
 
     without = ann.get("{path}?overdraft=false")
-    expect without.text_at("recommended") == "micro" and without.int_at("cpu_budget_cents") == 44
+    expect without.text_at("recommended") == "micro" and without.int_at("cpu_budget_cents") == 47
     expect without.json_at("disk_budget_cents") == "null"
   })
 }
 
 test "a size keeps up on charges of just its share of a budget, and not on a credit more" {
-  with_budgets(none, 30, (ann, id) => {
+  with_budgets(none, 32, (ann, id) => {
     // Four days' share is 800,000 credits. The idle days leave no shortfall.
     extra = each(0, 1)
     _ = report_all(id, [

@@ -59,10 +59,10 @@ spec fn is_within(meter: MeterOutcome, answer: Comparison) -> Bool {
   meter.slowed_seconds <= answer.allowed_slow_seconds and (answer.overdraft or meter.shortfall == 0)
 }
 
-// Whether a balance needs no more of its monthly budget than the replay's share of 30 days.
+// Whether a balance needs no more of its monthly budget than the replay's share of 32 days.
 spec fn is_affordable(meter: MeterOutcome, budget: Budget?, per_cent: Int, seconds: Int) -> Bool {
   cents = budget else return true
-  max(meter.charged, meter.shortfall) * 2_592_000 <= cents * per_cent * seconds
+  max(meter.charged, meter.shortfall) * 2_764_800 <= cents * per_cent * seconds
 }
 
 // If a steady load's shortfall is affordable, the budget never throttles that load in any month, on
@@ -82,10 +82,19 @@ pub proof fn an_affordable_load_is_never_throttled(
   claim if is_affordable(shown, cents, per_cent, seconds) {
     budgets.first_unpaid(meter, load, start) is none
   }
+
+  rate = meter.spending_rate(load)
+  if is_affordable(shown, cents, per_cent, seconds) {
+    prove 32 * rate * day <= cents * per_cent
+    budgets.a_budget_of_32_days_lasts(meter, load, start)
+  }
 }
 
+// A budget may have to pay for this long, since a month can have 31 days and inherit a day's debt.
+const budget_period = 32 * day
+
 // A short replay isn't given a whole month's budget to spend.
-fn share_of(budget: Credits?, seconds: Seconds) -> Int? { (try budget) * seconds / (30 * day) }
+fn share_of(budget: Credits?, seconds: Seconds) -> Int? { (try budget) * seconds / budget_period }
 
 pub fn compare_sizes(id: Str, database: Database, past: History, question: Question) -> Comparison {
   // A day of history is enough for a recommendation, and less isn't.
@@ -138,7 +147,12 @@ pub fn compare_sizes(id: Str, database: Database, past: History, question: Quest
 
   asked_from = ledger.until - question.days * day
   from = max(since, asked_from - asked_from % day)
-  (start, opening) = past.opening(id, max(since, from - lead_in))
+
+  // What a budget still allows at `from` depends on all of that month's charges.
+  has_budget =
+    overdraft and (plan.cpu_budget_cents is not none or plan.disk_budget_cents is not none)
+  settled_by = if has_budget { calendar.month_start(from) } else { from }
+  (start, opening) = past.opening(id, max(since, settled_by - lead_in))
   var trials = DatabaseSize.all.map(size => Trial(opening, Plan { ..plan, size, overdraft }))
   past.each_interval(id, start, interval => {
     invariant every tried in trials { tried.plan().overdraft == overdraft }

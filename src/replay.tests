@@ -1,5 +1,6 @@
-// Compares each replay with the second-by-second model, which takes each size through the week
-// before it too.
+// Compares each replay with the second-by-second model, which takes each size through the time
+// before it too, and with what really happens in runs of several months.
+import time
 import ./balances { Load }
 import ./history { Interval }
 import ./ledger { Ledger }
@@ -37,13 +38,17 @@ fn Past.opening(self, at: Int) -> Model {
 }
 
 fn Past.outcome_on(self, from: Int, plan: Plan, allowed_slow_seconds: Int) -> Outcome {
-  var opening = Model { ..@opening(from - 7 * day), waiting: [], closes_at: none }
+  var start = from - 7 * day
+  if plan.overdraft and (plan.cpu_budget_cents, plan.disk_budget_cents) != (none, none) {
+    start -= from % day + (time.date(Moment.from_seconds(from)).day - 1) * day
+  }
+
+  var opening = Model { ..@opening(start), waiting: [], closes_at: none }
   opening.resize(plan)
   opening.forget_month()
   for interval in @loads { opening.run(interval.load, min(interval.end, from)) }
 
   var tried = Model { ..opening, charges: [] }
-  tried.forget_month()
   Plan { size, overdraft, .. } = plan
   var cpu_excess = 0, disk_excess = 0
   for interval in @loads {
@@ -62,7 +67,7 @@ fn Past.outcome_on(self, from: Int, plan: Plan, allowed_slow_seconds: Int) -> Ou
   budgets = [(cpu, plan.cpu_budget_cents, 240_000), (disk, plan.disk_budget_cents, 200_000)]
   is_over_budget = overdraft and budgets.any(((meter, budget, per_cent)) => {
     share =
-      F64((budget else return false) * per_cent) * F64(tried.until - opening.until) / F64(30 * day)
+      F64((budget else return false) * per_cent) * F64(tried.until - opening.until) / F64(32 * day)
     F64(meter.charged) > share or F64(meter.shortfall) > share
   })
 

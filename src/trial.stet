@@ -30,10 +30,11 @@ pub fn Trial.new(actual: Balances, plan: Plan) -> Trial {
   Trial { opening, balances: opening }
 }
 
-// Keeps the balances, and leaves what has been run so far out of the outcome and the budgets.
+// Leaves what has been run so far out of the outcome. Its charges still count against the budgets.
 pub fn Trial.count_from_here(edit self) {
-  opening = @balances.in_new_month()
-  self = Trial { opening, balances: opening }
+  claim @balances == old @balances
+
+  self = Trial { opening: @balances, balances: @balances }
 }
 
 // Runs the next interval, which doesn't cross midnight.
