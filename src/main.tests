@@ -1183,6 +1183,44 @@ fn with_nano(fields: Str, scene: fn(TestClient, Text)) {
   })
 }
 
+test "a nightly job is recommended the same size at midnight and just after it has run" {
+  with_nano(`"overdraft":false`, (ann, id) => {
+    (path, nightly_job) = ("/databases/{id}/replay", [(hour, 1_000), (day, 60)])
+    _ = report_all(id, daily(november, january, nightly_job))
+    expect ann.get(path).text_at("recommended") == "nano"
+
+    _ = report_all(id, daily(january, january + hour, nightly_job))
+    for (query, from, allowed, cents) in [
+      ("", "2026-12-02T01:00:00Z", 259, 720),
+      ("?days=1", "2026-12-31T01:00:00Z", 8, 24),
+    ] {
+      shown = ann.get("{path}{query}")
+      expect shown.text_at("recommended") == "nano" and shown.text_at("from") == from
+      expect shown.int_at("allowed_slow_seconds") == allowed
+      expect shown.int_at("sizes.0.size_cents") == cents
+      expect shown.int_at("sizes.0.cpu.shortfall") == 0
+      expect shown.int_at("sizes.0.cpu.slowed_seconds") == 0
+    }
+  })
+}
+
+test "a short history is replayed for its whole days, or all of it if there are none" {
+  with_nano(`"overdraft":false`, (ann, id) => {
+    path = "/databases/{id}/replay"
+    _ = report(id, november, november + 23 * hour, 150, 20)
+    early = ann.get(path)
+    expect early.text_at("from") == at(november) and early.json_at("recommended") == "null"
+    expect early.int_at("sizes.0.cpu.shortfall") == 4_140_000
+
+    _ = report(id, november, november + 36 * hour, 150, 20)
+    later = ann.get(path)
+    expect later.text_at("from") == "2026-11-01T12:00:00Z"
+    expect later.int_at("sizes.0.cpu.slowed_seconds") == 86_400
+    expect later.int_at("sizes.0.cpu.shortfall") == 4_320_000
+    expect later.text_at("recommended") == "micro"
+  })
+}
+
 test "a top speed makes credits last, and the load above it is held back" {
   with_nano(`"cpu_top_speed":400`, (ann, id) => {
     path = "/databases/{id}"
