@@ -106,9 +106,14 @@ pub fn compare_sizes(id: Str, database: Database, past: History, question: Quest
     result.sizes.any(chosen => chosen.size == size and is_best(chosen, result.sizes))
   }
 
-  // The allowance is the customer's own, or else a second for each whole 10,000 that are shown.
+  // It's of the latest whole days, so that each time of day counts as often as any other. With less
+  // than a day of history, it's of all that there is.
   spec shown =
     (calendar.seconds_of(result.until) else 0) - (calendar.seconds_of(result.from) else 0)
+  claim shown == if reported < day { reported } else { min(question.days, reported / day) * day }
+  claim if reported != 0 { calendar.seconds_of(result.until) == database.ledger.until }
+
+  // The allowance is the customer's own, or else a second for each whole 10,000 that are shown.
   claim result.allowed_slow_seconds == (question.allowed_slow_seconds else shown / 10_000)
 
   spec latest = database.ledger.chosen_plan()

@@ -320,3 +320,31 @@ test "a replay shows the throttling that a budget really caused, wherever in a m
     expect shown.charged == now.charged - was.charged
   }
 }
+
+type TimeOfDay = Int where 0 <= it < 86_400
+type Level = Int where 0 <= it <= 13_000
+
+test "a daily load has the same shortfall and price on each size, whatever the time of day" (
+  plan: Plan,
+  job_seconds: TimeOfDay,
+  levels: [Level; 4],
+  first: TimeOfDay,
+  days: Days,
+  later: [TimeOfDay; 3],
+) {
+  busy = Load { cpu: levels[0], disk: levels[1] }
+  otherwise = Load { cpu: levels[2], disk: levels[3] }
+  routine = Routine { seconds: job_seconds, busy, otherwise }
+  var database = Running { ledger: Ledger(plan, first) }
+  database.run(routine, first + days * day)
+  expected = database.replay(Question { days }).sizes
+
+  for gap in later {
+    database.run(routine, database.ledger.until + gap)
+    for i, outcome in database.replay(Question { days }).sizes {
+      expect outcome.size_cents == expected[i].size_cents
+      expect outcome.cpu.shortfall == expected[i].cpu.shortfall
+      expect outcome.disk.shortfall == expected[i].disk.shortfall
+    }
+  }
+}
