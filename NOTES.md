@@ -27,6 +27,8 @@
 14. I never spend or borrow a credit to run faster than my top speed.
 15. If my budget would throttle a steady load on some size in any month, a replay of that load with
     an overdraft never says that the size keeps up.
+16. For a load that repeats each day, once I have `days` of history, no size's `shortfall` or
+    `size_cents` depends on the time of day.
 
 ## Other rules
 - Only reports move balances. If a host goes quiet, nothing is earned and nothing falls due until it
@@ -85,11 +87,13 @@
   sizes. This service doesn't bill it or take payments.
 - A database keeps the baseline, peak and cap that it was given until its plan next changes, even if
   the list of sizes is edited.
-- A replay goes back `days` from `reported_until`, and on to the midnight before, or to the first
-  report. Each size starts from the real balances a week before that, or at the first report, as if
-  the database had been resized. That week isn't counted in its outcome. Later changes of plan are
-  left out, and so are a closing and its charge. Debt at the end shows only as `overdraft_left`.
-- A replay tries each size with no top speed, in the week before too.
+- A replay's `from` is exactly `days` times 24 hours before `reported_until`. With less history, it
+  goes back as many whole days as there are, or, with none, to the first report.
+- In a replay, each size starts at the last midnight that's at least a week before `from`, or at the
+  first report if that's later. It starts from the real balances, as if the database had been
+  resized. The time before `from` isn't counted in its outcome. Later changes of plan are left out,
+  and so are a closing and its charge. Debt at the end shows only as `overdraft_left`.
+- A replay tries each size with no top speed, before `from` too.
 - A replay shows the budgets chosen last, and with an overdraft it holds every size to them. With an
   overdraft and either budget, each size starts a week before the start of the month that `from` is
   in, or at the first report if that's later. Its count of the month's charges starts from zero

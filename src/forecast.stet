@@ -87,7 +87,7 @@ fn average_load(ledger: Ledger, past: History, id: Str) -> Load {
 
   current = ledger.current()
   var cpu = 0, disk = 0
-  past.each_interval(id, from, interval => {
+  past.each_interval(id, from, ledger.until, interval => {
     cpu += min(interval.load.cpu, current.cpu.terms.ceiling()) * interval.seconds()
     disk += min(interval.load.disk, current.disk.terms.ceiling()) * interval.seconds()
   })

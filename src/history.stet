@@ -94,12 +94,14 @@ pub fn History.has(self, id: Str, interval: Interval) -> Bool {
   false
 }
 
-// Visits the load from `from` on, in order. `from` has to be a time that has been reported.
-pub fn History.each_interval(self, id: Str, from: Time, visit: fn(Interval)) {
+// Visits the load from `from` up to `until`, in order. `from` has to be a time that has been
+// reported.
+pub fn History.each_interval(self, id: Str, from: Time, until: Time, visit: fn(Interval)) {
   (first_start, _) = @span_at(id, from) else panic("the history has every reported second")
   for row in @spans.all().under(id).from((id, first_start)) {
-    span = row.value()
-    visit(Interval { start: max(row.key().1, from), end: span.end, load: span.load })
+    (start, span) = (max(row.key().1, from), row.value())
+    if start >= until { return }
+    visit(Interval { start, end: min(span.end, until), load: span.load })
   }
 }
 

@@ -696,8 +696,8 @@ test "the slow seconds that are allowed follow the time that's replayed" {
     expect ann.get(path).int_at("allowed_slow_seconds") == 17
 
     _ = report(id, 2 * day, 2 * day + 12 * hour, 20, 20)
-    expect ann.get("{path}?days=1").text_at("from") == at(day)
-    expect ann.get("{path}?days=1").int_at("allowed_slow_seconds") == 12
+    expect ann.get("{path}?days=1").text_at("from") == at(day + 12 * hour)
+    expect ann.get("{path}?days=1").int_at("allowed_slow_seconds") == 8
   })
 }
 
@@ -727,20 +727,21 @@ test "the largest size is recommended if every size is slowed all month" {
   })
 }
 
-test "a replay of recent days starts at midnight, with what was saved before it" {
+test "a replay of recent days starts with what was saved before it" {
   with_server(() => {
     ann = sign_up("ann")
     id = create(ann, "nano", overdraft: false)
     _ = report_all(id, [
       interval(0, day, 900, 0),
-      interval(day, 3 * day, 0, 0),
-      interval(3 * day, 3 * day + 2 * hour, 1_000, 0),
-      interval(3 * day + 2 * hour, 4 * day + 9 * hour, 0, 0),
+      interval(day, 3 * day + 9 * hour, 0, 0),
+      interval(3 * day + 9 * hour, 3 * day + 11 * hour, 1_000, 0),
+      interval(3 * day + 11 * hour, 4 * day + 9 * hour, 0, 0),
     ])
 
     // Two idle days paid for the burst, though they're before the window.
     recent = ann.get("/databases/{id}/replay?days=1")
-    expect recent.text_at("from") == at(3 * day) and recent.text_at("recommended") == "nano"
+    expect recent.text_at("from") == at(3 * day + 9 * hour)
+      and recent.text_at("recommended") == "nano"
     expect recent.int_at("sizes.0.cpu.credits_left")
       == ann.get("/databases/{id}").int_at("cpu.savings")
     expect ann.get("/databases/{id}/replay").text_at("recommended") == "large"

@@ -14,8 +14,8 @@ import ./trial { Allowance, MeterOutcome, Outcome, Trial }
 pub type Days = Int where 1 <= it <= 90
 pub type SlowSeconds = Int where it >= 0
 
-// Each size is run for this long before its outcome is counted. It then has savings and debts of
-// its own, and not those of the size that the database was really on.
+// Each size is run for at least this long before its outcome is counted. It then has savings and
+// debts of its own, and not those of the size that the database was really on.
 const lead_in = 7 * day
 
 // Unless the customer gives a number, one second in this many may be slow.
@@ -150,8 +150,8 @@ pub fn compare_sizes(id: Str, database: Database, past: History, question: Quest
   since = ledger.since else return answer
   if since == ledger.until { return answer }
 
-  asked_from = ledger.until - question.days * day
-  from = max(since, asked_from - asked_from % day)
+  whole_days = min(question.days, (ledger.until - since) / day)
+  from = if whole_days > 0 { ledger.until - whole_days * day } else { since }
 
   // What a budget still allows at `from` depends on all of that month's charges.
   has_budget =
@@ -159,13 +159,17 @@ pub fn compare_sizes(id: Str, database: Database, past: History, question: Quest
   settled_by = if has_budget { calendar.month_start(from) } else { from }
   (start, opening) = past.opening(id, max(since, settled_by - lead_in))
   var trials = DatabaseSize.all.map(size => Trial(opening, Plan { ..plan, size, overdraft }))
-  past.each_interval(id, start, interval => {
+  past.each_interval(id, start, from, interval => {
     invariant every tried in trials { tried.plan().overdraft == overdraft }
 
-    for edit each_size in trials {
-      if interval.start == from { each_size.count_from_here() }
-      each_size.run(interval)
-    }
+    for edit each_size in trials { each_size.run(interval) }
+  })
+
+  for edit each_size in trials { each_size.count_from_here() }
+  past.each_interval(id, from, ledger.until, interval => {
+    invariant every tried in trials { tried.plan().overdraft == overdraft }
+
+    for edit each_size in trials { each_size.run(interval) }
   })
 
   answer.from = calendar.timestamp(from)

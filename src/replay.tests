@@ -105,7 +105,13 @@ fn Past.expect_right_answer(self, question: Question) {
   expect answer.cpu_budget_cents == chosen.cpu_budget_cents
   expect answer.disk_budget_cents == chosen.disk_budget_cents
 
-  from = @opening(real.until - question.days * day).until
+  since = @openings[0].until
+  var from = real.until
+  for _ in 0..question.days {
+    if from - day >= since { from -= day }
+  }
+
+  if from == real.until { from = since }
   expect calendar.timestamp(from) == answer.from and calendar.timestamp(real.until) == answer.until
 
   allowed = question.allowed_slow_seconds else (real.until - from) / 10_000
@@ -203,7 +209,7 @@ test "a quiet nano is told to stay, just if its spikes are brief, however high t
   disk: Spike,
 ) {
   end = hours * 3_600
-  replayed = end - max(hours / 24 - days, 0) * day
+  replayed = min(hours / 24, days) * day
   cpu_start = end - day
   disk_start = cpu_start + cpu.seconds(replayed)
   quiet = Load { cpu: 20, disk: 20 }
@@ -250,6 +256,7 @@ fn Running.replay(self, question: Question) -> Comparison {
 }
 
 type DayOfYear = Int where 0 <= it < 365
+type TimeOfDay = Int where 0 <= it < 86_400
 type Excess = Int where 1 <= it <= 900
 type TenthsOfDays = Int where 0 <= it <= 40
 
@@ -290,6 +297,7 @@ test "a replay shows the throttling that a budget really caused, wherever in a m
   job_hours: JobHours,
   lasts: BudgetDays,
   from_day: DayOfYear,
+  from_time: TimeOfDay,
   days: Days,
 ) {
   quiet = Load { cpu: 20, disk: 20 }
@@ -305,7 +313,7 @@ test "a replay shows the throttling that a budget really caused, wherever in a m
 
   // A replay sees only the last week of the month before. So the real database has no budget in
   // that month, and this one is enough for a week, an inherited debt and a job.
-  from = (365 + from_day) * day
+  from = (365 + from_day) * day + from_time
   var database = Running { ledger: Ledger(unlimited, from - 45 * day) }
   database.ledger.change_plan(plan, now: calendar.month_start(from) - 1)
   database.run(routine, from)
@@ -321,7 +329,6 @@ test "a replay shows the throttling that a budget really caused, wherever in a m
   }
 }
 
-type TimeOfDay = Int where 0 <= it < 86_400
 type Level = Int where 0 <= it <= 13_000
 
 test "a daily load has the same shortfall and price on each size, whatever the time of day" (

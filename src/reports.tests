@@ -3,7 +3,7 @@ import ./balances { Balances }
 import ./calendar { day }
 import ./meter { Meter }
 import ./model { Model, ModelMeter }
-import ./replay { Question }
+import ./replay { Days, Question }
 import ./sizes { DatabaseSize, Plan }
 import ./state { Database }
 
@@ -230,28 +230,48 @@ test "the model agrees when top speeds are changed, and when a resize takes the 
   expect_agreement(plan, phases, closing: 0)
 }
 
-fn run_on(plan: Plan, phases: [Phase]) -> (Ledger, History) {
+// Runs the phases, or stops at `until` if that comes first.
+fn run_on(plan: Plan, phases: [Phase], until: Time? = none) -> (Ledger, History) {
   var ledger = Ledger(plan, first_second), past = History.new()
   for phase in phases {
-    send(edit ledger, edit past, phase.interval(ledger.until), phase.cut)
+    if ledger.until == until { break }
+    whole = phase.interval(ledger.until)
+    send(
+      edit ledger,
+      edit past,
+      Interval { ..whole, end: min(whole.end, until else whole.end) },
+      phase.cut,
+    )
   }
 
   (ledger, past)
 }
 
-test "a replay shows what would really have happened on each size" (plan: Plan, phases: Phases) {
+// Each size has to start at the first report, as its real run does.
+fn expect_real_outcomes(plan: Plan, phases: [Phase], days: Days, overdraft: Bool?) {
   (ledger, past) = run_on(plan, phases)
-  comparison = replay.compare_sizes("db", Database { name: "shop", ledger }, past, Question {})
+  question = Question { days, overdraft: some(overdraft) }
+  comparison = replay.compare_sizes("db", Database { name: "shop", ledger }, past, question)
   expect comparison.sizes.size == if phases.is_empty() { 0 } else { DatabaseSize.all.size }
+  from = (comparison.from else return).to_parts().0
   full_speed = Plan { ..plan, cpu_top_speed: none, disk_top_speed: none }
   for outcome in comparison.sizes {
-    real = run_on(Plan { ..full_speed, size: outcome.size }, phases).0.balances
-    expect outcome.charged_cents == real.charged_cents
-    for (shown, meter) in [(outcome.cpu, real.cpu), (outcome.disk, real.disk)] {
-      expect shown.slowed_seconds == meter.slowed_seconds and shown.unserved == meter.unserved
-      expect shown.credits_left == meter.credits() and shown.overdraft_left == meter.overdraft()
+    tried = Plan { ..full_speed, size: outcome.size, overdraft: overdraft else plan.overdraft }
+    (first, last) = (run_on(tried, phases, from).0.balances, run_on(tried, phases).0.balances)
+    expect outcome.charged_cents == last.charged_cents - first.charged_cents
+    for (shown, was, now) in [
+      (outcome.cpu, first.cpu, last.cpu),
+      (outcome.disk, first.disk, last.disk),
+    ] {
+      expect shown.slowed_seconds == now.slowed_seconds - was.slowed_seconds
+      expect shown.unserved == now.unserved - was.unserved
+      expect shown.credits_left == now.credits() and shown.overdraft_left == now.overdraft()
     }
   }
+}
+
+test "a replay shows what would really have happened on each size" (plan: Plan, phases: Phases) {
+  expect_real_outcomes(plan, phases, days: 30, overdraft: none)
 }
 
 // These come to less than eight days.
@@ -264,30 +284,5 @@ test "a replay of the last few days shows what each size would really have gone 
   days: FewDays,
   overdraft: Bool,
 ) {
-  (ledger, past) = run_on(plan, phases)
-  question = Question { days, overdraft }
-  comparison = replay.compare_sizes("db", Database { name: "shop", ledger }, past, question)
-  expect comparison.sizes.size == if phases.is_empty() { 0 } else { DatabaseSize.all.size }
-  from = (comparison.from else return).to_parts().0
-  for outcome in comparison.sizes {
-    tried = Plan {
-      ..plan,
-      size: outcome.size,
-      overdraft,
-      cpu_top_speed: none,
-      disk_top_speed: none,
-    }
-
-    (real, real_past) = run_on(tried, phases)
-    (first, last) = (real_past.opening("db", from).1, real.balances)
-    expect outcome.charged_cents == last.charged_cents - first.charged_cents
-    for (shown, was, now) in [
-      (outcome.cpu, first.cpu, last.cpu),
-      (outcome.disk, first.disk, last.disk),
-    ] {
-      expect shown.slowed_seconds == now.slowed_seconds - was.slowed_seconds
-      expect shown.unserved == now.unserved - was.unserved
-      expect shown.credits_left == now.credits() and shown.overdraft_left == now.overdraft()
-    }
-  }
+  expect_real_outcomes(plan, phases, days, overdraft)
 }
