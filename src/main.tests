@@ -1399,6 +1399,36 @@ test "a replay has no top speed in the week before it either" {
   })
 }
 
+test "starter credits that a top speed or a larger size saved don't make a size look big enough" {
+  with_nano(`"overdraft":false`, (ann, plain) => {
+    held = ann.post("/databases", `{"name":"shop","size":"nano","disk_top_speed":200}`)
+    (first_job, second_job) = (november + 10 * day, december + 20 * day)
+    for id in [plain, held.text_at("id"), create(ann, "medium", overdraft: false)] {
+      _ = report_all(id, [
+        interval(november, first_job, 20, 20),
+        interval(first_job, first_job + 3_000, 20, 1_000),
+        interval(first_job + 3_000, december, 20, 20),
+      ])
+
+      first = ann.get("/databases/{id}/replay")
+      expect first.int_at("sizes.0.disk.slowed_seconds") == 0
+      expect first.text_at("recommended") == "nano"
+
+      _ = report_all(id, [
+        interval(december, second_job, 20, 20),
+        interval(second_job, second_job + 3_000, 20, 1_000),
+        interval(second_job + 3_000, december + 30 * day, 20, 20),
+      ])
+
+      second = ann.get("/databases/{id}/replay")
+      expect second.int_at("sizes.0.disk.slowed_seconds") == 600
+      expect second.int_at("sizes.0.disk.unserved") == 540_000
+      expect second.int_at("sizes.0.cpu.credits_left") == 8_640_000
+      expect second.text_at("recommended") == "micro"
+    }
+  })
+}
+
 test "a top speed is a whole number from 1 to 10,000,000, or null" {
   with_nano(`"cpu_top_speed":400`, (ann, id) => {
     (path, field) = ("/databases/{id}", each("cpu_top_speed", "disk_top_speed"))
