@@ -116,6 +116,15 @@ pub fn compare_sizes(id: Str, database: Database, past: History, question: Quest
   // The allowance is the customer's own, or else a second for each whole 10,000 that are shown.
   claim result.allowed_slow_seconds == (question.allowed_slow_seconds else shown / 10_000)
 
+  // Once the first report is over a month and a week before those days, no size is helped by
+  // credits that it couldn't earn again.
+  claim if reported - shown > 38 * day {
+    every outcome in result.sizes {
+      outcome.cpu.credits_left <= outcome.size.cpu_baseline * 86_400
+        and outcome.disk.credits_left <= outcome.size.disk_baseline * 21_600
+    }
+  }
+
   spec latest = database.ledger.chosen_plan()
   claim result.cpu_budget_cents == latest.cpu_budget_cents
   claim result.disk_budget_cents == latest.disk_budget_cents

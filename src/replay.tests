@@ -355,3 +355,29 @@ test "a daily load has the same shortfall and price on each size, whatever the t
     }
   }
 }
+
+test "after a long rest, a replay doesn't depend on how a database fared before it" (
+  plans: [Plan; 2],
+  early_job: (TimeOfDay, Load),
+  later_job: (TimeOfDay, Load),
+  days: FewDays,
+  overdraft: Bool,
+) {
+  idle = Load { cpu: 0, disk: 0 }
+  Plan { cpu_budget_cents, disk_budget_cents, .. } = plans[0]
+  outcomes = plans.map(plan => {
+    var database = Running {
+      ledger: Ledger(Plan { ..plan, cpu_budget_cents, disk_budget_cents }, 0),
+    }
+
+    database.run(Routine { seconds: early_job.0, busy: early_job.1, otherwise: idle }, day)
+    database.run(steady(idle), 45 * day)
+    database.run(
+      Routine { seconds: later_job.0, busy: later_job.1, otherwise: idle },
+      (45 + days) * day,
+    )
+    database.replay(Question { days, overdraft }).sizes
+  })
+
+  expect outcomes[0] == outcomes[1]
+}
