@@ -90,9 +90,10 @@
 - A replay's `from` is exactly `days` times 24 hours before `reported_until`. With less history, it
   goes back as many whole days as there are, or, with none, to the first report.
 - In a replay, each size starts at the last midnight that's at least a week before `from`, or at the
-  first report if that's later. It starts from the real balances, as if the database had been
-  resized. The time before `from` isn't counted in its outcome. Later changes of plan are left out,
-  and so are a closing and its charge. Debt at the end shows only as `overdraft_left`.
+  first report if that's later. It starts with the real savings and debts, as if the database had
+  been resized, and with starter credits only if it starts at the first report. The time before
+  `from` isn't counted in its outcome. Later changes of plan are left out, and so are a closing and
+  its charge. Debt at the end shows only as `overdraft_left`.
 - A replay tries each size with no top speed, before `from` too.
 - A replay shows the budgets chosen last, and with an overdraft it holds every size to them. With an
   overdraft and either budget, each size starts a week before the start of the month that `from` is

@@ -77,6 +77,10 @@ pub fn Balances.with_month_charges(self, cpu: Credits, disk: Credits) -> Balance
   Balances { ..self, cpu: @cpu.with_month_charges(cpu), disk: @disk.with_month_charges(disk) }
 }
 
+pub fn Balances.without_starter(self) -> Balances {
+  Balances { ..self, cpu: @cpu.without_starter(), disk: @disk.without_starter() }
+}
+
 pub fn Balances.on_plan(self, plan: Plan) -> Balances {
   claim result.plan == plan and result.fits_size()
 

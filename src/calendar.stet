@@ -9,10 +9,16 @@ pub type Time = Int where 0 <= it < 253_402_300_800
 
 pub fn is_midnight(at: Time) -> Bool { at % day == 0 }
 
+pub fn day_start(at: Time) -> Time { at - at % day }
+
 pub fn next_midnight(after: Time) -> Int { (after / day + 1) * day }
 
 // The midnight at which this second's month began.
-pub fn month_start(at: Time) -> Int { (at / day - (date_of(at).day - 1)) * day }
+pub fn month_start(at: Time) -> Int {
+  claim at - 31 * day < result <= at
+
+  (at / day - (date_of(at).day - 1)) * day
+}
 
 // The midnight at which this second's month ends.
 pub fn next_month(after: Time) -> Int {

@@ -112,11 +112,7 @@ pub fn History.month_charges(self, id: Str, until: Time) -> (Credits, Credits) {
   (charges.sum(charge => charge.cpu_credits), charges.sum(charge => charge.disk_credits))
 }
 
-// The last opening balances at or before `at`, with their time. `at` has to have been reported.
-pub fn History.opening(self, id: Str, at: Time) -> (Time, Balances) {
-  for row in @openings.all().under(id).through((id, at)).reversed().limit(1) {
-    return (row.key().1, row.value())
-  }
-
-  panic("the first report saves its opening balances")
+// The balances at the start of the first report, or of a later day that has some reported load.
+pub fn History.opening(self, id: Str, at: Time) -> Balances {
+  @openings.get((id, at)) else panic("the first report and each day save their opening balances")
 }

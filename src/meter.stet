@@ -227,6 +227,8 @@ pub fn Meter.with_month_charges(self, credits: Credits) -> Meter {
   Meter { ..self, charged_this_month: credits }
 }
 
+pub fn Meter.without_starter(self) -> Meter { Meter { ..self, starter: 0 } }
+
 // Whether this is `earlier`, apart from its terms and any savings that it has lost.
 pub spec fn Meter.is_resized(self, earlier: Meter) -> Bool {
   @starter == earlier.starter

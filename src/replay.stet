@@ -165,11 +165,16 @@ pub fn compare_sizes(id: Str, database: Database, past: History, question: Quest
   // What a budget still allows at `from` depends on all of that month's charges.
   has_budget =
     overdraft and (plan.cpu_budget_cents is not none or plan.disk_budget_cents is not none)
-  settled_by = if has_budget { calendar.month_start(from) } else { from }
-  (start, opening) = past.opening(id, max(since, settled_by - lead_in))
+  settled_by = if has_budget { calendar.month_start(from) } else { calendar.day_start(from) }
+  start = max(since, settled_by - lead_in)
+
+  // Starter credits come once, so any that are left over would make a size look big enough.
+  real = past.opening(id, start)
+  opening = if start == since { real } else { real.without_starter() }
   var trials = DatabaseSize.all.map(size => Trial(opening, Plan { ..plan, size, overdraft }))
   past.each_interval(id, start, from, interval => {
     invariant every tried in trials { tried.plan().overdraft == overdraft }
+    invariant every tried in trials { start == since or tried.starter() == 0 }
 
     for edit each_size in trials { each_size.run(interval) }
   })
@@ -177,6 +182,7 @@ pub fn compare_sizes(id: Str, database: Database, past: History, question: Quest
   for edit each_size in trials { each_size.count_from_here() }
   past.each_interval(id, from, ledger.until, interval => {
     invariant every tried in trials { tried.plan().overdraft == overdraft }
+    invariant every tried in trials { start == since or tried.starter() == 0 }
 
     for edit each_size in trials { each_size.run(interval) }
   })

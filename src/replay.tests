@@ -44,6 +44,11 @@ fn Past.outcome_on(self, from: Int, plan: Plan, allowed_slow_seconds: Int) -> Ou
   }
 
   var opening = Model { ..@opening(start), waiting: [], closes_at: none }
+  if opening.until != @openings[0].until {
+    opening.cpu.starter = 0
+    opening.disk.starter = 0
+  }
+
   opening.resize(plan)
   opening.forget_month()
   for interval in @loads { opening.run(interval.load, min(interval.end, from)) }
@@ -184,6 +189,25 @@ test "a replay of days in debt, between changes of plan, gets the model's answer
       past.expect_right_answer(Question { days, overdraft })
     }
   }
+}
+
+test "a replay that starts its sizes after the first report gets the model's answer" {
+  set_time_limit(120s)
+  quiet = Phase {
+    hours: 20,
+    extra: 3_600,
+    stops_at_midnight: false,
+    cpu: 9,
+    disk: 9,
+    cut: 1_000,
+    plan: none,
+    asked: :in_last_second,
+  }
+
+  // With a budget, the sizes start a week before February, so they still start at the first report.
+  plan = Plan { size: :medium, overdraft: true, disk_budget_cents: 90 }
+  past = run(plan, List.filled(9, quiet) + [Phase { ..quiet, cpu: 15, disk: 17 }], closing: none)
+  past.expect_right_answer(Question { days: 1, overdraft: each(false, true) })
 }
 
 type Hours = Int where 24 <= it <= 100 * 24
@@ -380,4 +404,17 @@ test "after a long rest, a replay doesn't depend on how a database fared before 
   })
 
   expect outcomes[0] == outcomes[1]
+}
+
+test "a size has starter credits up to the last second in which it starts at the first report" {
+  // With a budget, `from` has to be before April. With none, it has to be before 12 March.
+  (budget, too_late) = each((some(0), 90 * day), (none, 70 * day))
+  plan = Plan { size: :nano, overdraft: true, cpu_budget_cents: budget }
+  var database = Running { ledger: Ledger(plan, 62 * day + each(0, day - 1)) }
+  for (from, has_starter) in [(too_late - 1, true), (too_late, false)] {
+    database.run(steady(Load { cpu: 100, disk: 100 }), from + day)
+    nano = database.replay(Question { days: 1 }).sizes[0]
+    expect (nano.cpu.credits_left, nano.disk.credits_left)
+      == if has_starter { (1_800_000, 1_000_000) } else { (0, 0) }
+  }
 }

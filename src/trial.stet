@@ -20,6 +20,8 @@ pub type Trial {
 
 pub spec fn Trial.plan(self) -> Plan { @balances.plan }
 
+pub spec fn Trial.starter(self) -> Int { @balances.cpu.starter + @balances.disk.starter }
+
 // Starts as if a database with these balances had been moved to `plan`, with no top speeds. Its own
 // charges don't count against the budgets.
 pub fn Trial.new(actual: Balances, plan: Plan) -> Trial {
@@ -39,6 +41,8 @@ pub fn Trial.count_from_here(edit self) {
 
 // Runs the next interval, which doesn't cross midnight.
 pub fn Trial.run(edit self, interval: Interval) {
+  claim @plan() == (old self).plan() and @starter() <= (old self).starter()
+
   seconds = interval.seconds()
   @balances = @balances.after(interval.load, seconds)
   if calendar.is_midnight(interval.end) {
@@ -120,6 +124,8 @@ pub fn Trial.outcome(self, allowed: Allowance) -> Outcome {
   spec disk_short = max(@disk_wanted - tried.disk_baseline * @seconds, 0)
   claim result.size == tried
   claim result.cpu.shortfall == cpu_short and result.disk.shortfall == disk_short
+  claim result.cpu.credits_left <= tried.cpu_baseline * 86_400 + @starter()
+  claim result.disk.credits_left <= tried.disk_baseline * 21_600 + @starter()
   claim if max(result.cpu.slowed_seconds, result.disk.slowed_seconds) <= allowed.slow_seconds {
     result.keeps_up
       == ((may_borrow or cpu_short + disk_short == 0)
