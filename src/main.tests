@@ -267,6 +267,51 @@ test "a change of plan or a closing doesn't wait behind a change that was made o
   })
 }
 
+// Sets the server's clock to this many hours into the day that a scene starts on.
+fn set_clock(hours: Int) {
+  move_clock(Duration.from_seconds(28 * day + hours * hour - clock()))
+}
+
+test "a change that was made on a fast clock is shown as waiting, and can be brought forward" {
+  with_server(() => {
+    ann = sign_up("ann")
+    id = create(ann, "nano", overdraft: true)
+    path = "/databases/{id}"
+    expect ann.get(path).json_at("plan_applies_at") == "null"
+
+    set_clock(11)
+    expect ann.patch(path, `{"overdraft":false}`).text_at("plan_applies_at")
+      == "2027-03-01T11:00:01Z"
+    set_clock(10)
+    expect ann.get(path).text_at("plan_applies_at") == "2027-03-01T11:00:01Z"
+    expect ann.patch(path, `{"overdraft":false}`).text_at("plan_applies_at")
+      == "2027-03-01T10:00:01Z"
+
+    off_at = clock() + 1
+    set_clock(12)
+    expect report(id, off_at, off_at + hour, 1_000, 20).status() == 200
+    shown = ann.get(path)
+    expect shown.int_at("cpu.overdraft") == 0 and shown.int_at("cpu.slowed_seconds") == 1_600
+    expect shown.json_at("plan_applies_at") == "null"
+  })
+}
+
+test "a closing that was made on a fast clock can be brought forward, and not put off" {
+  with_server(() => {
+    ann = sign_up("ann")
+    id = create(ann, "nano", overdraft: true)
+    for (hours, closed_at) in [(11, "11:00:01"), (10, "10:00:01"), (12, "10:00:01")] {
+      set_clock(hours)
+      closed = ann.delete("/databases/{id}")
+      expect closed.status() == 200 and closed.text_at("closed_at") == "2027-03-01T{closed_at}Z"
+    }
+
+    expect report(id, opening + 1, opening + 2 * hour + 1, 1_000, 20).status() == 200
+    expect ann.get("/databases/{id}/charges").json_at("charges")
+      == `[{"at":"2027-03-01T10:00:01Z","cpu_credits":1440000,"disk_credits":0,"cents":6}]`
+  })
+}
+
 test "splitting changes nothing, even if a host's clock is fast and a customer acts between the parts" {
   with_server(() => {
     ann = sign_up("ann")
