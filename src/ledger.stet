@@ -188,8 +188,13 @@ proof fn last_change_wins(first: Plan, changes: [PlanChange]) {
 }
 
 pub fn Ledger.close(edit self, now: Time) {
-  // Closing is final, and nothing that's waiting puts it off.
-  claim @closes_at == (old @closes_at else max(now, @until) + 1)
+  // The database closes by the next second, whatever is waiting and whatever was asked for before.
+  spec next_second = max(now, old @until) + 1
+  claim @closes_at is some(at) and at <= next_second
+
+  // Closing again never makes it later, and it's never at a time that nobody asked for.
+  claim if old @closes_at is some(was) { @closes_at is some(at) and at <= was }
+  claim @closes_at == next_second or @closes_at == old @closes_at
 
   if @closes_at is none { @closes_at = @effective_time(now) }
 }

@@ -1,6 +1,7 @@
 // These tests run the real server on a simulated network, disk and clock.
 import json
 import tasks
+import time
 import server/access_test { Customer }
 import server/request_search
 import server/scenarios {
@@ -85,6 +86,12 @@ const origin = 1_801_440_000
 const opening = 28 * day + 9 * hour
 
 fn at(seconds: Int) -> Text { "{calendar.timestamp(origin + seconds)}" }
+
+// A field of a reply, in a scene's own seconds.
+fn time_at(reply: Reply, field: Str) -> Int? {
+  if reply.json_at(field) == "null" { return none }
+  (time.parse(reply.text_at(field)) else panic("it's a time")).seconds() - origin
+}
 
 fn interval(start: Int, end: Int, cpu: Int, disk: Int) -> Text {
   json.object()
@@ -309,6 +316,57 @@ test "a closing that was made on a fast clock can be brought forward, and not pu
     expect report(id, opening + 1, opening + 2 * hour + 1, 1_000, 20).status() == 200
     expect ann.get("/databases/{id}/charges").json_at("charges")
       == `[{"at":"2027-03-01T10:00:01Z","cpu_credits":1440000,"disk_credits":0,"cents":6}]`
+  })
+}
+
+type ClockHour = Int where 1 <= it <= 5
+type Wish = borrow | stop_borrowing | close
+type Wishes = List<(ClockHour, Wish)> where it.size <= 6
+
+// Whether a nano that has no credits borrows, if it's flat out from `start` to `end`.
+fn borrows(customer: TestClient, id: Str, start: Int, end: Int) -> Bool {
+  expect report(id, 28 * day, start, 1_000, 0).status() == 200
+  before = borrowed(customer.get("/databases/{id}"))
+  expect report(id, start, end, 1_000, 0).status() == 200
+  borrowed(customer.get("/databases/{id}")) > before
+}
+
+test "however the clock jumps, I'm shown when my choices apply, and asking again mends them" (
+  wishes: Wishes,
+) {
+  set_time_limit(120s)
+  with_server(() => {
+    ann = sign_up("ann")
+    id = create(ann, "nano", overdraft: true)
+    path = "/databases/{id}"
+    expect report(id, 27 * day, 28 * day, 1_000, 0).status() == 200
+
+    var closes_at: Int? = none
+    for (hours, wish) in wishes {
+      set_clock(hours)
+      next_second = clock() + 1
+      if wish == :close {
+        closes_at = min(closes_at else next_second, next_second)
+        expect ann.delete(path).text_at("closed_at") == at(closes_at else next_second)
+      } else if closes_at is none {
+        changed = ann.patch(path, json.object().put("overdraft", wish == :borrow).finish())
+        expect (time_at(changed, "plan_applies_at") else next_second) <= next_second
+      }
+    }
+
+    // The plan that's shown is the one that's metered from just the time that's shown.
+    set_clock(7)
+    shown = ann.get(path)
+    (may_borrow, end) = (shown.json_at("overdraft") == "true", closes_at else (28 * day + 6 * hour))
+    applies_at = time_at(shown, "plan_applies_at")
+    if applies_at is some(start) and start <= end {
+      expect borrows(ann, id, start - 1, start) != may_borrow
+      expect ann.get(path).json_at("plan_applies_at") == "null"
+    }
+
+    start = applies_at else (28 * day + 1)
+    if start < end { expect borrows(ann, id, start, end) == may_borrow }
+    if closes_at is not none { expect not borrows(ann, id, end, end + hour) }
   })
 }
 
