@@ -29,6 +29,7 @@
     an overdraft never says that the size keeps up.
 16. For a load that repeats each day, once I have `days` of history, no size's `shortfall` or
     `size_cents` depends on the time of day.
+17. Closing again never makes my database close later.
 
 ## Other rules
 - Only reports move balances. If a host goes quiet, nothing is earned and nothing falls due until it
@@ -46,9 +47,12 @@
   plan, however late it's reported. Balances, advice and forecasts are shown on the new plan at once.
   Of changes that would apply from the same second, only the last counts.
 - If the server's clock has been set back, a change or a closing applies no earlier than a second
-  after `reported_until`. A change then replaces any that's waiting for a later time, but a closing
-  keeps the time that it was given. Through a step back of up to a minute, the time of changes
-  stands still instead.
+  after `reported_until`. A change then replaces any that's waiting for a later time. Closing again
+  moves the closing to the time that a first closing would get now, if that's earlier. Through a
+  step back of up to a minute, the time of changes stands still instead.
+- `plan_applies_at` is when the last waiting change of plan applies, or null if none is waiting. A
+  closing isn't a change of plan. A change for a time after `closed_at` never applies, and goes on
+  being shown as waiting.
 - A request that would leave more than 100 changes of plan waiting for reports is refused whole,
   with 409 `too_many_changes`, unless it leaves the plan as it is or just turns the overdraft off.
   A closed database gets 409 `closed` for any change.

@@ -141,6 +141,18 @@ pub spec fn Ledger.is_throttled_at(self, meter: Meter, load: Int, at: Int?) -> B
 
 pub fn Ledger.waiting_changes(self) -> Size { @changes.size }
 
+// When the last change that's waiting applies. Returns none if none is waiting.
+pub fn Ledger.plan_applies_at(self) -> Time? {
+  claim (result is none) == (@waiting_changes() == 0)
+
+  // Every second from then on is metered on the plan that was chosen last.
+  claim every at: Int {
+    if at >= (result else @until) { @plan_at(at) == @chosen_plan() }
+  }
+
+  @changes.last()?.at
+}
+
 // When something that's asked for at `now` takes effect. Reported time is never rewritten.
 fn Ledger.effective_time(self, now: Time) -> Time { max(now, @until) + 1 }
 
@@ -152,6 +164,9 @@ pub fn Ledger.change_plan(edit self, plan: Plan, now: Time) {
   }
 
   claim @chosen_plan() == plan
+
+  // Nothing is left waiting for a later time, so sending a change again brings it forward.
+  claim if @plan_applies_at() is some(at) { at <= max(now, @until) + 1 }
 
   // Choosing the same plan again leaves no more changes waiting.
   claim @changes.size <= (old @changes).size + if plan == (old self).chosen_plan() { 0 } else { 1 }
@@ -196,7 +211,8 @@ pub fn Ledger.close(edit self, now: Time) {
   claim if old @closes_at is some(was) { @closes_at is some(at) and at <= was }
   claim @closes_at == next_second or @closes_at == old @closes_at
 
-  if @closes_at is none { @closes_at = @effective_time(now) }
+  asked_for = @effective_time(now)
+  @closes_at = min(@closes_at else asked_for, asked_for)
 }
 
 // The next time at which something other than load affects the balances.

@@ -81,6 +81,19 @@ test "closing charges what's still owed, and later load is ignored" {
   expect ledger.until == hour and ledger.balances.charged_cents == 6 + 11
 }
 
+test "closing again on a clock that's behind the reports closes a second after them, and only once" {
+  var ledger = nano(0)
+  ledger.close(now: day)
+  ledger.run(flat_out, hour - 1)
+  ledger.close(now: 0)
+  ledger.run(flat_out, day)
+  expect ledger.until == hour and ledger.balances.charged_cents == 6 + 11
+
+  closed = ledger
+  ledger.close(now: 0)
+  expect ledger == closed
+}
+
 test "a closing at midnight is one charge, so it drops a part of a cent only once" {
   // Each day borrows a cent and a half of each kind.
   var ledger = nano(day - 5_000)
@@ -221,6 +234,9 @@ test "savings that last for years are followed by the budget of the month that t
 pub fn saved_before_budgets(ledger: Ledger) -> Ledger {
   Ledger { ..ledger.with_month_charges(0, 0), knows_month_charges: false }
 }
+
+// The ledger with another closing time, even one that `close` would never give it.
+pub fn closing_at(ledger: Ledger, at: Time) -> Ledger { Ledger { ..ledger, closes_at: at } }
 
 // A nano that was registered when the list of sizes gave it half of today's speeds.
 pub fn earlier_nano() -> Ledger {

@@ -1600,6 +1600,29 @@ test "a report, a change of plan and a closing that arrive together all count" {
   })
 }
 
+test "a closing that's brought forward as a report arrives is charged once" {
+  with_server(() => {
+    ann = sign_up("ann")
+    id = create(ann, "nano", overdraft: true)
+    set_clock(11)
+    _ = ann.delete("/databases/{id}")
+    set_clock(10)
+    statuses = simulate(only: [], () => tasks.map_index(3, i => match i {
+      0 => report(id, opening, opening + hour, 1_000, 20).status()
+      else => ann.delete("/databases/{id}").status()
+    }))
+
+    closed_at = time_at(ann.get("/databases/{id}"), "closed_at") else panic("it's closed")
+    expect statuses == [200, 200, 200] and opening + hour < closed_at <= clock() + 1
+
+    set_clock(12)
+    expect report(id, opening, clock(), 1_000, 20).status() == 200
+    listed = ann.get("/databases/{id}/charges")
+    expect listed.int_at("charges.size") == 1 and listed.text_at("charges.0.at") == at(closed_at)
+    expect listed.int_at("charges.0.cpu_credits") == 900 * (closed_at - opening) - 1_800_000
+  })
+}
+
 test "only a host reports, and only a customer has databases" {
   with_server(() => {
     ann = sign_up("ann")

@@ -54,6 +54,11 @@ fn has_room_to_stop(stored: Private<Database>) -> Bool {
   ledger.waiting_changes() <= if ledger.current().plan.overdraft { 100 } else { 101 }
 }
 
+// Whether a closing has been brought forward, to a time that hasn't been reported.
+fn closes_sooner(ledger: Ledger, earlier: Ledger) -> Bool {
+  ledger.closes_at is some(at) and earlier.closes_at is some(was) and ledger.until < at < was
+}
+
 pub State is saved_state.Stored {
   keeps_members = true
 
@@ -102,7 +107,8 @@ pub State is saved_state.Stored {
       (some(old_row), some(new_row)) = (was, now) else return true
       (earlier, later) = (opened(old_row), opened(new_row))
       if not is_host and earlier.ledger.closes_at is none { return true }
-      earlier.ledger.closes_at == later.ledger.closes_at
+      (earlier.ledger.closes_at == later.ledger.closes_at
+          or (not is_host and closes_sooner(later.ledger, earlier.ledger)))
         and earlier.ledger.current().plan == later.ledger.current().plan
     })
 

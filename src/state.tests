@@ -107,6 +107,20 @@ test "closing is final" {
   expect tx.broken_rule?.text() == "only a customer chooses a plan or closes, and closing is final"
 }
 
+test "only its customer brings a closing forward, and nobody puts it off or into reported time" {
+  (user_id, closes_at) = (each("ann", "host"), each(100, 101, 200, 201, 202))
+  role = if user_id == "host" { host_role } else { 0 }
+  var before = State {}, tx = saved_state.fake_tx(user_id, Moment.from_seconds(clock), role)
+  put_database(edit before, "ann", 0)
+  edit_ledger(edit before, changed => changed.close(200))
+  var after = copy before
+  edit_ledger(edit after, changed => changed = ledger.closing_at(changed, closes_at))
+
+  saved_state.run_rules(before, after, edit tx)
+  expect (tx.broken_rule is none)
+    == (closes_at == 201 or (user_id == "ann" and 100 < closes_at < 201))
+}
+
 test "a database is given only the terms of its size, and may keep those that it has" {
   var outdated = ledger.earlier_nano()
   outdated.begin(100)

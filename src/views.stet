@@ -54,6 +54,7 @@ pub data DatabaseView {
   disk_budget_cents: Int?,
   cpu_top_speed: Int?,
   disk_top_speed: Int?,
+  plan_applies_at: Timestamp?,
   reported_until: Timestamp?,
   closed_at: Timestamp?,
   cpu: MeterView,
@@ -74,6 +75,7 @@ pub fn database_view(id: Str, database: Database, past: History) -> DatabaseView
     disk_budget_cents: balances.plan.disk_budget_cents,
     cpu_top_speed: balances.plan.cpu_top_speed,
     disk_top_speed: balances.plan.disk_top_speed,
+    plan_applies_at: database.ledger.plan_applies_at().map(at => calendar.timestamp(at)),
     reported_until: database.ledger.reported_until().map(at => calendar.timestamp(at)),
     closed_at: database.ledger.closes_at.map(at => calendar.timestamp(at)),
     cpu: meter_view(balances.cpu),
