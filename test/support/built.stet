@@ -36,11 +36,15 @@ pub fn host() -> web.Client {
   web.Client { site: web.site(url), auth: web.bearer_from_secret(host_token, url) }
 }
 
-pub fn join(name: Str) -> web.Client {
+pub fn join(name: Str) -> web.Client { enter("/join", name) }
+
+pub fn log_in(name: Str) -> web.Client { enter("/login", name) }
+
+fn enter(route: Url, name: Str) -> web.Client {
   url = settings.url("URL") else panic("URL isn't set")
   var customer = web.Client { site: web.site(url) }
   login = Login { name, password: "a long password" }
-  token = customer.post_json<Joined>("/join", json.encode(login)).token
+  token = customer.post_json<Joined>(route, json.encode(login)).token
   customer.auth = web.bearer_from_secret(copy token, url)
   customer
 }

@@ -1,0 +1,2 @@
+
+244376479 11115 15 2 9623
