@@ -89,6 +89,10 @@ harmless if the load is the same, and gets 409 `overlap` if it isn't, or if it's
 first report. A batch is saved whole or not at all. One that ends up to 30 seconds ahead of the
 server's clock is answered when the clock gets there.
 
+**Hosts should send reports with no `Idempotency-Key`.** Reports need none, since a repeat is never
+counted twice. Each caller may use only 100,000 keys in a day, and then a request with a new key
+gets 429.
+
 ## What's proved
 These hold for every input, unless a total overflows 64 bits, which fails the request. They share
 three gaps:

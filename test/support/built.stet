@@ -11,7 +11,8 @@ data NewDatabase is Json { name: Text, size: Text, overdraft: Bool }
 pub data Database { id: Text, reported_until: Timestamp?, charged_cents: Int = 0 }
 pub Database is Json
 pub data Interval { start: Timestamp, end: Timestamp, cpu: Int, disk: Int }
-data Report is Json { intervals: List<Interval> }
+pub data Report { intervals: List<Interval> }
+pub Report is Json
 
 const host_token = "a-token-for-these-scripts-only"
 
