@@ -1,11 +1,12 @@
 # Notes
 
 ## Open questions
-1. What should a top speed below the size's baseline do? The ticket has it stand in for the peak, but
-   rule 4 says that a database is never throttled below its baseline, and outranks it. So for now
-   such a top speed is accepted and shown as given, and the database is held to its baseline. That
-   spends no credits, so rule 14 holds too. A resize can bring this about: a top speed of 400 is
-   under a medium's baseline of 800.
+1. Should a replay warn of a budget that would throttle an uneven load only in a longer month? Rule
+   15 is about steady loads. A daily burst borrows more during the day than it ends up owing, so it
+   can fit the replay's share and still be throttled. For now, that shows only if the replayed days
+   include such a month's end.
+2. What should `plan_applies_at` be for a change whose time is after `closed_at`? That can happen if
+   the clock was set back. The change never applies, so for now it goes on being shown as waiting.
 
 ## Rules that must always hold
 1. However my host splits a steady interval into reports, my balances and charges are the same.
@@ -51,8 +52,7 @@
   moves the closing to the time that a first closing would get now, if that's earlier. Through a
   step back of up to a minute, the time of changes stands still instead.
 - `plan_applies_at` is when the last waiting change of plan applies, or null if none is waiting. A
-  closing isn't a change of plan. A change for a time after `closed_at` never applies, and goes on
-  being shown as waiting.
+  closing isn't a change of plan.
 - A request that would leave more than 100 changes of plan waiting for reports is refused whole,
   with 409 `too_many_changes`, unless it leaves the plan as it is or just turns the overdraft off.
   A closed database gets 409 `closed` for any change.
@@ -83,8 +83,8 @@
   allowing for each new month's budget. It's on the plan chosen last, and leaves out load above the
   ceiling.
 - Turning the overdraft off stops new borrowing. The debt can still be earned back before it's due.
-- Closing is final. What's still owed is charged when the reports reach the closing time, and load
-  after that is accepted and ignored. The database, its history and its charges stay.
+- A closing can't be undone. What's still owed is charged when the reports reach the closing time,
+  and load after that is accepted and ignored. The database, its history and its charges stay.
 - Each charge drops any part of a cent, for the processor and the disk separately. A closing at
   midnight makes one charge, for both days' debt.
 - The sizes and prices are those in src/sizes.stet. A size's hourly price is used only to compare

@@ -19,11 +19,20 @@ speed in operations per second. A **credit** is one unit of speed for one second
   and when that's gone too, it's throttled.
 - Each balance may have a **top speed**, to make its credits last. Its **ceiling** is the peak, or
   the top speed if that's lower, but never less than the baseline. Load above the ceiling is held
-  back, and spends nothing.
+  back, and spends nothing. A top speed below the baseline is accepted and shown as given, and the
+  database is held to its baseline.
 
-A replay runs each size for a week before the days that it counts, so that the size has savings of
-its own. A job that saves up for longer than a week can make a size look worse than it is. A replay
-asks what size the workload needs, so it has no top speed.
+A replay counts whole days, up to the last report. It runs each size for at least a week before
+those, so that the size has savings of its own. A job that saves up for longer than a week can make
+a size look worse than it is. With an overdraft and a budget, each size starts a week before the
+month that those days begin in, so that all of that month's charges count. A size has starter
+credits only if it starts at the first report. A replay asks what size the workload needs, so it has
+no top speed.
+
+A change or a closing goes by the server's clock, and never reaches back into reported time. One
+that's made while the clock is fast waits for that later time, even once the clock is put right, and
+borrowing until then can still be charged. `plan_applies_at` and `closed_at` show those times. To
+bring one forward, send the change again or close again, with a new `Idempotency-Key` or none.
 
 NOTES.md has the finer rules.
 
@@ -65,12 +74,12 @@ page's `next`. An error is `{"error": code, "message": text}`.
 | `POST /join`, `/login`, `/logout` | The first two take `name` and `password`, and return a bearer `token` |
 | `GET /sizes` | Sizes and prices. It needs no token |
 | `POST /databases` | Registers one, with `name`, `size` and optionally `overdraft`, `cpu_budget_cents`, `disk_budget_cents`, `cpu_top_speed` and `disk_top_speed`. A budget is from 0 to 1,000,000, and a top speed from 1 to 10,000,000. Either is null for none |
-| `GET /databases`, `/databases/:id` | Balances, as of `reported_until` |
+| `GET /databases`, `/databases/:id` | Balances, as of `reported_until`. `plan_applies_at` is when the last waiting change of plan applies, or null if none is waiting |
 | `PATCH /databases/:id` | Changes any of `name`, `size`, `overdraft`, the two budgets and the two top speeds. Up to 100 changes of plan may wait for the host's reports, and the overdraft can be turned off even then |
-| `DELETE /databases/:id` | Closes it |
+| `DELETE /databases/:id` | Closes it. Closing again can make `closed_at` earlier, and never later |
 | `GET /databases/:id/charges` | Charges, newest first |
 | `GET /databases/:id/forecast` | When credits run out (`runs_out_at`), and when throttling starts (`throttle_at`), at the latest load, at the last 24 hours' average, and at the ceiling (`at_peak`) |
-| `GET /databases/:id/replay` | The outcome on each size, and a `recommended` one. It takes `days` (30, up to 90), `overdraft` (the database's setting) and `allowed_slow_seconds` (one in 10,000 of the seconds replayed, so 259 for 30 days), and shows the number that it used. With an overdraft, each size is held to the budgets, and keeps up only within the replay's share of them |
+| `GET /databases/:id/replay` | The outcome on each size, and a `recommended` one. It takes `days` (30, up to 90), `overdraft` (the database's setting) and `allowed_slow_seconds` (one in 10,000 of the seconds replayed, so 259 for 30 days), and shows the number that it used. With an overdraft, each size is held to the budgets, and keeps up only within the replay's share of them, out of 32 days |
 
 | For hosts | |
 |-|-|
@@ -87,7 +96,8 @@ month's budget.
 A report has to start at or before `reported_until`, or it gets 409 `gap`. Sending time again is
 harmless if the load is the same, and gets 409 `overlap` if it isn't, or if it's from before the
 first report. A batch is saved whole or not at all. One that ends up to 30 seconds ahead of the
-server's clock is answered when the clock gets there.
+server's clock is answered when the clock gets there. A wrong report can't be taken back, and nor
+can the charges that it leads to.
 
 **Hosts should send reports with no `Idempotency-Key`.** Reports need none, since a repeat is never
 counted twice. Each caller may use only 100,000 keys in a day, and then a request with a new key
@@ -97,8 +107,7 @@ gets 429.
 These hold for every input, unless a total overflows 64 bits, which fails the request. They share
 three gaps:
 - They trust the store to read back what it saved, and hosts to follow their advice.
-- They go by the server's clock. A change or a closing that's made while the clock is fast waits for
-  that later time, even once the clock is put right. Borrowing until then can still be charged.
+- They go by the server's clock, even when that's wrong.
 - Apart from those under "Every route", they're about the code that the routes call. That a route
   gives it the right plan, time and load, and saves the result, is only tested.
 
@@ -115,7 +124,10 @@ A change of plan or a closing is **waiting** until the host's reports reach the 
 - A database gets its size's baseline, peak and cap when it's registered and at each change of plan,
   and keeps them until the next. That choosing the same plan again makes no change is only tested.
 - A change or a closing applies from the next second, or from a second after `reported_until` if
-  that's later, whatever else is waiting.
+  that's later, whatever else is waiting. If an earlier closing was for a sooner time, that stays.
+- Every second from `plan_applies_at` on is metered on the plan chosen last, and it's null just if
+  no change is waiting. After a change is sent, or sent again, it's no later than when that applies.
+  That the plan doesn't apply any sooner is only tested.
 - Each second is metered on the plan that was chosen for it, however late it's reported.
 - The limit on waiting changes never refuses one that keeps the plan, or that only turns the
   overdraft off. It refuses any other just if more than 100 would be left waiting. That the route
@@ -170,23 +182,30 @@ A change of plan or a closing is **waiting** until the host's reports reach the 
 
 **Replays**
 - An interval moves each size's balances as a real report would.
-- No size has a top speed, even in the week before. But each starts that week from the real
-  balances, so credits that a top speed saved earlier can make a size look better.
+- `from` is `days` whole days before `until`, or as many as there are. With less than a day of
+  history, it's the first report's start.
+- No size has a top speed, even before `from`. But each starts with the real savings, so credits
+  that a top speed saved earlier can make a size look better.
+- If the first report is over 38 days before `from`, no size is left with more credits than its cap.
 - `allowed_slow_seconds` is the customer's number, or else one for each whole 10,000 seconds between
   `from` and `until`. The budgets shown are those chosen last.
 - A size keeps up just if, for both the processor and the disk:
   - it's slowed for no more than `allowed_slow_seconds`
   - with no overdraft, it has no `shortfall`, which is load that its baseline can't earn back
   - with an overdraft and a budget, neither its charges nor its shortfall pass the replay's share of
-    that budget.
+    that budget, out of 32 days.
+- If a steady load's shortfall is within that share, the budget never throttles it in any month, on
+  a database that starts with no debt or charges.
 - A size costs its hourly price plus its charges. With an overdraft, the price of its shortfall
   stands in for the charges if it's more.
 - A size is recommended just if there's a day of history. If any size keeps up, the one that's
   recommended does, and no other that does costs less.
 - The rest of a replay is only tested:
-  - that it uses the `days` and `overdraft` that were asked for, and tries every size
-  - finding the starting balances and the load, adding that load up, and leaving out the week before
-  - giving each size the budgets, and starting their count again
+  - that it uses the `overdraft` that was asked for, and tries every size
+  - when each size starts, with what balances, and whether those include starter credits
+  - finding the load, adding it up for the shortfall, and leaving out the time before `from`
+  - that a daily load's `shortfall` and `size_cents` don't depend on the time of day
+  - giving each size the budgets, and counting each month's charges against them
   - that a tie goes to the smaller size, and what's recommended if none keeps up
   - that sending back `allowed_slow_seconds` gives the same answer.
 
@@ -196,7 +215,8 @@ don't cover the saved history of load.
 - Only a host moves a database's saved balances, though these rules don't say by how much. A resize
   is shown at once, with its savings trimmed to the new cap.
 - Only a host moves `reported_until`, and never back or past the server's clock.
-- Only a customer chooses a plan or closes a database, and closing is final.
+- Only a customer chooses a plan or closes a database. They may bring a closing forward to a time
+  that hasn't been reported, but nobody puts one off or undoes it.
 - At most 101 changes of plan are left waiting, or 100 if the latest plan has an overdraft.
 - A database is never given a baseline, peak or cap other than its size's.
 - A charge is never changed, and the cents of all listed charges add up to those of all databases.
@@ -216,9 +236,16 @@ A customer has at most 10,000 databases.
   top speeds and charges are shown. That a resize keeps the top speeds.
 - That an acknowledged report survives crashes, power loss and disk faults, and that simultaneous
   reports, changes and closings each count once.
+- The limit on idempotency keys, and that reports with no key are taken after it.
 - That the server goes on serving when strangers register more databases than fit in its memory.
 - That signing in finds the right caller, and that no reply, including a list, shows one customer
   anything of another's databases. How long a reply takes isn't compared.
 
 On a four-core machine, a batch of 1,000 intervals took 18 to 24 ms. With a different load in every
-second, a replay of 90 days (7.8 million intervals) took 4 to 6 s, and the server peaked at 80 MB.
+second, the longest replay (128 days with the time before `from`, or 11 million intervals) took 6 to
+10 s of the 30 s that a request has, and the server peaked at 110 MB. That replay is in a script
+that the gate doesn't run. It takes five minutes and 600 MB of disk:
+
+    stet build && stet build slow/longest_replay.stet -o tmp/longest_replay
+    export PROGRAM=$PWD/tmp/main PORT=8080 URL=http://127.0.0.1:8080
+    (script=$PWD/tmp/longest_replay; cd "$(mktemp -d)" && $script)
