@@ -37,14 +37,6 @@ spec fn unpaid_from(
   )
 }
 
-// No month needs more than 31 days' credits, and the day's debt that it inherits.
-pub proof fn a_budget_of_32_days_lasts(meter: Meter, load: Speed, from: Time) {
-  require meter.committed() == 0
-  require meter.terms.budget is some(budget) and 32 * meter.spending_rate(load) * day <= budget
-
-  claim first_unpaid(meter, load, from) is none
-}
-
 // A run within one day is short of credits just if it passes the time that was given. If it isn't,
 // the time that's given after it is the same.
 proof fn a_step_keeps_the_time(

@@ -84,10 +84,7 @@ pub proof fn an_affordable_load_is_never_throttled(
   }
 
   rate = meter.spending_rate(load)
-  if is_affordable(shown, cents, per_cent, seconds) {
-    prove 32 * rate * day <= cents * per_cent
-    budgets.a_budget_of_32_days_lasts(meter, load, start)
-  }
+  if is_affordable(shown, cents, per_cent, seconds) { prove 32 * rate * day <= cents * per_cent }
 }
 
 // A budget may have to pay for this long, since a month can have 31 days and inherit a day's debt.
