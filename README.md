@@ -242,7 +242,7 @@ A customer has at most 10,000 databases.
   anything of another's databases. How long a reply takes isn't compared.
 
 On a four-core machine, a batch of 1,000 intervals took 18 to 24 ms. With a different load in every
-second, the longest replay (128 days with the time before `from`, or 11 million intervals) took 6 to
+second, the longest replay (128 days with the time before `from`, or 11 million intervals) took 4 to
 10 s of the 30 s that a request has, and the server peaked at 110 MB. That replay is in a script
 that the gate doesn't run. It takes five minutes and 600 MB of disk:
 
