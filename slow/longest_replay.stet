@@ -1,5 +1,9 @@
 // Asks the built server for the longest replay that there can be, with a different load in every
-// second. It takes about five minutes, so the gate doesn't run it. README.md says how to.
+// second. It takes five minutes and 600 MB of disk, so the gate doesn't run it. To run it:
+//
+//     stet build && stet build slow/longest_replay.stet -o tmp/longest_replay
+//     export PROGRAM=$PWD/tmp/main PORT=8080 URL=http://127.0.0.1:8080
+//     (script=$PWD/tmp/longest_replay; cd "$(mktemp -d)" && $script)
 import exec
 import io
 import json { Json }
