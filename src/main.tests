@@ -1,33 +1,20 @@
 // These tests run the real server on a simulated network, disk and clock.
 import json
 import tasks
-import time
-import server/access_test { Customer }
+import server/access_test
 import server/request_search
-import server/scenarios {
-  Reply, TestClient, anonymous, as_user, kill, move_clock, send_sigterm, start, wait,
-}
-
+import server/scenarios { anonymous, kill, move_clock, send_sigterm, start, wait }
 import server/two_worlds
 import ./calendar { day }
+import ./scenes/helpers {
+  at, borrowed, borrowing_nano, borrows, clock, daily, december, expect_earlier_charges_to_count,
+  host, hour, interval, is_too_many, january, january_7, micro, nano, november, opening,
+  pile_up_changes, quiet_month, register, report, report_all, set_clock, set_up_customer, sign_up,
+  time_at, with_database, with_database_from_before_budgets, with_server,
+}
+import ./sizes { Plan }
 
 with scenarios
-
-const host_token = "a-token-for-the-first-host"
-
-fn with_server(scene: fn()) {
-  scenarios.run(main, settings: ["HOST_TOKENS=rack1:{host_token}"], scene)
-}
-
-fn host() -> TestClient {
-  as_user("rack1").with_header("authorization", "Bearer {host_token}")
-}
-
-fn enter(route: Str, name: Str) -> TestClient {
-  as_user(name).with_login(anonymous().post(route, "name={name}&password={name}+password", :form))
-}
-
-fn sign_up(name: Str) -> TestClient { enter("/join", name) }
 
 test "a database is created once for each idempotency key, even after a crash" {
   with_server(() => {
@@ -50,15 +37,10 @@ test "a database needs a customer, a name and a size that's on offer" {
   })
 }
 
-fn create(customer: TestClient, size: Str, overdraft: Bool) -> Text {
-  body = json.object().put("name", customer.name).put("size", size).put("overdraft", overdraft)
-  customer.post("/databases", body.finish()).text_at("id")
-}
-
 test "a new database has its starter credits, and only its customer sees it" {
   with_server(() => {
     (ann, bo) = (sign_up("ann"), sign_up("bo"))
-    id = create(ann, "micro", overdraft: false)
+    id = register(ann, micro)
     shown = ann.get("/databases/{id}")
     expect shown.int_at("cpu.starter") == 1_800_000 and shown.int_at("cpu.savings") == 0
     expect shown.int_at("disk.starter") == 1_000_000 and shown.int_at("disk.baseline") == 250
@@ -70,7 +52,7 @@ test "a new database has its starter credits, and only its customer sees it" {
 test "databases are listed in pages" {
   with_server(() => {
     ann = sign_up("ann")
-    for _ in 0..3 { _ = create(ann, "nano", overdraft: false) }
+    for _ in 0..3 { _ = register(ann, nano) }
     first = ann.get("/databases?limit=2")
     second = ann.get("/databases?limit=2&from={first.text_at("next")}")
     expect first.int_at("databases.size") == 2 and second.int_at("databases.size") == 1
@@ -78,42 +60,8 @@ test "databases are listed in pages" {
   })
 }
 
-const hour = 3_600
-
-// A scene starts just after 09:00 on 2027-03-01. Its times count seconds from midnight 28 days
-// earlier, which is the start of February.
-const origin = 1_801_440_000
-const opening = 28 * day + 9 * hour
-
-fn at(seconds: Int) -> Text { "{calendar.timestamp(origin + seconds)}" }
-
-// A field of a reply, in a scene's own seconds.
-fn time_at(reply: Reply, field: Str) -> Int? {
-  if reply.json_at(field) == "null" { return none }
-  (time.parse(reply.text_at(field)) else panic("it's a time")).seconds() - origin
-}
-
-fn interval(start: Int, end: Int, cpu: Int, disk: Int) -> Text {
-  json.object()
-    .put("start", at(start))
-    .put("end", at(end))
-    .put("cpu", cpu)
-    .put("disk", disk)
-    .finish()
-}
-
-fn report_all(id: Str, intervals: List<Text>) -> Reply {
-  host().post("/host/databases/{id}/reports", `{"intervals":[` + intervals.join(",") + "]}")
-}
-
-fn report(id: Str, start: Int, end: Int, cpu: Int, disk: Int) -> Reply {
-  report_all(id, [interval(start, end, cpu, disk)])
-}
-
 test "reports move both balances, and survive a crash" {
-  with_server(() => {
-    ann = sign_up("ann")
-    id = create(ann, "micro", overdraft: false)
+  with_database(micro, (ann, id) => {
     expect ann.get("/databases/{id}").json_at("reported_until") == "null"
     expect report_all(id, [interval(0, 60, 50, 1_250), interval(60, 120, 1_200, 50)]).status()
       == 200
@@ -128,9 +76,7 @@ test "reports move both balances, and survive a crash" {
 }
 
 test "a report that's refused changes nothing" {
-  with_server(() => {
-    ann = sign_up("ann")
-    id = create(ann, "micro", overdraft: true)
+  with_database(Plan { size: :micro, overdraft: true }, (ann, id) => {
     expect report(id, -63 * day, 0, 0, 0).text_at("error") == "too_old"
     _ = report(id, 0, 60, 0, 0)
     before = ann.get("/databases/{id}").body
@@ -151,9 +97,7 @@ test "a report that's refused changes nothing" {
 }
 
 test "a repeated report counts once, however it's cut up" {
-  with_server(() => {
-    ann = sign_up("ann")
-    id = create(ann, "micro", overdraft: false)
+  with_database(micro, (ann, id) => {
     _ = report_all(id, [interval(day - 60, day + 60, 0, 0), interval(day + 60, day + 90, 100, 0)])
     before = ann.get("/databases/{id}").body
     expect report(id, day - 60, day + 60, 0, 0).status() == 200
@@ -169,8 +113,7 @@ test "a repeated report counts once, however it's cut up" {
 }
 
 test "a batch that fails partway is saved not at all" {
-  with_server(() => {
-    id = create(sign_up("ann"), "micro", overdraft: false)
+  with_database(micro, (_, id) => {
     _ = report_all(id, [interval(0, 60, 0, 0), interval(60, 120, 1, 0)])
     batch = [interval(0, 60, 0, 0), interval(60, 120, 2, 0), interval(120, 180, 0, 0)]
     expect report_all(id, batch).status() == 409
@@ -179,9 +122,7 @@ test "a batch that fails partway is saved not at all" {
 }
 
 test "when two hosts report different loads for one minute, only one counts" {
-  with_server(() => {
-    ann = sign_up("ann")
-    id = create(ann, "micro", overdraft: false)
+  with_database(micro, (ann, id) => {
     statuses =
       simulate(only: [], () => tasks.map_index(2, i => report(id, 0, 60, i * 100, 0).status()))
     expect statuses.has(200) and statuses.has(409)
@@ -191,9 +132,7 @@ test "when two hosts report different loads for one minute, only one counts" {
 }
 
 test "each midnight's charge is listed for the customer and for the provider" {
-  with_server(() => {
-    ann = sign_up("ann")
-    id = create(ann, "nano", overdraft: true)
+  with_database(borrowing_nano, (ann, id) => {
     _ = report(id, 0, 3 * day, 200, 100)
     listed = ann.get("/databases/{id}/charges")
     expect listed.json_at("charges")
@@ -209,9 +148,7 @@ test "each midnight's charge is listed for the customer and for the provider" {
 // This runs many times, with a crash, a power loss or a disk fault at each write in turn.
 test "whatever fails, an acknowledged report is kept and a retry isn't charged twice" {
   set_time_limit(5m)
-  with_server(() => {
-    ann = sign_up("ann")
-    id = create(ann, "nano", overdraft: true)
+  with_database(borrowing_nano, (ann, id) => {
     replies = simulate(() => tasks.map_index(2, _ => report(id, 0, 3 * day, 200, 100)))
     if replies.any(reply => reply.end is :status(200)) {
       expect ann.get("/databases/{id}").text_at("reported_until") == at(3 * day)
@@ -223,13 +160,8 @@ test "whatever fails, an acknowledged report is kept and a retry isn't charged t
   })
 }
 
-// When a scene's clock is, in its own seconds.
-fn clock() -> Int { Clock.now().seconds() - origin }
-
 test "turning the overdraft off doesn't reach back to load that hasn't been reported yet" {
-  with_server(() => {
-    ann = sign_up("ann")
-    id = create(ann, "nano", overdraft: true)
+  with_database(borrowing_nano, (ann, id) => {
     changed = ann.patch("/databases/{id}", `{"overdraft":false}`)
     expect changed.json_at("overdraft") == "false" and changed.text_at("size") == "nano"
 
@@ -242,9 +174,7 @@ test "turning the overdraft off doesn't reach back to load that hasn't been repo
 }
 
 test "a later edit doesn't undo a change of plan that's still waiting" {
-  with_server(() => {
-    ann = sign_up("ann")
-    id = create(ann, "nano", overdraft: true)
+  with_database(borrowing_nano, (ann, id) => {
     for edited in [`{"overdraft":false}`, `{"size":"micro"}`, `{"name":"renamed"}`] {
       expect ann.patch("/databases/{id}", edited).status() == 200
       wait(1m)
@@ -257,9 +187,7 @@ test "a later edit doesn't undo a change of plan that's still waiting" {
 }
 
 test "a change of plan or a closing doesn't wait behind a change that was made on a wrong clock" {
-  with_server(() => {
-    ann = sign_up("ann")
-    id = create(ann, "nano", overdraft: true)
+  with_database(borrowing_nano, (ann, id) => {
     move_clock(24h)
     expect ann.patch("/databases/{id}", `{"size":"micro"}`).status() == 200
     move_clock(-24h)
@@ -274,15 +202,8 @@ test "a change of plan or a closing doesn't wait behind a change that was made o
   })
 }
 
-// Sets the server's clock to this many hours into the day that a scene starts on.
-fn set_clock(hours: Int) {
-  move_clock(Duration.from_seconds(28 * day + hours * hour - clock()))
-}
-
 test "a change that was made on a fast clock is shown as waiting, and can be brought forward" {
-  with_server(() => {
-    ann = sign_up("ann")
-    id = create(ann, "nano", overdraft: true)
+  with_database(borrowing_nano, (ann, id) => {
     path = "/databases/{id}"
     expect ann.get(path).json_at("plan_applies_at") == "null"
 
@@ -304,9 +225,7 @@ test "a change that was made on a fast clock is shown as waiting, and can be bro
 }
 
 test "a closing that was made on a fast clock can be brought forward, and not put off" {
-  with_server(() => {
-    ann = sign_up("ann")
-    id = create(ann, "nano", overdraft: true)
+  with_database(borrowing_nano, (ann, id) => {
     for (hours, closed_at) in [(11, "11:00:01"), (10, "10:00:01"), (12, "10:00:01")] {
       set_clock(hours)
       closed = ann.delete("/databases/{id}")
@@ -323,21 +242,11 @@ type ClockHour = Int where 1 <= it <= 5
 type Wish = borrow | stop_borrowing | close
 type Wishes = List<(ClockHour, Wish)> where it.size <= 6
 
-// Whether a nano that has no credits borrows, if it's flat out from `start` to `end`.
-fn borrows(customer: TestClient, id: Str, start: Int, end: Int) -> Bool {
-  expect report(id, 28 * day, start, 1_000, 0).status() == 200
-  before = borrowed(customer.get("/databases/{id}"))
-  expect report(id, start, end, 1_000, 0).status() == 200
-  borrowed(customer.get("/databases/{id}")) > before
-}
-
 test "however the clock jumps, I'm shown when my choices apply, and asking again mends them" (
   wishes: Wishes,
 ) {
   set_time_limit(120s)
-  with_server(() => {
-    ann = sign_up("ann")
-    id = create(ann, "nano", overdraft: true)
+  with_database(borrowing_nano, (ann, id) => {
     path = "/databases/{id}"
     expect report(id, 27 * day, 28 * day, 1_000, 0).status() == 200
 
@@ -373,7 +282,7 @@ test "however the clock jumps, I'm shown when my choices apply, and asking again
 test "splitting changes nothing, even if a host's clock is fast and a customer acts between the parts" {
   with_server(() => {
     ann = sign_up("ann")
-    (whole, split) = (create(ann, "nano", overdraft: true), create(ann, "nano", overdraft: true))
+    (whole, split) = (register(ann, borrowing_nano), register(ann, borrowing_nano))
     (first, cut, end) = (clock() - hour, clock() + each(0, 1, 30), clock() + 90)
     expect report(split, first, cut, 1_000, 1_000).status() == 200
 
@@ -394,8 +303,7 @@ test "splitting changes nothing, even if a host's clock is fast and a customer a
 }
 
 test "a report that's waiting for the clock at a shutdown isn't acknowledged, and can be sent again" {
-  with_server(() => {
-    id = create(sign_up("ann"), "nano", overdraft: false)
+  with_database(nano, (_, id) => {
     end = clock() + 30
     (waiting, _) = tasks.all(
       () => report(id, 0, end, 0, 0),
@@ -413,8 +321,7 @@ test "a report that's waiting for the clock at a shutdown isn't acknowledged, an
 }
 
 test "reports may reach back 90 days and ahead 30 seconds, in batches of up to 1,000" {
-  with_server(() => {
-    id = create(sign_up("ann"), "nano", overdraft: false)
+  with_database(nano, (_, id) => {
     earliest = clock() - 90 * day
     expect report(id, earliest - 1, 0, 0, 0).text_at("error") == "too_old"
 
@@ -428,9 +335,7 @@ test "reports may reach back 90 days and ahead 30 seconds, in batches of up to 1
 }
 
 test "a customer is shown each figure of both meters, and each part of a charge" {
-  with_server(() => {
-    ann = sign_up("ann")
-    id = create(ann, "micro", overdraft: true)
+  with_database(Plan { size: :micro, overdraft: true }, (ann, id) => {
     _ = report_all(id, [
       interval(0, 2 * day, 300, 400),
       interval(2 * day, 2 * day + 10, 2_500, 3_020),
@@ -450,9 +355,7 @@ test "a customer is shown each figure of both meters, and each part of a charge"
 }
 
 test "a closed database is charged what it owes once its last load is reported" {
-  with_server(() => {
-    ann = sign_up("ann")
-    id = create(ann, "nano", overdraft: true)
+  with_database(borrowing_nano, (ann, id) => {
     closed = ann.delete("/databases/{id}")
     closed_at = clock() + 1
     expect closed.text_at("closed_at") == at(closed_at)
@@ -473,9 +376,7 @@ test "a closed database is charged what it owes once its last load is reported" 
 }
 
 test "at most 100 changes of plan wait for a report" {
-  with_server(() => {
-    ann = sign_up("ann")
-    id = create(ann, "nano", overdraft: false)
+  with_database(nano, (ann, id) => {
     for i in 0..=100 {
       changed = ann.patch("/databases/{id}", json.object().put("overdraft", i % 2 == 0).finish())
       expect changed.status() == if i < 100 { 200 } else { 409 }
@@ -487,26 +388,8 @@ test "at most 100 changes of plan wait for a report" {
   })
 }
 
-// Resizes a nano to micro and back in turn, each time in a second of its own.
-fn pile_up_changes(customer: TestClient, id: Str, count: Int, apart: Duration = 1s) {
-  for i in 0..count {
-    body = if i % 2 == 0 { `{"size":"micro"}` } else { `{"size":"nano"}` }
-    expect customer.patch("/databases/{id}", body).status() == 200
-    move_clock(apart)
-  }
-}
-
-fn is_too_many(reply: Reply) -> Bool {
-  reply.status() == 409 and reply.text_at("error") == "too_many_changes"
-}
-
-// All the processor credits that a database has borrowed, and not earned back.
-fn borrowed(shown: Reply) -> Int { shown.int_at("cpu.overdraft") + shown.int_at("cpu.charged") }
-
 test "the overdraft can be turned off while 100 changes are waiting" {
-  with_server(() => {
-    ann = sign_up("ann")
-    id = create(ann, "nano", overdraft: true)
+  with_database(borrowing_nano, (ann, id) => {
     (path, reported) = ("/databases/{id}", clock())
     expect report(id, reported - day, reported, 1_000, 20).status() == 200
     pile_up_changes(ann, id, 100)
@@ -552,9 +435,7 @@ test "whatever is asked for near the limit, just the right changes are refused, 
   edits: Edits,
 ) {
   set_time_limit(120s)
-  with_server(() => {
-    ann = sign_up("ann")
-    id = create(ann, "nano", overdraft: true)
+  with_database(borrowing_nano, (ann, id) => {
     (path, reported, piled) = ("/databases/{id}", clock(), 100 - room)
     expect report(id, reported - day, reported, 1_000, 0).status() == 200
     pile_up_changes(ann, id, piled, apart: 2m)
@@ -568,8 +449,8 @@ test "whatever is asked for near the limit, just the right changes are refused, 
       if next[next.size - 1].1 != plan { next.push((clock(), plan)) }
 
       var body = json.object().put("name", "shop")
-      if asked.is_micro is some(micro) {
-        body = body.put("size", if micro { "micro" } else { "nano" })
+      if asked.is_micro is some(is_micro) {
+        body = body.put("size", if is_micro { "micro" } else { "nano" })
       }
 
       if asked.overdraft is some(overdraft) { body = body.put("overdraft", overdraft) }
@@ -600,9 +481,7 @@ test "whatever is asked for near the limit, just the right changes are refused, 
 }
 
 test "of the requests that arrive together at the limit, just those that stop the borrowing count" {
-  with_server(() => {
-    ann = sign_up("ann")
-    id = create(ann, "nano", overdraft: true)
+  with_database(borrowing_nano, (ann, id) => {
     pile_up_changes(ann, id, 100)
     bodies = [`{"overdraft":false}`, `{"size":"micro"}`, `{"overdraft":false}`]
     statuses = simulate(only: [], () => {
@@ -619,9 +498,7 @@ test "of the requests that arrive together at the limit, just those that stop th
 }
 
 test "a host is told when to throttle, and when to stop" {
-  with_server(() => {
-    ann = sign_up("ann")
-    id = create(ann, "nano", overdraft: false)
+  with_database(nano, (ann, id) => {
     busy = report(id, 0, 1_000, 1_000, 100)
     expect busy.json_at("cpu")
       == `{"throttle":false,"limit":1000,"baseline":100,"credits":900000,`
@@ -643,9 +520,7 @@ test "a host is told when to throttle, and when to stop" {
 }
 
 test "a forecast says when credits run out at the latest, the average and the highest load" {
-  with_server(() => {
-    ann = sign_up("ann")
-    id = create(ann, "nano", overdraft: false)
+  with_database(nano, (ann, id) => {
     expect ann.get("/databases/{id}/forecast").json_at("cpu.at_peak.runs_out_at") == "null"
 
     // The average is over the last 24 hours, and counts the spike only up to the peak.
@@ -668,9 +543,7 @@ test "a forecast says when credits run out at the latest, the average and the hi
 }
 
 test "advice and forecasts are on a new plan at once, while it waits for late reports" {
-  with_server(() => {
-    ann = sign_up("ann")
-    id = create(ann, "micro", overdraft: false)
+  with_database(micro, (ann, id) => {
     end = 2 * day + 1_000
     _ = report_all(id, [interval(0, 2 * day, 0, 0), interval(2 * day, end, 1_200, 1_250)])
     (forecast, advice) = ("/databases/{id}/forecast", "/host/databases/{id}")
@@ -719,9 +592,7 @@ test "anyone can see the sizes" {
 }
 
 test "a replay recommends nothing until it has a day of history" {
-  with_server(() => {
-    ann = sign_up("ann")
-    id = create(ann, "large", overdraft: false)
+  with_database(Plan { size: :large, overdraft: false }, (ann, id) => {
     path = "/databases/{id}/replay"
     expect ann.get(path).text_at("reason") == "too_little_history"
 
@@ -740,20 +611,6 @@ test "a replay recommends nothing until it has a day of history" {
     expect ann.get("{path}?allowed_slow_seconds=1").text_at("recommended") == "small"
     expect ann.get("{path}?days=0").status() == 400 and ann.get("{path}?days=91").status() == 400
   })
-}
-
-// A nano with 30 quiet days that end at a midnight. Ten days before the end it has some spikes, one
-// after another, each given as its seconds, its `cpu` and its `disk`.
-fn quiet_month(customer: TestClient, spikes: [(Int, Int, Int)]) -> Text {
-  id = create(customer, "nano", overdraft: false)
-  var until = 18 * day, intervals: List<Text> = [interval(-2 * day, until, 20, 20)]
-  for (seconds, cpu, disk) in spikes {
-    intervals.push(interval(until, until + seconds, cpu, disk))
-    until += seconds
-  }
-
-  expect report_all(id, intervals + [interval(until, 28 * day, 20, 20)]).status() == 200
-  id
 }
 
 test "one slow second in a quiet month doesn't pick the size, unless none is allowed" {
@@ -788,9 +645,7 @@ test "a month allows 259 slow seconds, for the processor and the disk separately
 }
 
 test "the slow seconds that are allowed follow the time that's replayed" {
-  with_server(() => {
-    ann = sign_up("ann")
-    id = create(ann, "nano", overdraft: false)
+  with_database(nano, (ann, id) => {
     path = "/databases/{id}/replay"
     expect ann.get(path).int_at("allowed_slow_seconds") == 0
     expect ann.get("{path}?allowed_slow_seconds=60").int_at("allowed_slow_seconds") == 60
@@ -807,7 +662,7 @@ test "the slow seconds that are allowed follow the time that's replayed" {
 test "a replay refuses an allowance that's empty or negative, but takes an empty overdraft" {
   with_server(() => {
     ann = sign_up("ann")
-    path = "/databases/{create(ann, "nano", overdraft: true)}/replay"
+    path = "/databases/{register(ann, borrowing_nano)}/replay"
     expect ann.get("{path}?allowed_slow_seconds={each("", "-1")}").status() == 400
     expect ann.get("{path}?overdraft=").json_at("overdraft") == "true"
     expect ann.get("{path}?overdraft=false").json_at("overdraft") == "false"
@@ -815,9 +670,7 @@ test "a replay refuses an allowance that's empty or negative, but takes an empty
 }
 
 test "the largest size is recommended if every size is slowed all month" {
-  with_server(() => {
-    ann = sign_up("ann")
-    id = create(ann, "nano", overdraft: true)
+  with_database(borrowing_nano, (ann, id) => {
     _ = report(id, -2 * day, 28 * day, 9_000, 20)
     replayed = ann.get("/databases/{id}/replay")
     for i in 0..6 {
@@ -831,9 +684,7 @@ test "the largest size is recommended if every size is slowed all month" {
 }
 
 test "a replay of recent days starts with what was saved before it" {
-  with_server(() => {
-    ann = sign_up("ann")
-    id = create(ann, "nano", overdraft: false)
+  with_database(nano, (ann, id) => {
     _ = report_all(id, [
       interval(0, day, 900, 0),
       interval(day, 3 * day + 9 * hour, 0, 0),
@@ -858,25 +709,23 @@ test "a replay of recent days starts with what was saved before it" {
 test "a replay gives a larger size the savings that it would have built up" {
   with_server(() => {
     ann = sign_up("ann")
-    (nano, micro) = (create(ann, "nano", overdraft: false), create(ann, "micro", overdraft: false))
+    (on_nano, on_micro) = (register(ann, nano), register(ann, micro))
     nightly_job = List.filled_by(40, i => (i - 12) * day).flat_map(midnight => [
       interval(midnight, midnight + 600, 1_900, 0),
       interval(midnight + 600, midnight + day, 150, 0),
     ])
 
-    for id in [nano, micro] { expect report_all(id, nightly_job).status() == 200 }
-    expect ann.get("/databases/{micro}").int_at("cpu.slowed_seconds") == 0
+    for id in [on_nano, on_micro] { expect report_all(id, nightly_job).status() == 200 }
+    expect ann.get("/databases/{on_micro}").int_at("cpu.slowed_seconds") == 0
 
-    replayed = ann.get("/databases/{nano}/replay")
+    replayed = ann.get("/databases/{on_nano}/replay")
     expect replayed.text_at("recommended") == "micro"
     expect replayed.int_at("sizes.1.cpu.slowed_seconds") == 0
   })
 }
 
 test "a replay doesn't charge a larger size for what a smaller one borrowed" {
-  with_server(() => {
-    ann = sign_up("ann")
-    id = create(ann, "nano", overdraft: true)
+  with_database(borrowing_nano, (ann, id) => {
     _ = report(id, 0, 28 * day, 750, 0)
     replayed = ann.get("/databases/{id}/replay?days=1")
     expect replayed.text_at("recommended") == "medium"
@@ -886,9 +735,7 @@ test "a replay doesn't charge a larger size for what a smaller one borrowed" {
 }
 
 test "each size starts from the real balances, a week before the days that are replayed" {
-  with_server(() => {
-    ann = sign_up("ann")
-    id = create(ann, "nano", overdraft: false)
+  with_database(nano, (ann, id) => {
     _ = report_all(id, [interval(0, 19 * day, 100, 0), interval(19 * day, 28 * day, 190, 0)])
 
     // On day 20 the nano had spent its starter credits. A micro saves 10 a second from then on.
@@ -899,33 +746,15 @@ test "each size starts from the real balances, a week before the days that are r
 }
 
 test "a replay goes back 30 days unless it's asked for another number" {
-  with_server(() => {
-    ann = sign_up("ann")
-    id = create(ann, "nano", overdraft: false)
+  with_database(nano, (ann, id) => {
     _ = report(id, -10 * day, 28 * day, 0, 0)
     expect ann.get("/databases/{id}/replay").text_at("from") == at(-2 * day)
     expect ann.get("/databases/{id}/replay?days=90").text_at("from") == at(-10 * day)
   })
 }
 
-const november = -92 * day
-const december = -62 * day
-const january = -31 * day
-
-// Runs a scene on 7 January, with a new nano of Ann's that has the overdraft on and these budgets.
-fn with_budgets(cpu: Int?, disk: Int?, scene: fn(TestClient, Text)) {
-  with_server(() => {
-    move_clock(Duration.from_seconds(january + 6 * day - clock()))
-    ann = sign_up("ann")
-    var body = json.object().put("name", "shop").put("size", "nano").put("overdraft", true)
-    if cpu is some(cents) { body = body.put("cpu_budget_cents", cents) }
-    if disk is some(cents) { body = body.put("disk_budget_cents", cents) }
-    scene(ann, ann.post("/databases", body.finish()).text_at("id"))
-  })
-}
-
 test "a database borrows up to its budget, and can borrow again what it earns back" {
-  with_budgets(100, none, (ann, id) => {
+  with_database(Plan { ..borrowing_nano, cpu_budget_cents: 100 }, on: january_7, (ann, id) => {
     path = "/databases/{id}"
     busy = report(id, december, december + hour, 1_000, 20)
     expect busy.int_at("cpu.limit") == 1_000 and busy.json_at("cpu.throttle") == "false"
@@ -951,7 +780,8 @@ test "a database borrows up to its budget, and can borrow again what it earns ba
 }
 
 test "a runaway database is charged just its two budgets, and gets them again the next month" {
-  with_budgets(100, 50, (ann, id) => {
+  plan = Plan { ..borrowing_nano, cpu_budget_cents: 100, disk_budget_cents: 50 }
+  with_database(plan, on: january_7, (ann, id) => {
     advice = report(id, december, january, 1_000, 1_000)
     expect advice.int_at("cpu.can_borrow") == 24_000_000
     expect advice.int_at("disk.can_borrow") == 10_000_000
@@ -967,7 +797,8 @@ test "a runaway database is charged just its two budgets, and gets them again th
 }
 
 test "a replay holds every size to the budgets, which its month may have used up already" {
-  with_budgets(100, 50, (ann, id) => {
+  plan = Plan { ..borrowing_nano, cpu_budget_cents: 100, disk_budget_cents: 50 }
+  with_database(plan, on: january_7, (ann, id) => {
     path = "/databases/{id}/replay?days=10"
     expect ann.get(path).int_at("cpu_budget_cents") == 100
 
@@ -982,7 +813,7 @@ test "a replay holds every size to the budgets, which its month may have used up
 }
 
 test "a replay with a budget starts a week before the month, and without the real size's charges" {
-  with_budgets(none, 100, (ann, id) => {
+  with_database(Plan { ..borrowing_nano, disk_budget_cents: 100 }, on: january_7, (ann, id) => {
     _ = report_all(id, [
       interval(november, november + day, 190, 1_000),
       interval(november + day, december - hour, 190, 100),
@@ -1004,7 +835,7 @@ test "a replay with a budget starts a week before the month, and without the rea
 }
 
 test "a short replay gets only its share of a month's budget" {
-  with_budgets(100, none, (ann, id) => {
+  with_database(Plan { ..borrowing_nano, cpu_budget_cents: 100 }, on: january_7, (ann, id) => {
     path = "/databases/{id}/replay"
     _ = report(id, december, december + 2 * day, 104, 20)
     for (cents, recommended) in [(46, "micro"), (47, "nano")] {
@@ -1022,7 +853,7 @@ test "a short replay gets only its share of a month's budget" {
 }
 
 test "a size keeps up on charges of just its share of a budget, and not on a credit more" {
-  with_budgets(none, 32, (ann, id) => {
+  with_database(Plan { ..borrowing_nano, disk_budget_cents: 32 }, on: january_7, (ann, id) => {
     // Four days' share is 800,000 credits. The idle days leave no shortfall.
     extra = each(0, 1)
     _ = report_all(id, [
@@ -1039,23 +870,8 @@ test "a size keeps up on charges of just its share of a budget, and not on a cre
   })
 }
 
-// The same day again and again, from `first` up to `until`. Each part of it is given as the time of
-// day when it ends, and its `cpu`.
-fn daily(first: Int, until: Int, parts: [(Int, Int)]) -> List<Text> {
-  var intervals = List<Text>(), start = first
-  for midnight in first..until by day {
-    for (ends, cpu) in parts {
-      end = min(midnight + ends, until)
-      if start < end { intervals.push(interval(start, end, cpu, 20)) }
-      start = end
-    }
-  }
-
-  intervals
-}
-
 test "a replay shows the throttling of a month that it starts partway through" {
-  with_budgets(220, none, (ann, id) => {
+  with_database(Plan { ..borrowing_nano, cpu_budget_cents: 220 }, on: january_7, (ann, id) => {
     _ = report(id, november, january + 6 * day, 120, 20)
     expect ann.get("/databases/{id}").int_at("cpu.slowed_seconds") == 124_800
 
@@ -1072,7 +888,7 @@ test "a replay shows the throttling of a month that it starts partway through" {
 
 test "a size keeps up only if its budget would last for 32 days" {
   (cents, keeps_up, recommended) = each((230, "false", "micro"), (231, "true", "nano"))
-  with_budgets(cents, none, (ann, id) => {
+  with_database(Plan { ..borrowing_nano, cpu_budget_cents: cents }, on: january_7, (ann, id) => {
     _ = report(id, november, december + 14 * day, 120, 20)
     shown = ann.get("/databases/{id}/replay")
     expect shown.int_at("sizes.0.cpu.slowed_seconds") == 0
@@ -1085,7 +901,7 @@ test "a size keeps up only if its budget would last for 32 days" {
 }
 
 test "a size that's within its share of a budget doesn't keep up if that budget throttles it" {
-  with_budgets(240, none, (ann, id) => {
+  with_database(Plan { ..borrowing_nano, cpu_budget_cents: 240 }, on: january_7, (ann, id) => {
     office_hours = [(9 * hour, 20), (17 * hour, 320), (day, 20)]
     _ = report_all(id, daily(november, january + 6 * day, office_hours))
     expect ann.get("/databases/{id}").int_at("cpu.slowed_seconds") == 19_638
@@ -1099,7 +915,7 @@ test "a size that's within its share of a budget doesn't keep up if that budget 
 }
 
 test "a month's last charge belongs to it, and what's still owed counts against the next" {
-  with_budgets(100, none, (ann, id) => {
+  with_database(Plan { ..borrowing_nano, cpu_budget_cents: 100 }, on: january_7, (ann, id) => {
     _ = report_all(id, [
       interval(january - 26 * hour, january - 22 * hour, 1_000, 20),
       interval(january - 22 * hour, january, 100, 20),
@@ -1114,7 +930,7 @@ test "a month's last charge belongs to it, and what's still owed counts against 
 }
 
 test "the time of throttling allows for each new month's budget" {
-  with_budgets(100, none, (ann, id) => {
+  with_database(Plan { ..borrowing_nano, cpu_budget_cents: 100 }, on: january_7, (ann, id) => {
     (path, advice) = ("/databases/{id}", "/host/databases/{id}")
     expect host().get(advice).json_at("cpu.throttle_at") == "null"
 
@@ -1140,30 +956,8 @@ test "the time of throttling allows for each new month's budget" {
   })
 }
 
-// For a nano with no budget, which was flat out for the first hour of 1 and of 4 January.
-fn expect_earlier_charges_to_count(ann: TestClient, id: Str) {
-  (path, advice) = ("/databases/{id}", "/host/databases/{id}")
-  shown = ann.get(path)
-  expect shown.int_at("cpu.charged") == 1_440_000 and shown.int_at("cpu.overdraft") == 3_240_000
-  expect shown.json_at("cpu_budget_cents") == "null" and shown.json_at("cpu.can_borrow") == "null"
-  expect shown.json_at("cpu_top_speed") == "null" and shown.json_at("disk_top_speed") == "null"
-
-  expect ann.patch(path, `{"cpu_budget_cents":20}`).int_at("cpu.can_borrow") == 120_000
-  for (client, list) in [(ann, "/databases"), (host(), "/host/databases")] {
-    expect client.get(list).int_at("databases.0.cpu.can_borrow") == 120_000
-    expect client.get("{list}/{id}").int_at("cpu.can_borrow") == 120_000
-  }
-
-  expect ann.get("{path}/forecast").text_at("cpu.at_peak.throttle_at") == "2027-01-04T01:02:13Z"
-
-  lowered = ann.patch(path, `{"cpu_budget_cents":10}`)
-  expect lowered.int_at("cpu.can_borrow") == 0 and lowered.int_at("cpu.overdraft") == 3_240_000
-  expect host().get(advice).int_at("cpu.limit") == 100
-  expect ann.patch(path, `{"cpu_budget_cents":null}`).json_at("cpu.can_borrow") == "null"
-}
-
 test "the month's charges count against a budget that's set after them" {
-  with_budgets(none, none, (ann, id) => {
+  with_database(borrowing_nano, on: january_7, (ann, id) => {
     _ = report_all(id, [
       interval(january, january + hour, 1_000, 20),
       interval(january + hour, january + 3 * day, 100, 20),
@@ -1174,15 +968,8 @@ test "the month's charges count against a budget that's set after them" {
   })
 }
 
-// The store's files, as the last build without budgets saved them in a scene with those reports.
-const before_budgets = embed "../test/before-budgets/"
-
 test "the month's charges count even if they were saved before there were budgets" {
-  paths = before_budgets.map(((name, _)) => "data/{name}")
-  files = List.filled_by(paths.size, i => (paths[i][..], before_budgets[i].1))
-  scenarios.run(main, settings: ["HOST_TOKENS=rack1:{host_token}"], files: files, () => {
-    ann = enter("/login", "ann")
-    id = ann.get("/databases").text_at("databases.0.id")
+  with_database_from_before_budgets((ann, id) => {
     expect_earlier_charges_to_count(ann, id)
 
     // They're counted once, beside the later charges, and only until the month ends.
@@ -1202,7 +989,8 @@ test "the month's charges count even if they were saved before there were budget
 }
 
 test "a budget is a whole number of cents up to 1,000,000, or null" {
-  with_budgets(100, 50, (ann, id) => {
+  plan = Plan { ..borrowing_nano, cpu_budget_cents: 100, disk_budget_cents: 50 }
+  with_database(plan, on: january_7, (ann, id) => {
     (path, field) = ("/databases/{id}", each("cpu_budget_cents", "disk_budget_cents"))
     body = `{"name":"other","size":"nano","FIELD":CENTS}`.replace("FIELD", field)
     before = ann.get("/databases").body
@@ -1221,7 +1009,8 @@ test "a budget is a whole number of cents up to 1,000,000, or null" {
 }
 
 test "budgets are kept through a resize, and while the overdraft is off" {
-  with_budgets(100, 50, (ann, id) => {
+  plan = Plan { ..borrowing_nano, cpu_budget_cents: 100, disk_budget_cents: 50 }
+  with_database(plan, on: january_7, (ann, id) => {
     for (body, can_borrow) in [
       (`{"overdraft":false}`, (0, 0)),
       (`{"size":"micro"}`, (0, 0)),
@@ -1236,7 +1025,7 @@ test "budgets are kept through a resize, and while the overdraft is off" {
 }
 
 test "a budget applies from the next second, and not to load that hasn't been reported yet" {
-  with_budgets(none, none, (ann, id) => {
+  with_database(borrowing_nano, on: january_7, (ann, id) => {
     expect ann.patch("/databases/{id}", `{"cpu_budget_cents":0}`).status() == 200
     set_at = clock() + 1
     move_clock(2h)
@@ -1247,7 +1036,7 @@ test "a budget applies from the next second, and not to load that hasn't been re
 }
 
 test "a change of budget needs room among the waiting changes" {
-  with_budgets(100, none, (ann, id) => {
+  with_database(Plan { ..borrowing_nano, cpu_budget_cents: 100 }, on: january_7, (ann, id) => {
     path = "/databases/{id}"
     pile_up_changes(ann, id, 100)
     for body in [
@@ -1265,7 +1054,7 @@ test "a change of budget needs room among the waiting changes" {
 }
 
 test "two budgets and a report that arrive together all count" {
-  with_budgets(100, none, (ann, id) => {
+  with_database(Plan { ..borrowing_nano, cpu_budget_cents: 100 }, on: january_7, (ann, id) => {
     statuses = simulate(only: [], () => tasks.map_index(3, i => match i {
       0 => report(id, january, january + 3 * day, 1_000, 20).status()
       1 => ann.patch("/databases/{id}", `{"cpu_budget_cents":101}`).status()
@@ -1278,17 +1067,8 @@ test "two budgets and a report that arrive together all count" {
   })
 }
 
-// Runs a scene on 7 January, with a new nano of Ann's that's registered with these fields too.
-fn with_nano(fields: Str, scene: fn(TestClient, Text)) {
-  with_server(() => {
-    move_clock(Duration.from_seconds(january + 6 * day - clock()))
-    ann = sign_up("ann")
-    scene(ann, ann.post("/databases", `{"name":"shop","size":"nano",` + fields + "}").text_at("id"))
-  })
-}
-
 test "a nightly job is recommended the same size at midnight and just after it has run" {
-  with_nano(`"overdraft":false`, (ann, id) => {
+  with_database(nano, on: january_7, (ann, id) => {
     (path, nightly_job) = ("/databases/{id}/replay", [(hour, 1_000), (day, 60)])
     _ = report_all(id, daily(november, january, nightly_job))
     expect ann.get(path).text_at("recommended") == "nano"
@@ -1309,7 +1089,7 @@ test "a nightly job is recommended the same size at midnight and just after it h
 }
 
 test "a short history is replayed for its whole days, or all of it if there are none" {
-  with_nano(`"overdraft":false`, (ann, id) => {
+  with_database(nano, on: january_7, (ann, id) => {
     path = "/databases/{id}/replay"
     _ = report(id, november, november + 23 * hour, 150, 20)
     early = ann.get(path)
@@ -1326,7 +1106,7 @@ test "a short history is replayed for its whole days, or all of it if there are 
 }
 
 test "a top speed makes credits last, and the load above it is held back" {
-  with_nano(`"cpu_top_speed":400`, (ann, id) => {
+  with_database(Plan { ..nano, cpu_top_speed: 400 }, on: january_7, (ann, id) => {
     path = "/databases/{id}"
     new = ann.get(path)
     expect new.int_at("cpu_top_speed") == 400 and new.json_at("disk_top_speed") == "null"
@@ -1351,7 +1131,7 @@ test "a top speed makes credits last, and the load above it is held back" {
 }
 
 test "a load at the top speed isn't slowed, and one just above it is" {
-  with_nano(`"cpu_top_speed":400`, (ann, id) => {
+  with_database(Plan { ..nano, cpu_top_speed: 400 }, on: january_7, (ann, id) => {
     _ = report(id, december, december + hour, 400, 20)
     level = ann.get("/databases/{id}")
     expect level.int_at("cpu.starter") == 720_000
@@ -1365,7 +1145,8 @@ test "a load at the top speed isn't slowed, and one just above it is" {
 }
 
 test "a top speed makes a budget last" {
-  with_nano(`"cpu_top_speed":400,"overdraft":true,"cpu_budget_cents":100`, (ann, id) => {
+  plan = Plan { ..borrowing_nano, cpu_top_speed: 400, cpu_budget_cents: 100 }
+  with_database(plan, on: january_7, (ann, id) => {
     advice = report(id, december, december + 2 * hour, 1_000, 20)
     expect advice.int_at("cpu.can_borrow") == 23_640_000 and advice.int_at("cpu.limit") == 400
     expect advice.text_at("cpu.throttle_at") == "2026-12-01T23:53:20Z"
@@ -1374,7 +1155,7 @@ test "a top speed makes a budget last" {
 }
 
 test "an overdraft with no budget is held to the top speed" {
-  with_nano(`"cpu_top_speed":400,"overdraft":true`, (ann, id) => {
+  with_database(Plan { ..borrowing_nano, cpu_top_speed: 400 }, on: january_7, (ann, id) => {
     advice = report(id, december, december + 2 * day, 1_000, 20)
     expect advice.int_at("cpu.limit") == 400 and advice.json_at("cpu.throttle") == "true"
     expect advice.json_at("cpu.throttle_at") == "null"
@@ -1384,7 +1165,7 @@ test "an overdraft with no budget is held to the top speed" {
 }
 
 test "the disk's top speed holds back only the disk" {
-  with_nano(`"disk_top_speed":300`, (ann, id) => {
+  with_database(Plan { ..nano, disk_top_speed: 300 }, on: january_7, (ann, id) => {
     advice = report(id, december, december + hour, 500, 1_000)
     expect advice.int_at("cpu.limit") == 1_000 and advice.int_at("disk.limit") == 300
     expect advice.text_at("disk.throttle_at") == "2026-12-01T01:23:20Z"
@@ -1396,7 +1177,7 @@ test "the disk's top speed holds back only the disk" {
 }
 
 test "a top speed is kept through a resize, and counts only where it's below the peak" {
-  with_nano(`"cpu_top_speed":1500`, (ann, id) => {
+  with_database(Plan { ..nano, cpu_top_speed: 1_500 }, on: january_7, (ann, id) => {
     for (body, top_speed, peak, limit, throttle) in [
       (`{"name":"other"}`, "1500", 1_000, 1_000, "false"),
       (`{"size":"micro"}`, "1500", 2_000, 1_500, "true"),
@@ -1412,7 +1193,7 @@ test "a top speed is kept through a resize, and counts only where it's below the
 
 test "a top speed never throttles a database below its baseline, even after a resize" {
   (top_speed, size, baseline) = each((50, "nano", 100), (400, "medium", 800))
-  with_nano(`"overdraft":true,"cpu_top_speed":` + "{top_speed}", (ann, id) => {
+  with_database(Plan { ..borrowing_nano, cpu_top_speed: top_speed }, on: january_7, (ann, id) => {
     path = "/databases/{id}"
     expect ann.patch(path, json.object().put("size", size).finish()).status() == 200
     set_at = clock() + 1
@@ -1428,7 +1209,7 @@ test "a top speed never throttles a database below its baseline, even after a re
 }
 
 test "a top speed applies from the next second, and not to load that hasn't been reported yet" {
-  with_nano(`"cpu_top_speed":null`, (ann, id) => {
+  with_database(nano, on: january_7, (ann, id) => {
     expect ann.patch("/databases/{id}", `{"cpu_top_speed":400}`).status() == 200
     set_at = clock()
     move_clock(1h)
@@ -1440,7 +1221,7 @@ test "a top speed applies from the next second, and not to load that hasn't been
 }
 
 test "a forecast uses the top speed for the average load, the peak and every time" {
-  with_nano(`"cpu_top_speed":400`, (ann, id) => {
+  with_database(Plan { ..nano, cpu_top_speed: 400 }, on: january_7, (ann, id) => {
     _ = report(id, december, december + hour, 1_000, 20)
     shown = ann.get("/databases/{id}/forecast")
     for (outlook, load) in [("at_latest_load", 1_000), ("at_average_load", 400), ("at_peak", 400)] {
@@ -1452,7 +1233,7 @@ test "a forecast uses the top speed for the average load, the peak and every tim
 }
 
 test "a forecast is on a new top speed at once, and on the baseline if that's higher" {
-  with_nano(`"overdraft":true,"disk_budget_cents":1`, (ann, id) => {
+  with_database(Plan { ..borrowing_nano, disk_budget_cents: 1 }, on: january_7, (ann, id) => {
     end = december + 2_000
     _ = report_all(id, [
       interval(december, end - 1_000, 20, 100),
@@ -1471,8 +1252,8 @@ test "a forecast is on a new top speed at once, and on the baseline if that's hi
 }
 
 test "a replay tries each size with no top speed" {
-  with_nano(`"cpu_top_speed":400`, (ann, id) => {
-    free = ann.post("/databases", `{"name":"shop","size":"nano"}`).text_at("id")
+  with_database(Plan { ..nano, cpu_top_speed: 400 }, on: january_7, (ann, id) => {
+    free = register(ann, nano)
     daily_job = [december, december + day].flat_map(midnight => [
       interval(midnight, midnight + 1_800, 1_000, 20),
       interval(midnight + 1_800, midnight + day, 20, 20),
@@ -1489,7 +1270,8 @@ test "a replay tries each size with no top speed" {
 }
 
 test "a replay has no top speed in the week before it either" {
-  with_nano(`"cpu_top_speed":400,"disk_top_speed":300`, (ann, id) => {
+  plan = Plan { ..nano, cpu_top_speed: 400, disk_top_speed: 300 }
+  with_database(plan, on: january_7, (ann, id) => {
     _ = report_all(id, [
       interval(december, december + 1_000, 1_000, 1_000),
       interval(december + 1_000, december + 2 * day, 100, 100),
@@ -1503,10 +1285,10 @@ test "a replay has no top speed in the week before it either" {
 }
 
 test "starter credits that a top speed or a larger size saved don't make a size look big enough" {
-  with_nano(`"overdraft":false`, (ann, plain) => {
-    held = ann.post("/databases", `{"name":"shop","size":"nano","disk_top_speed":200}`)
+  with_database(nano, on: january_7, (ann, plain) => {
+    held = register(ann, Plan { ..nano, disk_top_speed: 200 })
     (first_job, second_job) = (november + 10 * day, december + 20 * day)
-    for id in [plain, held.text_at("id"), create(ann, "medium", overdraft: false)] {
+    for id in [plain, held, register(ann, Plan { size: :medium, overdraft: false })] {
       _ = report_all(id, [
         interval(november, first_job, 20, 20),
         interval(first_job, first_job + 3_000, 20, 1_000),
@@ -1533,7 +1315,7 @@ test "starter credits that a top speed or a larger size saved don't make a size 
 }
 
 test "a top speed is a whole number from 1 to 10,000,000, or null" {
-  with_nano(`"cpu_top_speed":400`, (ann, id) => {
+  with_database(Plan { ..nano, cpu_top_speed: 400 }, on: january_7, (ann, id) => {
     (path, field) = ("/databases/{id}", each("cpu_top_speed", "disk_top_speed"))
     body = `{"name":"other","size":"nano","FIELD":SPEED}`.replace("FIELD", field)
     before = ann.get("/databases").body
@@ -1551,7 +1333,7 @@ test "a top speed is a whole number from 1 to 10,000,000, or null" {
 }
 
 test "a change of top speed needs room among the waiting changes" {
-  with_nano(`"cpu_top_speed":400,"overdraft":true`, (ann, id) => {
+  with_database(Plan { ..borrowing_nano, cpu_top_speed: 400 }, on: january_7, (ann, id) => {
     path = "/databases/{id}"
     pile_up_changes(ann, id, 100)
     for body in [
@@ -1569,7 +1351,7 @@ test "a change of top speed needs room among the waiting changes" {
 }
 
 test "two top speeds and a report that arrive together all count" {
-  with_nano(`"cpu_top_speed":400`, (ann, id) => {
+  with_database(Plan { ..nano, cpu_top_speed: 400 }, on: january_7, (ann, id) => {
     statuses = simulate(only: [], () => tasks.map_index(3, i => match i {
       0 => report(id, december, december + hour, 1_000, 20).status()
       1 => ann.patch("/databases/{id}", `{"cpu_top_speed":500}`).status()
@@ -1583,9 +1365,7 @@ test "two top speeds and a report that arrive together all count" {
 }
 
 test "a report, a change of plan and a closing that arrive together all count" {
-  with_server(() => {
-    ann = sign_up("ann")
-    id = create(ann, "nano", overdraft: true)
+  with_database(borrowing_nano, (ann, id) => {
     statuses = simulate(only: [], () => tasks.map_index(3, i => match i {
       0 => report(id, 0, 3 * day, 200, 100).status()
       1 => ann.patch("/databases/{id}", `{"size":"large"}`).status()
@@ -1601,9 +1381,7 @@ test "a report, a change of plan and a closing that arrive together all count" {
 }
 
 test "a closing that's brought forward as a report arrives is charged once" {
-  with_server(() => {
-    ann = sign_up("ann")
-    id = create(ann, "nano", overdraft: true)
+  with_database(borrowing_nano, (ann, id) => {
     set_clock(11)
     _ = ann.delete("/databases/{id}")
     set_clock(10)
@@ -1624,9 +1402,7 @@ test "a closing that's brought forward as a report arrives is charged once" {
 }
 
 test "only a host reports, and only a customer has databases" {
-  with_server(() => {
-    ann = sign_up("ann")
-    id = create(ann, "micro", overdraft: false)
+  with_database(micro, (ann, id) => {
     body = `{"intervals":[` + interval(0, 60, 0, 0) + "]}"
     expect ann.post("/host/databases/{id}/reports", body).status() == 403
     expect anonymous().post("/host/databases/{id}/reports", body).status() == 401
@@ -1636,18 +1412,6 @@ test "only a host reports, and only a customer has databases" {
 }
 
 // The next tests find each route by themselves.
-fn set_up_customer(name: Str) -> Customer {
-  (owner, spare) = (sign_up(name), enter("/login", name))
-  id = create(owner, "nano", overdraft: true)
-  _ = report(id, 25 * day, 28 * day, 500, 500)
-  Customer {
-    people: [owner],
-    staff: [host()],
-    staff_only: ["/host/*"],
-    leavers: [(spare, spare.new_request("POST", "/logout", ""))],
-  }
-}
-
 test "each route keeps customers apart" {
   set_time_limit(5m)
   access_test.run(with_server, set_up_customer)
@@ -1673,7 +1437,7 @@ test "nobody else can tell what Ann's database has run, been charged or been cha
   set_time_limit(5m)
   two_worlds.run(with_server, worlds => {
     (ann, bo) = (sign_up("ann"), set_up_customer("bo").people[0])
-    id = create(ann, "nano", overdraft: true)
+    id = register(ann, borrowing_nano)
     _ = worlds.secretly(owner: ann, outsiders: [bo, anonymous()], () => {
       expect report(id, 24 * day, 28 * day, 700, 900).status() == 200
       expect ann.patch("/databases/{id}", `{"name":"secret","size":"large"}`).status() == 200
