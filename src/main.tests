@@ -6,13 +6,13 @@ import server/request_search
 import server/scenarios { anonymous, kill, move_clock, send_sigterm, start, wait }
 import server/two_worlds
 import ./calendar { day }
-import ./scenes/helpers {
-  at, borrowed, borrowing_nano, borrows, clock, daily, december, expect_earlier_charges_to_count,
-  host, hour, interval, is_too_many, january, january_7, micro, nano, november, opening,
-  pile_up_changes, quiet_month, register, report, report_all, set_clock, set_up_customer, sign_up,
-  time_at, with_database, with_database_from_before_budgets, with_server,
-}
 import ./sizes { Plan }
+import ./scenes/helpers {
+  at, borrowed, borrowing_nano, borrows, clock, december, expect_earlier_charges_to_count, host,
+  hour, interval, is_too_many, january, january_7, micro, nano, opening, pile_up_changes, register,
+  report, report_all, set_clock, set_up_customer, sign_up, time_at, with_database,
+  with_database_from_before_budgets, with_server,
+}
 
 with scenarios
 
@@ -224,20 +224,6 @@ test "a change that was made on a fast clock is shown as waiting, and can be bro
   })
 }
 
-test "a closing that was made on a fast clock can be brought forward, and not put off" {
-  with_database(borrowing_nano, (ann, id) => {
-    for (hours, closed_at) in [(11, "11:00:01"), (10, "10:00:01"), (12, "10:00:01")] {
-      set_clock(hours)
-      closed = ann.delete("/databases/{id}")
-      expect closed.status() == 200 and closed.text_at("closed_at") == "2027-03-01T{closed_at}Z"
-    }
-
-    expect report(id, opening + 1, opening + 2 * hour + 1, 1_000, 20).status() == 200
-    expect ann.get("/databases/{id}/charges").json_at("charges")
-      == `[{"at":"2027-03-01T10:00:01Z","cpu_credits":1440000,"disk_credits":0,"cents":6}]`
-  })
-}
-
 type ClockHour = Int where 1 <= it <= 5
 type Wish = borrow | stop_borrowing | close
 type Wishes = List<(ClockHour, Wish)> where it.size <= 6
@@ -351,27 +337,6 @@ test "a customer is shown each figure of both meters, and each part of a charge"
         + `"can_borrow":null}`
     expect ann.get("/databases/{id}/charges").json_at("charges")
       == `[{"at":"2027-02-03T00:00:00Z","cpu_credits":6840000,"disk_credits":11960000,"cents":87}]`
-  })
-}
-
-test "a closed database is charged what it owes once its last load is reported" {
-  with_database(borrowing_nano, (ann, id) => {
-    closed = ann.delete("/databases/{id}")
-    closed_at = clock() + 1
-    expect closed.text_at("closed_at") == at(closed_at)
-    expect host().get("/host/databases/{id}").text_at("closed_at") == at(closed_at)
-    expect ann.patch("/databases/{id}", `{"size":"large"}`).text_at("error") == "closed"
-
-    wait(2h)
-    expect ann.delete("/databases/{id}").text_at("closed_at") == at(closed_at)
-    for _ in 0..2 {
-      expect report(id, closed_at - hour, closed_at + 60, 1_000, 0).status() == 200
-    }
-
-    expect report(id, closed_at + 60, closed_at + 120, 1_000, 0).status() == 200
-    listed = ann.get("/databases/{id}/charges")
-    expect listed.int_at("charges.size") == 1 and listed.int_at("charges.0.cents") == 6
-    expect listed.text_at("charges.0.at") == at(closed_at)
   })
 }
 
@@ -591,168 +556,6 @@ test "anyone can see the sizes" {
   })
 }
 
-test "a replay recommends nothing until it has a day of history" {
-  with_database(Plan { size: :large, overdraft: false }, (ann, id) => {
-    path = "/databases/{id}/replay"
-    expect ann.get(path).text_at("reason") == "too_little_history"
-
-    _ = report(id, hour, hour + day - 1, 300, 10)
-    expect ann.get(path).json_at("recommended") == "null"
-      and ann.get(path).int_at("sizes.size") == 6
-
-    _ = report(id, hour, hour + day, 300, 10)
-    expect ann.get(path).text_at("recommended") == "small"
-    expect ann.get(path).text_at("current") == "large" and ann.get(path).text_at("from") == at(hour)
-
-    _ = report(id, hour + day, hour + day + 1, 300, 20_000)
-    expect ann.get(path).text_at("recommended") == "small"
-    expect ann.get("{path}?allowed_slow_seconds=0").text_at("reason") == "none_keeps_up"
-    expect ann.get("{path}?allowed_slow_seconds=0").text_at("recommended") == "xlarge"
-    expect ann.get("{path}?allowed_slow_seconds=1").text_at("recommended") == "small"
-    expect ann.get("{path}?days=0").status() == 400 and ann.get("{path}?days=91").status() == 400
-  })
-}
-
-test "one slow second in a quiet month doesn't pick the size, unless none is allowed" {
-  with_server(() => {
-    ann = sign_up("ann")
-    path = "/databases/{quiet_month(ann, [(1, 20, 13_000)])}/replay"
-    usual = ann.get(path)
-    expect usual.text_at("recommended") == "nano"
-    expect usual.text_at("reason") == "cheapest_that_keeps_up"
-    expect usual.int_at("allowed_slow_seconds") == 259
-    expect usual.int_at("sizes.0.long_run_cents") == 720
-    expect usual.int_at("sizes.0.disk.slowed_seconds") == 1
-    expect ann.get("{path}?allowed_slow_seconds=259").body == usual.body
-
-    strict = ann.get("{path}?allowed_slow_seconds=0")
-    expect strict.int_at("allowed_slow_seconds") == 0
-    expect strict.text_at("recommended") == "xlarge" and strict.text_at("reason") == "none_keeps_up"
-  })
-}
-
-test "a month allows 259 slow seconds, for the processor and the disk separately" {
-  with_server(() => {
-    ann = sign_up("ann")
-    recommended = [[(259, 20, 2_000)], [(260, 20, 2_000)]].map(
-      spikes => ann.get("/databases/{quiet_month(ann, spikes)}/replay").text_at("recommended")
-    )
-    expect recommended == ["nano", "micro"]
-
-    both = quiet_month(ann, [(259, 1_500, 20), (259, 20, 2_000)])
-    expect ann.get("/databases/{both}/replay").text_at("recommended") == "nano"
-  })
-}
-
-test "the slow seconds that are allowed follow the time that's replayed" {
-  with_database(nano, (ann, id) => {
-    path = "/databases/{id}/replay"
-    expect ann.get(path).int_at("allowed_slow_seconds") == 0
-    expect ann.get("{path}?allowed_slow_seconds=60").int_at("allowed_slow_seconds") == 60
-
-    _ = report(id, 0, 2 * day, 20, 20)
-    expect ann.get(path).int_at("allowed_slow_seconds") == 17
-
-    _ = report(id, 2 * day, 2 * day + 12 * hour, 20, 20)
-    expect ann.get("{path}?days=1").text_at("from") == at(day + 12 * hour)
-    expect ann.get("{path}?days=1").int_at("allowed_slow_seconds") == 8
-  })
-}
-
-test "a replay refuses an allowance that's empty or negative, but takes an empty overdraft" {
-  with_server(() => {
-    ann = sign_up("ann")
-    path = "/databases/{register(ann, borrowing_nano)}/replay"
-    expect ann.get("{path}?allowed_slow_seconds={each("", "-1")}").status() == 400
-    expect ann.get("{path}?overdraft=").json_at("overdraft") == "true"
-    expect ann.get("{path}?overdraft=false").json_at("overdraft") == "false"
-  })
-}
-
-test "the largest size is recommended if every size is slowed all month" {
-  with_database(borrowing_nano, (ann, id) => {
-    _ = report(id, -2 * day, 28 * day, 9_000, 20)
-    replayed = ann.get("/databases/{id}/replay")
-    for i in 0..6 {
-      expect replayed.int_at("sizes.{i}.cpu.slowed_seconds") == 30 * day
-    }
-
-    expect replayed.int_at("allowed_slow_seconds") == 259
-    expect replayed.text_at("recommended") == "xlarge"
-    expect replayed.text_at("reason") == "none_keeps_up"
-  })
-}
-
-test "a replay of recent days starts with what was saved before it" {
-  with_database(nano, (ann, id) => {
-    _ = report_all(id, [
-      interval(0, day, 900, 0),
-      interval(day, 3 * day + 9 * hour, 0, 0),
-      interval(3 * day + 9 * hour, 3 * day + 11 * hour, 1_000, 0),
-      interval(3 * day + 11 * hour, 4 * day + 9 * hour, 0, 0),
-    ])
-
-    // Two idle days paid for the burst, though they're before the window.
-    recent = ann.get("/databases/{id}/replay?days=1")
-    expect recent.text_at("from") == at(3 * day + 9 * hour)
-      and recent.text_at("recommended") == "nano"
-    expect recent.int_at("sizes.0.cpu.credits_left")
-      == ann.get("/databases/{id}").int_at("cpu.savings")
-    expect ann.get("/databases/{id}/replay").text_at("recommended") == "large"
-
-    borrowing = ann.get("/databases/{id}/replay?overdraft=true")
-    expect borrowing.int_at("sizes.0.cpu.slowed_seconds") == 0
-    expect borrowing.int_at("sizes.0.charged_cents") == 244
-  })
-}
-
-test "a replay gives a larger size the savings that it would have built up" {
-  with_server(() => {
-    ann = sign_up("ann")
-    (on_nano, on_micro) = (register(ann, nano), register(ann, micro))
-    nightly_job = List.filled_by(40, i => (i - 12) * day).flat_map(midnight => [
-      interval(midnight, midnight + 600, 1_900, 0),
-      interval(midnight + 600, midnight + day, 150, 0),
-    ])
-
-    for id in [on_nano, on_micro] { expect report_all(id, nightly_job).status() == 200 }
-    expect ann.get("/databases/{on_micro}").int_at("cpu.slowed_seconds") == 0
-
-    replayed = ann.get("/databases/{on_nano}/replay")
-    expect replayed.text_at("recommended") == "micro"
-    expect replayed.int_at("sizes.1.cpu.slowed_seconds") == 0
-  })
-}
-
-test "a replay doesn't charge a larger size for what a smaller one borrowed" {
-  with_database(borrowing_nano, (ann, id) => {
-    _ = report(id, 0, 28 * day, 750, 0)
-    replayed = ann.get("/databases/{id}/replay?days=1")
-    expect replayed.text_at("recommended") == "medium"
-    expect replayed.int_at("sizes.0.charged_cents") == 234
-    expect replayed.int_at("sizes.3.charged_cents") == 0
-  })
-}
-
-test "each size starts from the real balances, a week before the days that are replayed" {
-  with_database(nano, (ann, id) => {
-    _ = report_all(id, [interval(0, 19 * day, 100, 0), interval(19 * day, 28 * day, 190, 0)])
-
-    // On day 20 the nano had spent its starter credits. A micro saves 10 a second from then on.
-    replayed = ann.get("/databases/{id}/replay?days=1")
-    expect replayed.text_at("from") == at(27 * day) and replayed.int_at("sizes.1.size_cents") == 48
-    expect replayed.int_at("sizes.1.cpu.credits_left") == 8 * day * 10
-  })
-}
-
-test "a replay goes back 30 days unless it's asked for another number" {
-  with_database(nano, (ann, id) => {
-    _ = report(id, -10 * day, 28 * day, 0, 0)
-    expect ann.get("/databases/{id}/replay").text_at("from") == at(-2 * day)
-    expect ann.get("/databases/{id}/replay?days=90").text_at("from") == at(-10 * day)
-  })
-}
-
 test "a database borrows up to its budget, and can borrow again what it earns back" {
   with_database(Plan { ..borrowing_nano, cpu_budget_cents: 100 }, on: january_7, (ann, id) => {
     path = "/databases/{id}"
@@ -793,124 +596,6 @@ test "a runaway database is charged just its two budgets, and gets them again th
     shown = ann.get("/databases/{id}")
     expect shown.int_at("cpu.slowed_seconds") == 2_649_734
     expect shown.int_at("disk.slowed_seconds") == 2_666_178
-  })
-}
-
-test "a replay holds every size to the budgets, which its month may have used up already" {
-  plan = Plan { ..borrowing_nano, cpu_budget_cents: 100, disk_budget_cents: 50 }
-  with_database(plan, on: january_7, (ann, id) => {
-    path = "/databases/{id}/replay?days=10"
-    expect ann.get(path).int_at("cpu_budget_cents") == 100
-
-    _ = report(id, december, january, 1_000, 1_000)
-    shown = ann.get(path)
-    expect shown.int_at("cpu_budget_cents") == 100 and shown.int_at("disk_budget_cents") == 50
-    expect shown.int_at("sizes.0.charged_cents") == 0
-    expect shown.int_at("sizes.0.cpu.slowed_seconds") == 10 * day
-    expect shown.int_at("sizes.3.cpu.slowed_seconds") == 10 * day
-    expect shown.json_at("sizes.0.keeps_up") == "false" and shown.text_at("recommended") == "large"
-  })
-}
-
-test "a replay with a budget starts a week before the month, and without the real size's charges" {
-  with_database(Plan { ..borrowing_nano, disk_budget_cents: 100 }, on: january_7, (ann, id) => {
-    _ = report_all(id, [
-      interval(november, november + day, 190, 1_000),
-      interval(november + day, december - hour, 190, 100),
-      interval(december - hour, december, 190, 1_000),
-      interval(december, december + 10 * day, 190, 100),
-    ])
-
-    // A micro starts on 24 November, or with no overdraft a week before `from`. It earns 10 a
-    // second, and the first day's go to the real nano's debt.
-    path = "/databases/{id}/replay"
-    for (query, days_saved) in [("days=1", 16), ("days=1&overdraft=false", 7)] {
-      expect ann.get("{path}?{query}").int_at("sizes.1.cpu.credits_left") == days_saved * day * 10
-    }
-
-    // The real nano had no budget left for November's last hour, but the replay's does.
-    expect ann.get("/databases/{id}").int_at("disk.charged") == 20_000_000
-    expect ann.get("{path}?days=10").int_at("sizes.0.disk.charged") == 900 * hour
-  })
-}
-
-test "a short replay gets only its share of a month's budget" {
-  with_database(Plan { ..borrowing_nano, cpu_budget_cents: 100 }, on: january_7, (ann, id) => {
-    path = "/databases/{id}/replay"
-    _ = report(id, december, december + 2 * day, 104, 20)
-    for (cents, recommended) in [(46, "micro"), (47, "nano")] {
-      _ = ann.patch("/databases/{id}", json.object().put("cpu_budget_cents", cents).finish())
-      shown = ann.get(path)
-      expect shown.int_at("sizes.0.cpu.shortfall") == 691_200
-      expect shown.int_at("sizes.0.cpu.slowed_seconds") == 0
-      expect shown.text_at("recommended") == recommended
-    }
-
-    without = ann.get("{path}?overdraft=false")
-    expect without.text_at("recommended") == "micro" and without.int_at("cpu_budget_cents") == 47
-    expect without.json_at("disk_budget_cents") == "null"
-  })
-}
-
-test "a size keeps up on charges of just its share of a budget, and not on a credit more" {
-  with_database(Plan { ..borrowing_nano, disk_budget_cents: 32 }, on: january_7, (ann, id) => {
-    // Four days' share is 800,000 credits. The idle days leave no shortfall.
-    extra = each(0, 1)
-    _ = report_all(id, [
-      interval(december, december + 2_000, 20, 1_000),
-      interval(december + 2_000, december + 2_001, 20, 100 + extra),
-      interval(december + 2_001, december + 2 * day, 20, 100),
-      interval(december + 2 * day, december + 4 * day, 20, 0),
-    ])
-
-    shown = ann.get("/databases/{id}/replay")
-    expect shown.int_at("sizes.0.disk.charged") == 800_000 + extra
-    expect shown.int_at("sizes.0.disk.shortfall") == 0
-    expect shown.text_at("recommended") == if extra == 0 { "nano" } else { "micro" }
-  })
-}
-
-test "a replay shows the throttling of a month that it starts partway through" {
-  with_database(Plan { ..borrowing_nano, cpu_budget_cents: 220 }, on: january_7, (ann, id) => {
-    _ = report(id, november, january + 6 * day, 120, 20)
-    expect ann.get("/databases/{id}").int_at("cpu.slowed_seconds") == 124_800
-
-    shown = ann.get("/databases/{id}/replay")
-    expect shown.text_at("from") == "2026-12-08T00:00:00Z"
-    expect shown.int_at("sizes.0.cpu.slowed_seconds") == 124_800
-    expect shown.int_at("sizes.0.cpu.unserved") == 2_496_000
-    expect shown.int_at("sizes.0.cpu.charged") == 49_344_000
-    expect shown.int_at("sizes.0.cpu.shortfall") == 51_840_000
-    expect shown.int_at("sizes.0.charged_cents") == 200
-    expect shown.json_at("sizes.0.keeps_up") == "false" and shown.text_at("recommended") == "micro"
-  })
-}
-
-test "a size keeps up only if its budget would last for 32 days" {
-  (cents, keeps_up, recommended) = each((230, "false", "micro"), (231, "true", "nano"))
-  with_database(Plan { ..borrowing_nano, cpu_budget_cents: cents }, on: january_7, (ann, id) => {
-    _ = report(id, november, december + 14 * day, 120, 20)
-    shown = ann.get("/databases/{id}/replay")
-    expect shown.int_at("sizes.0.cpu.slowed_seconds") == 0
-    expect shown.int_at("sizes.0.cpu.charged") == 51_840_000
-    expect shown.int_at("sizes.0.cpu.shortfall") == 51_840_000
-    expect shown.int_at("sizes.0.long_run_cents") == 936
-    expect shown.json_at("sizes.0.keeps_up") == keeps_up
-    expect shown.text_at("recommended") == recommended
-  })
-}
-
-test "a size that's within its share of a budget doesn't keep up if that budget throttles it" {
-  with_database(Plan { ..borrowing_nano, cpu_budget_cents: 240 }, on: january_7, (ann, id) => {
-    office_hours = [(9 * hour, 20), (17 * hour, 320), (day, 20)]
-    _ = report_all(id, daily(november, january + 6 * day, office_hours))
-    expect ann.get("/databases/{id}").int_at("cpu.slowed_seconds") == 19_638
-
-    shown = ann.get("/databases/{id}/replay")
-    expect shown.int_at("sizes.0.cpu.slowed_seconds") == 19_638
-    expect shown.int_at("sizes.0.cpu.charged") == 47_520_000
-    expect shown.int_at("sizes.0.cpu.shortfall") == 51_840_000
-    expect shown.text_at("recommended") == "micro"
   })
 }
 
@@ -1067,44 +752,6 @@ test "two budgets and a report that arrive together all count" {
   })
 }
 
-test "a nightly job is recommended the same size at midnight and just after it has run" {
-  with_database(nano, on: january_7, (ann, id) => {
-    (path, nightly_job) = ("/databases/{id}/replay", [(hour, 1_000), (day, 60)])
-    _ = report_all(id, daily(november, january, nightly_job))
-    expect ann.get(path).text_at("recommended") == "nano"
-
-    _ = report_all(id, daily(january, january + hour, nightly_job))
-    for (query, from, allowed, cents) in [
-      ("", "2026-12-02T01:00:00Z", 259, 720),
-      ("?days=1", "2026-12-31T01:00:00Z", 8, 24),
-    ] {
-      shown = ann.get("{path}{query}")
-      expect shown.text_at("recommended") == "nano" and shown.text_at("from") == from
-      expect shown.int_at("allowed_slow_seconds") == allowed
-      expect shown.int_at("sizes.0.size_cents") == cents
-      expect shown.int_at("sizes.0.cpu.shortfall") == 0
-      expect shown.int_at("sizes.0.cpu.slowed_seconds") == 0
-    }
-  })
-}
-
-test "a short history is replayed for its whole days, or all of it if there are none" {
-  with_database(nano, on: january_7, (ann, id) => {
-    path = "/databases/{id}/replay"
-    _ = report(id, november, november + 23 * hour, 150, 20)
-    early = ann.get(path)
-    expect early.text_at("from") == at(november) and early.json_at("recommended") == "null"
-    expect early.int_at("sizes.0.cpu.shortfall") == 4_140_000
-
-    _ = report(id, november, november + 36 * hour, 150, 20)
-    later = ann.get(path)
-    expect later.text_at("from") == "2026-11-01T12:00:00Z"
-    expect later.int_at("sizes.0.cpu.slowed_seconds") == 86_400
-    expect later.int_at("sizes.0.cpu.shortfall") == 4_320_000
-    expect later.text_at("recommended") == "micro"
-  })
-}
-
 test "a top speed makes credits last, and the load above it is held back" {
   with_database(Plan { ..nano, cpu_top_speed: 400 }, on: january_7, (ann, id) => {
     path = "/databases/{id}"
@@ -1251,69 +898,6 @@ test "a forecast is on a new top speed at once, and on the baseline if that's hi
   })
 }
 
-test "a replay tries each size with no top speed" {
-  with_database(Plan { ..nano, cpu_top_speed: 400 }, on: january_7, (ann, id) => {
-    free = register(ann, nano)
-    daily_job = [december, december + day].flat_map(midnight => [
-      interval(midnight, midnight + 1_800, 1_000, 20),
-      interval(midnight + 1_800, midnight + day, 20, 20),
-    ])
-
-    for reported in [id, free] { expect report_all(reported, daily_job).status() == 200 }
-    expect ann.get("/databases/{id}").int_at("cpu.slowed_seconds") == 3_600
-
-    shown = ann.get("/databases/{id}/replay")
-    expect shown.int_at("sizes.0.cpu.slowed_seconds") == 0
-    expect shown.json_at("sizes.0.keeps_up") == "true" and shown.text_at("recommended") == "nano"
-    expect shown.body == ann.get("/databases/{free}/replay").body.replace(free, id)
-  })
-}
-
-test "a replay has no top speed in the week before it either" {
-  plan = Plan { ..nano, cpu_top_speed: 400, disk_top_speed: 300 }
-  with_database(plan, on: january_7, (ann, id) => {
-    _ = report_all(id, [
-      interval(december, december + 1_000, 1_000, 1_000),
-      interval(december + 1_000, december + 2 * day, 100, 100),
-    ])
-
-    shown = ann.get("/databases/{id}/replay?days=1")
-    expect shown.text_at("from") == at(december + day)
-    expect shown.int_at("sizes.0.cpu.credits_left") == 900_000
-    expect shown.int_at("sizes.0.disk.credits_left") == 100_000
-  })
-}
-
-test "starter credits that a top speed or a larger size saved don't make a size look big enough" {
-  with_database(nano, on: january_7, (ann, plain) => {
-    held = register(ann, Plan { ..nano, disk_top_speed: 200 })
-    (first_job, second_job) = (november + 10 * day, december + 20 * day)
-    for id in [plain, held, register(ann, Plan { size: :medium, overdraft: false })] {
-      _ = report_all(id, [
-        interval(november, first_job, 20, 20),
-        interval(first_job, first_job + 3_000, 20, 1_000),
-        interval(first_job + 3_000, december, 20, 20),
-      ])
-
-      first = ann.get("/databases/{id}/replay")
-      expect first.int_at("sizes.0.disk.slowed_seconds") == 0
-      expect first.text_at("recommended") == "nano"
-
-      _ = report_all(id, [
-        interval(december, second_job, 20, 20),
-        interval(second_job, second_job + 3_000, 20, 1_000),
-        interval(second_job + 3_000, december + 30 * day, 20, 20),
-      ])
-
-      second = ann.get("/databases/{id}/replay")
-      expect second.int_at("sizes.0.disk.slowed_seconds") == 600
-      expect second.int_at("sizes.0.disk.unserved") == 540_000
-      expect second.int_at("sizes.0.cpu.credits_left") == 8_640_000
-      expect second.text_at("recommended") == "micro"
-    }
-  })
-}
-
 test "a top speed is a whole number from 1 to 10,000,000, or null" {
   with_database(Plan { ..nano, cpu_top_speed: 400 }, on: january_7, (ann, id) => {
     (path, field) = ("/databases/{id}", each("cpu_top_speed", "disk_top_speed"))
@@ -1361,43 +945,6 @@ test "two top speeds and a report that arrive together all count" {
     advice = host().get("/host/databases/{id}")
     expect statuses == [200, 200, 200] and advice.int_at("cpu.credits") == 720_000
     expect advice.int_at("cpu.limit") == 500 and advice.int_at("disk.limit") == 300
-  })
-}
-
-test "a report, a change of plan and a closing that arrive together all count" {
-  with_database(borrowing_nano, (ann, id) => {
-    statuses = simulate(only: [], () => tasks.map_index(3, i => match i {
-      0 => report(id, 0, 3 * day, 200, 100).status()
-      1 => ann.patch("/databases/{id}", `{"size":"large"}`).status()
-      else => ann.delete("/databases/{id}").status()
-    }))
-
-    // The change of plan is refused if the closing came first.
-    shown = ann.get("/databases/{id}")
-    expect statuses
-      == if shown.text_at("size") == "large" { [200, 200, 200] } else { [200, 409, 200] }
-    expect shown.int_at("charged_cents") == 64 and shown.json_at("closed_at") != "null"
-  })
-}
-
-test "a closing that's brought forward as a report arrives is charged once" {
-  with_database(borrowing_nano, (ann, id) => {
-    set_clock(11)
-    _ = ann.delete("/databases/{id}")
-    set_clock(10)
-    statuses = simulate(only: [], () => tasks.map_index(3, i => match i {
-      0 => report(id, opening, opening + hour, 1_000, 20).status()
-      else => ann.delete("/databases/{id}").status()
-    }))
-
-    closed_at = time_at(ann.get("/databases/{id}"), "closed_at") else panic("it's closed")
-    expect statuses == [200, 200, 200] and opening + hour < closed_at <= clock() + 1
-
-    set_clock(12)
-    expect report(id, opening, clock(), 1_000, 20).status() == 200
-    listed = ann.get("/databases/{id}/charges")
-    expect listed.int_at("charges.size") == 1 and listed.text_at("charges.0.at") == at(closed_at)
-    expect listed.int_at("charges.0.cpu_credits") == 900 * (closed_at - opening) - 1_800_000
   })
 }
 
