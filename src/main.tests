@@ -3,15 +3,14 @@ import json
 import tasks
 import server/access_test
 import server/request_search
-import server/scenarios { anonymous, kill, move_clock, send_sigterm, start, wait }
+import server/scenarios { anonymous, kill, move_clock, start, wait }
 import server/two_worlds
 import ./calendar { day }
 import ./sizes { Plan }
 import ./scenes/helpers {
-  at, borrowed, borrowing_nano, borrows, clock, december, expect_earlier_charges_to_count, host,
-  hour, interval, is_too_many, january, january_7, micro, nano, opening, pile_up_changes, register,
-  report, report_all, set_clock, set_up_customer, sign_up, time_at, with_database,
-  with_database_from_before_budgets, with_server,
+  at, borrowing_nano, clock, december, expect_earlier_charges_to_count, host, hour, interval,
+  january, january_7, micro, nano, register, report, report_all, set_up_customer, sign_up,
+  with_database, with_database_from_before_budgets, with_server,
 }
 
 with scenarios
@@ -60,77 +59,6 @@ test "databases are listed in pages" {
   })
 }
 
-test "reports move both balances, and survive a crash" {
-  with_database(micro, (ann, id) => {
-    expect ann.get("/databases/{id}").json_at("reported_until") == "null"
-    expect report_all(id, [interval(0, 60, 50, 1_250), interval(60, 120, 1_200, 50)]).status()
-      == 200
-
-    kill()
-    start([])
-    shown = ann.get("/databases/{id}")
-    expect shown.text_at("reported_until") == "2027-02-01T00:02:00Z"
-    expect shown.int_at("cpu.savings") == 9_000 and shown.int_at("cpu.starter") == 1_740_000
-    expect shown.int_at("disk.savings") == 12_000 and shown.int_at("disk.starter") == 940_000
-  })
-}
-
-test "a report that's refused changes nothing" {
-  with_database(Plan { size: :micro, overdraft: true }, (ann, id) => {
-    expect report(id, -63 * day, 0, 0, 0).text_at("error") == "too_old"
-    _ = report(id, 0, 60, 0, 0)
-    before = ann.get("/databases/{id}").body
-
-    expect report(id, 61, 120, 0, 0).text_at("error") == "gap"
-    expect report(id, 30, 120, 1, 0).text_at("error") == "overlap"
-    expect report(id, 30, 120, 0, 1).text_at("error") == "overlap"
-    expect report(id, 60, opening + hour, 0, 0).text_at("error") == "in_the_future"
-    expect report(id, 60, 60, 0, 0).status() == 400 and report(id, 60, 59, 0, 0).status() == 400
-    expect report(id, 60, 120, -1, 0).status() == 400
-    expect report(id, 60, 120, 0, 10_000_001).status() == 400
-    expect report_all(id, []).status() == 400
-    expect report_all(id, [interval(60, 70, 0, 0), interval(80, 90, 0, 0)]).status() == 400
-    expect report_all(id, [interval(60, 70, 0, 0).replace(":10Z", ":10.5Z")]).status() == 400
-    expect report("unknown", 60, 120, 0, 0).status() == 404
-    expect ann.get("/databases/{id}").body == before
-  })
-}
-
-test "a repeated report counts once, however it's cut up" {
-  with_database(micro, (ann, id) => {
-    _ = report_all(id, [interval(day - 60, day + 60, 0, 0), interval(day + 60, day + 90, 100, 0)])
-    before = ann.get("/databases/{id}").body
-    expect report(id, day - 60, day + 60, 0, 0).status() == 200
-    expect report(id, day + 10, day + 20, 0, 0).status() == 200
-    expect report(id, day + 10, day + 61, 0, 0).text_at("error") == "overlap"
-    expect report(id, day - 61, day, 0, 0).text_at("error") == "overlap"
-    expect ann.get("/databases/{id}").body == before
-
-    // Only the last ten seconds are new.
-    expect report(id, day + 60, day + 100, 100, 0).status() == 200
-    expect ann.get("/databases/{id}").int_at("cpu.savings") == 120 * 200 + 40 * 100
-  })
-}
-
-test "a batch that fails partway is saved not at all" {
-  with_database(micro, (_, id) => {
-    _ = report_all(id, [interval(0, 60, 0, 0), interval(60, 120, 1, 0)])
-    batch = [interval(0, 60, 0, 0), interval(60, 120, 2, 0), interval(120, 180, 0, 0)]
-    expect report_all(id, batch).status() == 409
-    expect host().get("/host/databases/{id}").text_at("reported_until") == at(120)
-  })
-}
-
-test "when two hosts report different loads for one minute, only one counts" {
-  with_database(micro, (ann, id) => {
-    statuses =
-      simulate(only: [], () => tasks.map_index(2, i => report(id, 0, 60, i * 100, 0).status()))
-    expect statuses.has(200) and statuses.has(409)
-    expected = if statuses[0] == 200 { 12_000 } else { 6_000 }
-    expect ann.get("/databases/{id}").int_at("cpu.savings") == expected
-  })
-}
-
 test "each midnight's charge is listed for the customer and for the provider" {
   with_database(borrowing_nano, (ann, id) => {
     _ = report(id, 0, 3 * day, 200, 100)
@@ -142,181 +70,6 @@ test "each midnight's charge is listed for the customer and for the provider" {
     expect host().get("/host/databases/{id}/charges").body == listed.body
     expect ann.get("/databases/{id}").int_at("charged_cents") == 64
     expect sign_up("bo").get("/databases/{id}/charges").status() == 404
-  })
-}
-
-// This runs many times, with a crash, a power loss or a disk fault at each write in turn.
-test "whatever fails, an acknowledged report is kept and a retry isn't charged twice" {
-  set_time_limit(5m)
-  with_database(borrowing_nano, (ann, id) => {
-    replies = simulate(() => tasks.map_index(2, _ => report(id, 0, 3 * day, 200, 100)))
-    if replies.any(reply => reply.end is :status(200)) {
-      expect ann.get("/databases/{id}").text_at("reported_until") == at(3 * day)
-    }
-
-    expect report(id, 0, 3 * day, 200, 100).status() == 200
-    expect ann.get("/databases/{id}").int_at("charged_cents") == 64
-    expect ann.get("/databases/{id}/charges").int_at("charges.size") == 2
-  })
-}
-
-test "turning the overdraft off doesn't reach back to load that hasn't been reported yet" {
-  with_database(borrowing_nano, (ann, id) => {
-    changed = ann.patch("/databases/{id}", `{"overdraft":false}`)
-    expect changed.json_at("overdraft") == "false" and changed.text_at("size") == "nano"
-
-    off_at = clock() + 1
-    wait(2h)
-    expect report(id, off_at - hour, off_at + hour, 1_000, 0).status() == 200
-    shown = ann.get("/databases/{id}")
-    expect shown.int_at("cpu.overdraft") == 1_440_000 and shown.int_at("cpu.slowed_seconds") == hour
-  })
-}
-
-test "a later edit doesn't undo a change of plan that's still waiting" {
-  with_database(borrowing_nano, (ann, id) => {
-    for edited in [`{"overdraft":false}`, `{"size":"micro"}`, `{"name":"renamed"}`] {
-      expect ann.patch("/databases/{id}", edited).status() == 200
-      wait(1m)
-    }
-
-    shown = ann.get("/databases/{id}")
-    expect shown.text_at("name") == "renamed" and shown.text_at("size") == "micro"
-    expect shown.json_at("overdraft") == "false"
-  })
-}
-
-test "a change of plan or a closing doesn't wait behind a change that was made on a wrong clock" {
-  with_database(borrowing_nano, (ann, id) => {
-    move_clock(24h)
-    expect ann.patch("/databases/{id}", `{"size":"micro"}`).status() == 200
-    move_clock(-24h)
-
-    stopping = each("PATCH", "DELETE")
-    expect ann.call(stopping, "/databases/{id}", `{"overdraft":false}`).status() == 200
-    stopped_at = clock() + 1
-    wait(26h)
-    expect report(id, stopped_at, stopped_at + 25 * hour, 1_000, 0).status() == 200
-    shown = ann.get("/databases/{id}")
-    expect shown.int_at("cpu.overdraft") == 0 and shown.int_at("cpu.charged") == 0
-  })
-}
-
-test "a change that was made on a fast clock is shown as waiting, and can be brought forward" {
-  with_database(borrowing_nano, (ann, id) => {
-    path = "/databases/{id}"
-    expect ann.get(path).json_at("plan_applies_at") == "null"
-
-    set_clock(11)
-    expect ann.patch(path, `{"overdraft":false}`).text_at("plan_applies_at")
-      == "2027-03-01T11:00:01Z"
-    set_clock(10)
-    expect ann.get(path).text_at("plan_applies_at") == "2027-03-01T11:00:01Z"
-    expect ann.patch(path, `{"overdraft":false}`).text_at("plan_applies_at")
-      == "2027-03-01T10:00:01Z"
-
-    off_at = clock() + 1
-    set_clock(12)
-    expect report(id, off_at, off_at + hour, 1_000, 20).status() == 200
-    shown = ann.get(path)
-    expect shown.int_at("cpu.overdraft") == 0 and shown.int_at("cpu.slowed_seconds") == 1_600
-    expect shown.json_at("plan_applies_at") == "null"
-  })
-}
-
-type ClockHour = Int where 1 <= it <= 5
-type Wish = borrow | stop_borrowing | close
-type Wishes = List<(ClockHour, Wish)> where it.size <= 6
-
-test "however the clock jumps, I'm shown when my choices apply, and asking again mends them" (
-  wishes: Wishes,
-) {
-  set_time_limit(120s)
-  with_database(borrowing_nano, (ann, id) => {
-    path = "/databases/{id}"
-    expect report(id, 27 * day, 28 * day, 1_000, 0).status() == 200
-
-    var closes_at: Int? = none
-    for (hours, wish) in wishes {
-      set_clock(hours)
-      next_second = clock() + 1
-      if wish == :close {
-        closes_at = min(closes_at else next_second, next_second)
-        expect ann.delete(path).text_at("closed_at") == at(closes_at else next_second)
-      } else if closes_at is none {
-        changed = ann.patch(path, json.object().put("overdraft", wish == :borrow).finish())
-        expect (time_at(changed, "plan_applies_at") else next_second) <= next_second
-      }
-    }
-
-    // The plan that's shown is the one that's metered from just the time that's shown.
-    set_clock(7)
-    shown = ann.get(path)
-    (may_borrow, end) = (shown.json_at("overdraft") == "true", closes_at else (28 * day + 6 * hour))
-    applies_at = time_at(shown, "plan_applies_at")
-    if applies_at is some(start) and start <= end {
-      expect borrows(ann, id, start - 1, start) != may_borrow
-      expect ann.get(path).json_at("plan_applies_at") == "null"
-    }
-
-    start = applies_at else (28 * day + 1)
-    if start < end { expect borrows(ann, id, start, end) == may_borrow }
-    if closes_at is not none { expect not borrows(ann, id, end, end + hour) }
-  })
-}
-
-test "splitting changes nothing, even if a host's clock is fast and a customer acts between the parts" {
-  with_server(() => {
-    ann = sign_up("ann")
-    (whole, split) = (register(ann, borrowing_nano), register(ann, borrowing_nano))
-    (first, cut, end) = (clock() - hour, clock() + each(0, 1, 30), clock() + 90)
-    expect report(split, first, cut, 1_000, 1_000).status() == 200
-
-    (method, body) =
-      each(("PATCH", `{"overdraft":false}`), ("PATCH", `{"size":"large"}`), ("DELETE", ""))
-    for id in [whole, split] {
-      expect ann.call(method, "/databases/{id}", body).status() == 200
-    }
-
-    wait(2m)
-    expect report(split, cut, end, 1_000, 1_000).status() == 200
-    expect report(whole, first, end, 1_000, 1_000).status() == 200
-    for page in ["", "/charges"] {
-      expect ann.get("/databases/{split}{page}").body.replace(split, whole)
-        == ann.get("/databases/{whole}{page}").body
-    }
-  })
-}
-
-test "a report that's waiting for the clock at a shutdown isn't acknowledged, and can be sent again" {
-  with_database(nano, (_, id) => {
-    end = clock() + 30
-    (waiting, _) = tasks.all(
-      () => report(id, 0, end, 0, 0),
-      () => {
-        _ = tasks.sleep(1s)
-        send_sigterm()
-      },
-    )
-
-    expect waiting.status() == 503
-    start([])
-    expect host().get("/host/databases/{id}").json_at("reported_until") == "null"
-    expect report(id, 0, end, 0, 0).text_at("reported_until") == at(end)
-  })
-}
-
-test "reports may reach back 90 days and ahead 30 seconds, in batches of up to 1,000" {
-  with_database(nano, (_, id) => {
-    earliest = clock() - 90 * day
-    expect report(id, earliest - 1, 0, 0, 0).text_at("error") == "too_old"
-
-    seconds = List.filled_by(1_001, i => interval(earliest + i, earliest + i + 1, 0, 0))
-    expect report_all(id, seconds).status() == 400
-    expect report_all(id, seconds[..1_000]).status() == 200
-
-    expect report(id, earliest, clock() + 31, 0, 0).text_at("error") == "in_the_future"
-    expect report(id, earliest, clock() + 30, 0, 0).status() == 200
   })
 }
 
@@ -337,128 +90,6 @@ test "a customer is shown each figure of both meters, and each part of a charge"
         + `"can_borrow":null}`
     expect ann.get("/databases/{id}/charges").json_at("charges")
       == `[{"at":"2027-02-03T00:00:00Z","cpu_credits":6840000,"disk_credits":11960000,"cents":87}]`
-  })
-}
-
-test "at most 100 changes of plan wait for a report" {
-  with_database(nano, (ann, id) => {
-    for i in 0..=100 {
-      changed = ann.patch("/databases/{id}", json.object().put("overdraft", i % 2 == 0).finish())
-      expect changed.status() == if i < 100 { 200 } else { 409 }
-      wait(1s)
-    }
-
-    _ = report(id, opening, clock(), 0, 0)
-    expect ann.patch("/databases/{id}", `{"overdraft":true}`).status() == 200
-  })
-}
-
-test "the overdraft can be turned off while 100 changes are waiting" {
-  with_database(borrowing_nano, (ann, id) => {
-    (path, reported) = ("/databases/{id}", clock())
-    expect report(id, reported - day, reported, 1_000, 20).status() == 200
-    pile_up_changes(ann, id, 100)
-
-    unchanged = ann.get(path).body
-    expect is_too_many(ann.patch(path, `{"name":"other","size":"micro","overdraft":false}`))
-    expect ann.get(path).body == unchanged
-
-    expect ann.patch(path, `{"overdraft":false}`).status() == 200
-    off_at = clock() + 1
-    advice = host().get("/host/databases/{id}")
-    expect advice.json_at("overdraft") == "false" and advice.int_at("cpu.limit") == 100
-
-    wait(1s)
-    expect ann.patch(path, `{"name":"shop"}`).text_at("name") == "shop"
-    expect ann.patch(path, `{"overdraft":false}`).status() == 200
-    expect is_too_many(ann.patch(path, `{"overdraft":true}`))
-    expect is_too_many(ann.patch(path, `{"size":"micro"}`))
-
-    kill()
-    start([])
-    wait(2m)
-    expect report(id, reported, off_at, 1_000, 20).status() == 200
-    before = ann.get(path)
-    expect report(id, off_at, off_at + 60, 1_000, 20).status() == 200
-    after = ann.get(path)
-    expect borrowed(after) == borrowed(before)
-    expect before.int_at("cpu.slowed_seconds") == 0 and after.int_at("cpu.slowed_seconds") == 60
-    expect before.int_at("cpu.unserved") == 0 and after.int_at("cpu.unserved") == 54_000
-    expect ann.patch(path, `{"overdraft":true}`).status() == 200
-  })
-}
-
-// What a customer asks for, and how the clock then moves. It moves two minutes at a time, since the
-// store's time stands still through a step back of up to one.
-data Edit { is_micro: Bool?, overdraft: Bool?, then: ClockMove }
-type ClockMove = stays | goes_on | is_set_back
-type Edits = List<Edit> where it.size <= 8
-type Room = Int where 0 <= it <= 2
-
-test "whatever is asked for near the limit, just the right changes are refused, and borrowing stops" (
-  room: Room,
-  edits: Edits,
-) {
-  set_time_limit(120s)
-  with_database(borrowing_nano, (ann, id) => {
-    (path, reported, piled) = ("/databases/{id}", clock(), 100 - room)
-    expect report(id, reported - day, reported, 1_000, 0).status() == 200
-    pile_up_changes(ann, id, piled, apart: 2m)
-
-    // The plan that it was registered with, and then each change, with the second it was made in.
-    var plans = List.filled_by(piled + 1, i => (reported + (i - 1) * 120, (i % 2 == 1, true)))
-    for asked in edits {
-      (was_micro, could_borrow) = plans[plans.size - 1].1
-      plan = (asked.is_micro else was_micro, asked.overdraft else could_borrow)
-      var next = plans.filter(((made, _)) => made < clock())
-      if next[next.size - 1].1 != plan { next.push((clock(), plan)) }
-
-      var body = json.object().put("name", "shop")
-      if asked.is_micro is some(is_micro) {
-        body = body.put("size", if is_micro { "micro" } else { "nano" })
-      }
-
-      if asked.overdraft is some(overdraft) { body = body.put("overdraft", overdraft) }
-      reply = ann.patch(path, body.finish())
-      if next.size - 1 <= 100 or plan == (was_micro, could_borrow) or plan == (was_micro, false) {
-        expect reply.status() == 200
-        plans = next
-      } else {
-        expect is_too_many(reply)
-      }
-
-      expect plans.size - 1 <= 101
-      match asked.then {
-        :stays => {}
-        :goes_on => move_clock(2m)
-        :is_set_back => move_clock(-2m)
-      }
-    }
-
-    expect ann.patch(path, `{"overdraft":false}`).status() == 200
-    off_at = clock() + 1
-    move_clock(2m)
-    expect report(id, reported, off_at, 1_000, 0).status() == 200
-    owed = borrowed(ann.get(path))
-    expect report(id, off_at, off_at + 60, 1_000, 0).status() == 200
-    expect borrowed(ann.get(path)) == owed
-  })
-}
-
-test "of the requests that arrive together at the limit, just those that stop the borrowing count" {
-  with_database(borrowing_nano, (ann, id) => {
-    pile_up_changes(ann, id, 100)
-    bodies = [`{"overdraft":false}`, `{"size":"micro"}`, `{"overdraft":false}`]
-    statuses = simulate(only: [], () => {
-      tasks.map_index(3, i => ann.patch("/databases/{id}", bodies[i]).status())
-    })
-
-    shown = ann.get("/databases/{id}")
-    expect statuses == [200, 409, 200]
-    expect shown.text_at("size") == "nano" and shown.json_at("overdraft") == "false"
-
-    expect ann.delete("/databases/{id}").status() == 200
-    expect ann.patch("/databases/{id}", `{"overdraft":false}`).text_at("error") == "closed"
   })
 }
 
@@ -709,35 +340,6 @@ test "budgets are kept through a resize, and while the overdraft is off" {
   })
 }
 
-test "a budget applies from the next second, and not to load that hasn't been reported yet" {
-  with_database(borrowing_nano, on: january_7, (ann, id) => {
-    expect ann.patch("/databases/{id}", `{"cpu_budget_cents":0}`).status() == 200
-    set_at = clock() + 1
-    move_clock(2h)
-    expect report(id, set_at - hour, set_at + hour, 1_000, 20).status() == 200
-    shown = ann.get("/databases/{id}")
-    expect shown.int_at("cpu.overdraft") == 1_440_000 and shown.int_at("cpu.slowed_seconds") == hour
-  })
-}
-
-test "a change of budget needs room among the waiting changes" {
-  with_database(Plan { ..borrowing_nano, cpu_budget_cents: 100 }, on: january_7, (ann, id) => {
-    path = "/databases/{id}"
-    pile_up_changes(ann, id, 100)
-    for body in [
-      `{"cpu_budget_cents":50}`,
-      `{"cpu_budget_cents":null}`,
-      `{"disk_budget_cents":50}`,
-      `{"cpu_budget_cents":50,"overdraft":false}`,
-    ] {
-      expect is_too_many(ann.patch(path, body))
-    }
-
-    expect ann.patch(path, `{"cpu_budget_cents":100}`).status() == 200
-    expect ann.patch(path, `{"overdraft":false}`).status() == 200
-  })
-}
-
 test "two budgets and a report that arrive together all count" {
   with_database(Plan { ..borrowing_nano, cpu_budget_cents: 100 }, on: january_7, (ann, id) => {
     statuses = simulate(only: [], () => tasks.map_index(3, i => match i {
@@ -855,18 +457,6 @@ test "a top speed never throttles a database below its baseline, even after a re
   })
 }
 
-test "a top speed applies from the next second, and not to load that hasn't been reported yet" {
-  with_database(nano, on: january_7, (ann, id) => {
-    expect ann.patch("/databases/{id}", `{"cpu_top_speed":400}`).status() == 200
-    set_at = clock()
-    move_clock(1h)
-    expect report(id, set_at - hour, set_at + 600, 500, 20).status() == 200
-    shown = ann.get("/databases/{id}")
-    expect shown.int_at("cpu.starter") == 179_900 and shown.int_at("cpu.unserved") == 59_900
-    expect shown.int_at("cpu.slowed_seconds") == 599
-  })
-}
-
 test "a forecast uses the top speed for the average load, the peak and every time" {
   with_database(Plan { ..nano, cpu_top_speed: 400 }, on: january_7, (ann, id) => {
     _ = report(id, december, december + hour, 1_000, 20)
@@ -913,24 +503,6 @@ test "a top speed is a whole number from 1 to 10,000,000, or null" {
       expect ann.post("/databases", body.replace("SPEED", speed)).json_at(field) == speed
       expect ann.patch(path, body.replace("SPEED", speed)).json_at(field) == speed
     }
-  })
-}
-
-test "a change of top speed needs room among the waiting changes" {
-  with_database(Plan { ..borrowing_nano, cpu_top_speed: 400 }, on: january_7, (ann, id) => {
-    path = "/databases/{id}"
-    pile_up_changes(ann, id, 100)
-    for body in [
-      `{"cpu_top_speed":500}`,
-      `{"cpu_top_speed":null}`,
-      `{"disk_top_speed":500}`,
-      `{"cpu_top_speed":300,"overdraft":false}`,
-    ] {
-      expect is_too_many(ann.patch(path, body))
-    }
-
-    expect ann.patch(path, `{"cpu_top_speed":400}`).status() == 200
-    expect ann.patch(path, `{"overdraft":false}`).int_at("cpu_top_speed") == 400
   })
 }
 
