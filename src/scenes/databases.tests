@@ -1,0 +1,135 @@
+// Registering databases, and what's shown of them, their charges and the sizes.
+import server/scenarios { anonymous, kill, start }
+import ../calendar { day }
+import ../sizes { Plan }
+import ./helpers {
+  borrowing_nano, host, interval, january_7, micro, nano, register, report, report_all, sign_up,
+  with_database, with_server,
+}
+
+with scenarios
+
+test "anyone can see the sizes" {
+  with_server(() => {
+    expect anonymous().get("/sizes").json_at("sizes.1.cpu")
+      == `{"baseline":200,"peak":2000,"cap":17280000,"starter":1800000,"overdraft_credits_per_cent":240000}`
+    expect anonymous().get("/sizes").json_at("sizes.1.disk")
+      == `{"baseline":250,"peak":3000,"cap":5400000,"starter":1000000,"overdraft_credits_per_cent":200000}`
+  })
+}
+
+test "a database is created once for each idempotency key, even after a crash" {
+  with_server(() => {
+    ann = sign_up("ann").with_header("idempotency-key", "k")
+    first = ann.post("/databases", `{"name":"shop","size":"micro"}`)
+    expect first.status() == 201 and first.json_at("overdraft") == "false"
+
+    kill()
+    start([])
+    expect ann.post("/databases", `{"name":"shop","size":"micro"}`).body == first.body
+  })
+}
+
+test "a database needs a customer, a name and a size that's on offer" {
+  with_server(() => {
+    ann = sign_up("ann")
+    expect anonymous().post("/databases", `{"name":"shop","size":"micro"}`).status() == 401
+    expect ann.post("/databases", `{"name":"","size":"micro"}`).status() == 400
+    expect ann.post("/databases", `{"name":"shop","size":"vast"}`).status() == 400
+  })
+}
+
+test "a budget is a whole number of cents up to 1,000,000, or null" {
+  plan = Plan { ..borrowing_nano, cpu_budget_cents: 100, disk_budget_cents: 50 }
+  with_database(plan, on: january_7, (ann, id) => {
+    (path, field) = ("/databases/{id}", each("cpu_budget_cents", "disk_budget_cents"))
+    body = `{"name":"other","size":"nano","FIELD":CENTS}`.replace("FIELD", field)
+    before = ann.get("/databases").body
+    for cents in ["-1", "1000001", "1.5", `"100"`, "true", "[]", "\{}"] {
+      expect ann.post("/databases", body.replace("CENTS", cents)).status() == 400
+      expect ann.patch(path, body.replace("CENTS", cents)).status() == 400
+    }
+
+    expect ann.patch(path, `{"overdraft":null}`).status() == 400
+    expect ann.get("/databases").body == before
+    for cents in ["0", "1000000", "null", "null"] {
+      expect ann.post("/databases", body.replace("CENTS", cents)).json_at(field) == cents
+      expect ann.patch(path, body.replace("CENTS", cents)).json_at(field) == cents
+    }
+  })
+}
+
+test "a top speed is a whole number from 1 to 10,000,000, or null" {
+  with_database(Plan { ..nano, cpu_top_speed: 400 }, on: january_7, (ann, id) => {
+    (path, field) = ("/databases/{id}", each("cpu_top_speed", "disk_top_speed"))
+    body = `{"name":"other","size":"nano","FIELD":SPEED}`.replace("FIELD", field)
+    before = ann.get("/databases").body
+    for speed in ["0", "-1", "10000001", "400.5", `"400"`, "true", "[]", "\{}"] {
+      expect ann.post("/databases", body.replace("SPEED", speed)).status() == 400
+      expect ann.patch(path, body.replace("SPEED", speed)).status() == 400
+    }
+
+    expect ann.get("/databases").body == before
+    for speed in ["1", "10000000", "null"] {
+      expect ann.post("/databases", body.replace("SPEED", speed)).json_at(field) == speed
+      expect ann.patch(path, body.replace("SPEED", speed)).json_at(field) == speed
+    }
+  })
+}
+
+test "a new database has its starter credits, and only its customer sees it" {
+  with_server(() => {
+    (ann, bo) = (sign_up("ann"), sign_up("bo"))
+    id = register(ann, micro)
+    shown = ann.get("/databases/{id}")
+    expect shown.int_at("cpu.starter") == 1_800_000 and shown.int_at("cpu.savings") == 0
+    expect shown.int_at("disk.starter") == 1_000_000 and shown.int_at("disk.baseline") == 250
+    expect bo.get("/databases/{id}").status() == 404
+    expect bo.get("/databases").int_at("databases.size") == 0
+  })
+}
+
+test "databases are listed in pages" {
+  with_server(() => {
+    ann = sign_up("ann")
+    for _ in 0..3 { _ = register(ann, nano) }
+    first = ann.get("/databases?limit=2")
+    second = ann.get("/databases?limit=2&from={first.text_at("next")}")
+    expect first.int_at("databases.size") == 2 and second.int_at("databases.size") == 1
+    expect second.json_at("next") == "null"
+  })
+}
+
+test "a customer is shown each figure of both meters, and each part of a charge" {
+  with_database(Plan { size: :micro, overdraft: true }, (ann, id) => {
+    _ = report_all(id, [
+      interval(0, 2 * day, 300, 400),
+      interval(2 * day, 2 * day + 10, 2_500, 3_020),
+    ])
+    shown = ann.get("/databases/{id}")
+    expect shown.json_at("cpu")
+      == `{"baseline":200,"peak":2000,"cap":17280000,"starter":0,"savings":0,"overdraft":8658000,`
+        + `"due_at_midnight":8640000,"charged":6840000,"slowed_seconds":10,"unserved":5000,`
+        + `"can_borrow":null}`
+    expect shown.json_at("disk")
+      == `{"baseline":250,"peak":3000,"cap":5400000,"starter":0,"savings":0,"overdraft":12987500,`
+        + `"due_at_midnight":12960000,"charged":11960000,"slowed_seconds":10,"unserved":200,`
+        + `"can_borrow":null}`
+    expect ann.get("/databases/{id}/charges").json_at("charges")
+      == `[{"at":"2027-02-03T00:00:00Z","cpu_credits":6840000,"disk_credits":11960000,"cents":87}]`
+  })
+}
+
+test "each midnight's charge is listed for the customer and for the provider" {
+  with_database(borrowing_nano, (ann, id) => {
+    _ = report(id, 0, 3 * day, 200, 100)
+    listed = ann.get("/databases/{id}/charges")
+    expect listed.json_at("charges")
+      == `[`
+        + `{"at":"2027-02-04T00:00:00Z","cpu_credits":8640000,"disk_credits":0,"cents":36},`
+        + `{"at":"2027-02-03T00:00:00Z","cpu_credits":6840000,"disk_credits":0,"cents":28}]`
+    expect host().get("/host/databases/{id}/charges").body == listed.body
+    expect ann.get("/databases/{id}").int_at("charged_cents") == 64
+    expect sign_up("bo").get("/databases/{id}/charges").status() == 404
+  })
+}
