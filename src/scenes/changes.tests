@@ -187,39 +187,28 @@ test "the overdraft can be turned off while 100 changes are waiting" {
   })
 }
 
-test "a change of budget needs room among the waiting changes" {
-  with_database(Plan { ..borrowing_nano, cpu_budget_cents: 100 }, on: january_7, (ann, id) => {
+test "a change of budget or of top speed needs room among the waiting changes" {
+  (setting, plan) = each(
+    ("budget_cents", Plan { ..borrowing_nano, cpu_budget_cents: 400 }),
+    ("top_speed", Plan { ..borrowing_nano, cpu_top_speed: 400 }),
+  )
+
+  with_database(plan, (ann, id) => {
     path = "/databases/{id}"
     pile_up_changes(ann, id, 100)
     for body in [
-      `{"cpu_budget_cents":50}`,
-      `{"cpu_budget_cents":null}`,
-      `{"disk_budget_cents":50}`,
-      `{"cpu_budget_cents":50,"overdraft":false}`,
+      `{"cpu_SETTING":300}`,
+      `{"cpu_SETTING":500}`,
+      `{"cpu_SETTING":null}`,
+      `{"disk_SETTING":500}`,
+      `{"cpu_SETTING":300,"overdraft":false}`,
     ] {
-      expect is_too_many(ann.patch(path, body))
+      expect is_too_many(ann.patch(path, body.replace("SETTING", setting)))
     }
 
-    expect ann.patch(path, `{"cpu_budget_cents":100}`).status() == 200
-    expect ann.patch(path, `{"overdraft":false}`).status() == 200
-  })
-}
-
-test "a change of top speed needs room among the waiting changes" {
-  with_database(Plan { ..borrowing_nano, cpu_top_speed: 400 }, on: january_7, (ann, id) => {
-    path = "/databases/{id}"
-    pile_up_changes(ann, id, 100)
-    for body in [
-      `{"cpu_top_speed":500}`,
-      `{"cpu_top_speed":null}`,
-      `{"disk_top_speed":500}`,
-      `{"cpu_top_speed":300,"overdraft":false}`,
-    ] {
-      expect is_too_many(ann.patch(path, body))
-    }
-
-    expect ann.patch(path, `{"cpu_top_speed":400}`).status() == 200
-    expect ann.patch(path, `{"overdraft":false}`).int_at("cpu_top_speed") == 400
+    expect ann.patch(path, json.object().put("cpu_{setting}", 400).finish()).status() == 200
+    stopped = ann.patch(path, `{"overdraft":false}`)
+    expect stopped.status() == 200 and stopped.int_at("cpu_{setting}") == 400
   })
 }
 

@@ -3,8 +3,8 @@ import server/scenarios { anonymous, kill, start }
 import ../calendar { day }
 import ../sizes { Plan }
 import ./helpers {
-  borrowing_nano, host, interval, january_7, micro, nano, register, report, report_all, sign_up,
-  with_database, with_server,
+  borrowing_nano, host, interval, micro, nano, register, report, report_all, sign_up, with_database,
+  with_server,
 }
 
 with scenarios
@@ -39,40 +39,23 @@ test "a database needs a customer, a name and a size that's on offer" {
   })
 }
 
-test "a budget is a whole number of cents up to 1,000,000, or null" {
-  plan = Plan { ..borrowing_nano, cpu_budget_cents: 100, disk_budget_cents: 50 }
-  with_database(plan, on: january_7, (ann, id) => {
-    (path, field) = ("/databases/{id}", each("cpu_budget_cents", "disk_budget_cents"))
-    body = `{"name":"other","size":"nano","FIELD":CENTS}`.replace("FIELD", field)
+test "a budget is a whole number up to 1,000,000, a top speed one from 1 to 10,000,000, or null" {
+  (setting, least, most) = each(("budget_cents", 0, 1_000_000), ("top_speed", 1, 10_000_000))
+  plan = Plan { ..borrowing_nano, cpu_budget_cents: 100, disk_budget_cents: 50, cpu_top_speed: 400 }
+  with_database(plan, (ann, id) => {
+    (path, field) = ("/databases/{id}", "{each("cpu", "disk")}_{setting}")
+    body = `{"name":"other","size":"nano","FIELD":VALUE}`.replace("FIELD", field)
     before = ann.get("/databases").body
-    for cents in ["-1", "1000001", "1.5", `"100"`, "true", "[]", "\{}"] {
-      expect ann.post("/databases", body.replace("CENTS", cents)).status() == 400
-      expect ann.patch(path, body.replace("CENTS", cents)).status() == 400
+    for value in ["-1", "{least - 1}", "{most + 1}", "1.5", `"100"`, "true", "[]", "\{}"] {
+      expect ann.post("/databases", body.replace("VALUE", value)).status() == 400
+      expect ann.patch(path, body.replace("VALUE", value)).status() == 400
     }
 
     expect ann.patch(path, `{"overdraft":null}`).status() == 400
     expect ann.get("/databases").body == before
-    for cents in ["0", "1000000", "null", "null"] {
-      expect ann.post("/databases", body.replace("CENTS", cents)).json_at(field) == cents
-      expect ann.patch(path, body.replace("CENTS", cents)).json_at(field) == cents
-    }
-  })
-}
-
-test "a top speed is a whole number from 1 to 10,000,000, or null" {
-  with_database(Plan { ..nano, cpu_top_speed: 400 }, on: january_7, (ann, id) => {
-    (path, field) = ("/databases/{id}", each("cpu_top_speed", "disk_top_speed"))
-    body = `{"name":"other","size":"nano","FIELD":SPEED}`.replace("FIELD", field)
-    before = ann.get("/databases").body
-    for speed in ["0", "-1", "10000001", "400.5", `"400"`, "true", "[]", "\{}"] {
-      expect ann.post("/databases", body.replace("SPEED", speed)).status() == 400
-      expect ann.patch(path, body.replace("SPEED", speed)).status() == 400
-    }
-
-    expect ann.get("/databases").body == before
-    for speed in ["1", "10000000", "null"] {
-      expect ann.post("/databases", body.replace("SPEED", speed)).json_at(field) == speed
-      expect ann.patch(path, body.replace("SPEED", speed)).json_at(field) == speed
+    for value in ["{least}", "{most}", "null", "null"] {
+      expect ann.post("/databases", body.replace("VALUE", value)).json_at(field) == value
+      expect ann.patch(path, body.replace("VALUE", value)).json_at(field) == value
     }
   })
 }

@@ -1,4 +1,4 @@
-// The advice that hosts are given, and the forecasts that customers are.
+// Advice for hosts, and forecasts for customers.
 import json
 import server/scenarios { wait }
 import ../calendar { day }
