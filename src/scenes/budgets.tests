@@ -100,6 +100,21 @@ test "the month's charges count even if they were saved before there were budget
   })
 }
 
+test "a database that was saved before there were budgets can be replayed and closed" {
+  with_database_from_before_budgets((ann, id) => {
+    path = "/databases/{id}"
+    expect ann.patch(path, `{"cpu_budget_cents":20}`).status() == 200
+    shown = ann.get("{path}/replay")
+    expect shown.text_at("from") == "2027-01-01T01:00:00Z"
+    expect shown.int_at("sizes.0.cpu.charged") == 1_440_000
+    expect shown.int_at("sizes.0.cpu.overdraft_left") == 3_240_000
+    expect shown.int_at("sizes.0.cpu.shortfall") == 3_240_000
+    expect shown.json_at("sizes.0.keeps_up") == "false" and shown.text_at("recommended") == "micro"
+
+    expect ann.delete(path).int_at("cpu.can_borrow") == 120_000
+  })
+}
+
 test "budgets are kept through a resize, and while the overdraft is off" {
   plan = Plan { ..borrowing_nano, cpu_budget_cents: 100, disk_budget_cents: 50 }
   with_database(plan, on: january_7, (ann, id) => {

@@ -98,6 +98,20 @@ test "a change that was made on a fast clock is shown as waiting, and can be bro
   })
 }
 
+test "choosing the old plan again drops a change that was made on a fast clock" {
+  with_database(borrowing_nano, (ann, id) => {
+    path = "/databases/{id}"
+    set_clock(11)
+    expect ann.patch(path, `{"size":"micro"}`).text_at("plan_applies_at") == "2027-03-01T11:00:01Z"
+    set_clock(10)
+    expect ann.patch(path, `{"size":"nano"}`).json_at("plan_applies_at") == "null"
+
+    set_clock(12)
+    expect report(id, opening + hour, opening + 3 * hour, 0, 20).status() == 200
+    expect ann.get(path).int_at("cpu.savings") == 720_000
+  })
+}
+
 type ClockHour = Int where 1 <= it <= 5
 type Wish = borrow | stop_borrowing | close
 type Wishes = List<(ClockHour, Wish)> where it.size <= 6

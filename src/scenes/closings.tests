@@ -29,6 +29,23 @@ test "a closed database is charged what it owes once its last load is reported" 
   })
 }
 
+test "a database that's closed before its first report is never metered, and has no replay" {
+  with_database(borrowing_nano, (ann, id) => {
+    path = "/databases/{id}"
+    set_clock(10)
+    _ = ann.delete(path)
+    set_clock(12)
+    advice = report(id, opening + hour + 1_800, opening + 2 * hour + 1_800, 1_000, 20)
+    expect advice.status() == 200 and advice.text_at("reported_until") == "2027-03-01T10:00:01Z"
+    expect ann.get(path).int_at("cpu.starter") == 1_800_000
+    expect ann.get("{path}/charges").json_at("charges") == "[]"
+
+    replayed = ann.get("{path}/replay")
+    for field in ["from", "until", "recommended"] { expect replayed.json_at(field) == "null" }
+    expect replayed.json_at("sizes") == "[]" and replayed.text_at("reason") == "too_little_history"
+  })
+}
+
 test "a closing that was made on a fast clock can be brought forward, and not put off" {
   with_database(borrowing_nano, (ann, id) => {
     for (hours, closed_at) in [(11, "11:00:01"), (10, "10:00:01"), (12, "10:00:01")] {
@@ -40,6 +57,41 @@ test "a closing that was made on a fast clock can be brought forward, and not pu
     expect report(id, opening + 1, opening + 2 * hour + 1, 1_000, 20).status() == 200
     expect ann.get("/databases/{id}/charges").json_at("charges")
       == `[{"at":"2027-03-01T10:00:01Z","cpu_credits":1440000,"disk_credits":0,"cents":6}]`
+  })
+}
+
+test "closing again brings a closing forward only with a new idempotency key" {
+  with_database(borrowing_nano, (ann, id) => {
+    path = "/databases/{id}"
+    for (hours, key, closed_at) in [
+      (11, "first", "2027-03-01T11:00:01Z"),
+      (10, "first", "2027-03-01T11:00:01Z"),
+      (10, "second", "2027-03-01T10:00:01Z"),
+    ] {
+      set_clock(hours)
+      expect ann.with_header("idempotency-key", key).delete(path).text_at("closed_at") == closed_at
+      expect ann.get(path).text_at("closed_at") == closed_at
+    }
+  })
+}
+
+test "a change whose time is after the closing never applies, and is still shown as waiting" {
+  with_database(borrowing_nano, (ann, id) => {
+    path = "/databases/{id}"
+    set_clock(11)
+    _ = ann.patch(path, `{"size":"micro"}`)
+    set_clock(10)
+    _ = ann.delete(path)
+    set_clock(12)
+    expect report(id, opening + 1, opening + 3 * hour, 1_000, 20).status() == 200
+    expect ann.get("{path}/charges").json_at("charges")
+      == `[{"at":"2027-03-01T10:00:01Z","cpu_credits":1440000,"disk_credits":0,"cents":6}]`
+
+    shown = ann.get(path)
+    expect shown.text_at("closed_at") == "2027-03-01T10:00:01Z"
+    expect shown.text_at("reported_until") == "2027-03-01T10:00:01Z"
+    expect shown.text_at("size") == "micro"
+    expect shown.text_at("plan_applies_at") == "2027-03-01T11:00:01Z"
   })
 }
 

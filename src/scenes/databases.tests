@@ -3,8 +3,8 @@ import server/scenarios { anonymous, kill, start }
 import ../calendar { day }
 import ../sizes { Plan }
 import ./helpers {
-  borrowing_nano, host, interval, micro, nano, register, report, report_all, sign_up, with_database,
-  with_server,
+  borrowing_nano, december, host, interval, january_7, micro, nano, register, report, report_all,
+  sign_up, with_database, with_server,
 }
 
 with scenarios
@@ -114,5 +114,28 @@ test "each midnight's charge is listed for the customer and for the provider" {
     expect host().get("/host/databases/{id}/charges").body == listed.body
     expect ann.get("/databases/{id}").int_at("charged_cents") == 64
     expect sign_up("bo").get("/databases/{id}/charges").status() == 404
+  })
+}
+
+test "charges are listed in pages, which a later charge doesn't shift" {
+  with_database(borrowing_nano, on: january_7, (ann, id) => {
+    (client, path) =
+      each((ann, "/databases/{id}/charges"), (host(), "/host/databases/{id}/charges"))
+    _ = report(id, december, december + 4 * day, 200, 20)
+    first = client.get("{path}?limit=2")
+    expect first.json_at("charges")
+      == `[`
+        + `{"at":"2026-12-05T00:00:00Z","cpu_credits":8640000,"disk_credits":0,"cents":36},`
+        + `{"at":"2026-12-04T00:00:00Z","cpu_credits":8640000,"disk_credits":0,"cents":36}]`
+
+    expect report(id, december + 4 * day, december + 5 * day, 200, 20).status() == 200
+    second = client.get("{path}?limit=2&from={first.text_at("next")}")
+    expect second.json_at("charges")
+      == `[{"at":"2026-12-03T00:00:00Z","cpu_credits":6840000,"disk_credits":0,"cents":28}]`
+    expect second.json_at("next") == "null"
+
+    for (limit, status) in [(0, 400), (1, 200), (200, 200), (201, 400)] {
+      expect client.get("{path}?limit={limit}").status() == status
+    }
   })
 }

@@ -358,6 +358,21 @@ test "a size that's within its share of a budget doesn't keep up if that budget 
   })
 }
 
+test "a budget's throttling of an uneven load doesn't show if it isn't in the days replayed" {
+  with_database(Plan { ..borrowing_nano, cpu_budget_cents: 240 }, on: january_7, (ann, id) => {
+    office_hours = [(9 * hour, 20), (17 * hour, 320), (day, 20)]
+    _ = report_all(id, daily(november, december + 14 * day, office_hours))
+    shown = ann.get("/databases/{id}/replay")
+    expect shown.text_at("from") == "2026-11-15T00:00:00Z"
+    expect shown.int_at("sizes.0.cpu.slowed_seconds") == 0
+    expect shown.int_at("sizes.0.cpu.charged") == 51_840_000
+    expect shown.int_at("sizes.0.cpu.shortfall") == 51_840_000
+    expect shown.int_at("sizes.0.charged_cents") == 210
+    expect shown.int_at("sizes.0.long_run_cents") == 936
+    expect shown.text_at("recommended") == "nano"
+  })
+}
+
 test "a replay tries each size with no top speed" {
   with_database(Plan { ..nano, cpu_top_speed: 400 }, on: january_7, (ann, id) => {
     free = register(ann, nano)

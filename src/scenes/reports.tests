@@ -4,8 +4,8 @@ import server/scenarios { kill, send_sigterm, start, wait }
 import ../calendar { day }
 import ../sizes { Plan }
 import ./helpers {
-  at, borrowing_nano, clock, host, hour, interval, micro, nano, opening, register, report,
-  report_all, sign_up, with_database, with_server,
+  at, borrowing_nano, clock, december, host, hour, interval, january_7, micro, nano, opening,
+  register, report, report_all, sign_up, with_database, with_server,
 }
 
 with scenarios
@@ -73,6 +73,20 @@ test "a repeated report counts once, however it's cut up" {
     // Only the last ten seconds are new.
     expect report(id, day + 60, day + 100, 100, 0).status() == 200
     expect ann.get("/databases/{id}").int_at("cpu.savings") == 120 * 200 + 40 * 100
+  })
+}
+
+test "a report's times mean the same in any time zone" {
+  with_database(borrowing_nano, on: january_7, (ann, id) => {
+    in_paris =
+      `{"start":"2026-12-01T01:00:00+01:00","end":"2026-12-01T02:00:00+01:00","cpu":50,"disk":20}`
+    expect report_all(id, [in_paris]).status() == 200
+    shown = ann.get("/databases/{id}")
+    expect shown.text_at("reported_until") == "2026-12-01T01:00:00Z"
+    expect shown.int_at("cpu.savings") == 180_000
+
+    expect report(id, december, december + hour, 50, 20).status() == 200
+    expect ann.get("/databases/{id}").body == shown.body
   })
 }
 
