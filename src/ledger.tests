@@ -177,16 +177,16 @@ fn Ledger.expect_throttling_on_time(self, cpu: Speed) {
 }
 
 type Month = Int where 1 <= it <= 36
-type Hours = Int where 1 <= it <= 72
-type Excess = Int where 0 <= it <= 1_000
-type TenthsOfDays = Int where 0 <= it <= 400
+type HoursLeft = Int where 1 <= it <= 72
+type AnyExcess = Int where 0 <= it <= 1_000
+type TenthsShort = Int where 0 <= it <= 400
 
 test "a steady load is throttled just when it's told, whatever went before" (
   month: Month,
-  hours_left: Hours,
+  hours_left: HoursLeft,
   earlier: (Gap, Speed),
-  excess: Excess,
-  budget: TenthsOfDays,
+  excess: AnyExcess,
+  budget: TenthsShort,
 ) {
   // The budget would pay for about a month of this load, more or less.
   cents = min(excess, 900) * (400 - budget) * (day / 10) / 240_000

@@ -1,12 +1,11 @@
 // Compares each replay with the second-by-second model, which takes each size through the time
-// before it too, and with what really happens in runs of several months.
+// before it too, and with what really happens in runs of a few days or of several months.
 import time
 import ./balances { Load }
 import ./history { Interval }
-import ./ledger { Ledger }
 import ./model { Model, ModelMeter }
-import ./reports { Closing, Phase, Phases, Twins }
 import ./trial { MeterOutcome }
+import ./workloads { Closing, Phase, Phases, Running, Twins, after_phases }
 
 // A database that has been run, with what the model saw of it.
 data Past {
@@ -102,8 +101,7 @@ fn change_in(before: ModelMeter, after: ModelMeter, excess: Int) -> MeterOutcome
 
 fn Past.expect_right_answer(self, question: Question) {
   real = @twins.model
-  database = Database { name: "shop", ledger: @twins.ledger }
-  answer = compare_sizes("db", database, @twins.past, question)
+  answer = @twins.real.replay(question)
   chosen = real.waiting.last()?.plan else real.plan
   overdraft = (question.overdraft else none) else chosen.overdraft
   expect answer.current == chosen.size and answer.overdraft == overdraft
@@ -125,7 +123,7 @@ fn Past.expect_right_answer(self, question: Question) {
   expect answer.allowed_slow_seconds == allowed and answer.sizes == outcomes
 
   sent_back = Question { ..question, allowed_slow_seconds: answer.allowed_slow_seconds }
-  expect compare_sizes("db", database, @twins.past, sent_back) == answer
+  expect @twins.real.replay(sent_back) == answer
 
   var best: Outcome? = none
   for outcome in outcomes {
@@ -161,17 +159,13 @@ test "any question gets the model's answer, whatever the customer has changed" (
 
 test "a replay of days in debt, between changes of plan, gets the model's answer" {
   set_time_limit(120s)
-  busy = Phase {
+  busy = Phase(
     hours: 20,
-    extra: 7,
-    stops_at_midnight: each(false, true),
     cpu: 19,
     disk: 27,
-    cut: 1_000,
-    plan: none,
+    stops_at_midnight: each(false, true),
     asked: :just_before_midnight,
-  }
-
+  )
   nano = Plan { size: :nano, overdraft: true }
   small = Plan { size: :small, overdraft: false }
   budgeted = Plan { ..small, cpu_budget_cents: 120, disk_budget_cents: 300 }
@@ -193,16 +187,7 @@ test "a replay of days in debt, between changes of plan, gets the model's answer
 
 test "a replay that starts its sizes after the first report gets the model's answer" {
   set_time_limit(120s)
-  quiet = Phase {
-    hours: 20,
-    extra: 3_600,
-    stops_at_midnight: false,
-    cpu: 9,
-    disk: 9,
-    cut: 1_000,
-    plan: none,
-    asked: :in_last_second,
-  }
+  quiet = Phase(hours: 20, cpu: 9, disk: 9, extra: 3_600, asked: :in_last_second)
 
   // With a budget, the sizes start a week before February, so they still start at the first report.
   plan = Plan { size: :medium, overdraft: true, disk_budget_cents: 90 }
@@ -210,7 +195,45 @@ test "a replay that starts its sizes after the first report gets the model's ans
   past.expect_right_answer(Question { days: 1, overdraft: each(false, true) })
 }
 
-type Hours = Int where 24 <= it <= 100 * 24
+// Each size has to start at the first report, as its real run does.
+fn expect_real_outcomes(plan: Plan, phases: [Phase], days: Days, overdraft: Bool?) {
+  comparison = after_phases(plan, phases).replay(Question { days, overdraft: some(overdraft) })
+  expect comparison.sizes.size == if phases.is_empty() { 0 } else { DatabaseSize.all.size }
+  from = (comparison.from else return).to_parts().0
+  full_speed = Plan { ..plan, cpu_top_speed: none, disk_top_speed: none }
+  for outcome in comparison.sizes {
+    tried = Plan { ..full_speed, size: outcome.size, overdraft: overdraft else plan.overdraft }
+    first = after_phases(tried, phases, from).ledger.balances
+    last = after_phases(tried, phases).ledger.balances
+    expect outcome.charged_cents == last.charged_cents - first.charged_cents
+    for (shown, was, now) in [
+      (outcome.cpu, first.cpu, last.cpu),
+      (outcome.disk, first.disk, last.disk),
+    ] {
+      expect shown.slowed_seconds == now.slowed_seconds - was.slowed_seconds
+      expect shown.unserved == now.unserved - was.unserved
+      expect shown.credits_left == now.credits() and shown.overdraft_left == now.overdraft()
+    }
+  }
+}
+
+test "a replay shows what would really have happened on each size" (plan: Plan, phases: Phases) {
+  expect_real_outcomes(plan, phases, days: 30, overdraft: none)
+}
+
+// These come to less than eight days.
+type FewPhases = List<Phase> where it.size <= 9
+
+test "a replay of the last few days shows what each size would really have gone through in them" (
+  plan: Plan,
+  phases: FewPhases,
+  days: FewDays,
+  overdraft: Bool,
+) {
+  expect_real_outcomes(plan, phases, days, overdraft)
+}
+
+type HistoryHours = Int where 24 <= it <= 100 * 24
 type AboveNanosPeak = Int where 1_000 < it <= 10_000_000
 
 // A spike's length, in terms of the one second in 10,000 that may be slow.
@@ -226,7 +249,7 @@ fn Spike.seconds(self, replayed: Int) -> Int {
 }
 
 test "a quiet nano is told to stay, just if its spikes are brief, however high they are" (
-  hours: Hours,
+  hours: HistoryHours,
   days: Days,
   overdraft: Bool,
   cpu: Spike,
@@ -238,23 +261,20 @@ test "a quiet nano is told to stay, just if its spikes are brief, however high t
   disk_start = cpu_start + cpu.seconds(replayed)
   quiet = Load { cpu: 20, disk: 20 }
 
-  var ledger = Ledger(Plan { size: :nano, overdraft }, 0), past = History.new()
+  var database = Running(Plan { size: :nano, overdraft }, 0)
   for (until, load) in [
     (cpu_start, quiet),
     (disk_start, Load { ..quiet, cpu: cpu.load }),
     (disk_start + disk.seconds(replayed), Load { ..quiet, disk: disk.load }),
     (end, quiet),
   ] {
-    if until == ledger.until { continue }
-    reports.apply(edit ledger, edit past, "db", Interval { start: ledger.until, end: until, load })
+    start = database.ledger.until
+    if start != until { database.send(Interval { start, end: until, load }) }
   }
 
-  answer = compare_sizes("db", Database { name: "shop", ledger }, past, Question { days })
+  answer = database.replay(Question { days })
   expect (answer.recommended == :nano) == [cpu, disk].all(spike => spike.length != :a_second_more)
 }
-
-// A database that's sent whole days of load, for longer than the model could follow.
-data Running { ledger: Ledger, past: History = History.new() }
 
 // Each day starts with `seconds` of the `busy` load.
 data Routine { seconds: Int, busy: Load, otherwise: Load }
@@ -271,12 +291,8 @@ fn Running.run(edit self, routine: Routine, until: Time) {
     }
 
     end = min(start - start % day + part_ends, until)
-    reports.apply(edit @ledger, edit @past, "db", Interval { start, end, load })
+    @send(Interval { start, end, load })
   }
-}
-
-fn Running.replay(self, question: Question) -> Comparison {
-  compare_sizes("db", Database { name: "shop", ledger: @ledger }, @past, question)
 }
 
 type DayOfYear = Int where 0 <= it < 365
@@ -290,7 +306,7 @@ test "a size keeps up with a steady load just if its budget would never throttle
   excess: Excess,
   tenths: TenthsOfDays,
   first_day: DayOfYear,
-  hours: Hours,
+  hours: HistoryHours,
   days: Days,
 ) {
   // The budget pays for 29 to 33 days of this load.
@@ -304,7 +320,7 @@ test "a size keeps up with a steady load just if its budget would never throttle
     load.cpu = size.cpu_baseline + excess
   }
 
-  var database = Running { ledger: Ledger(plan, first_day * day) }
+  var database = Running(plan, first_day * day)
   database.run(steady(load), first_day * day + hours * 3_600)
   outcome = database.replay(Question { days }).sizes[Int(size)]
 
@@ -338,7 +354,7 @@ test "a replay shows the throttling that a budget really caused, wherever in a m
   // A replay sees only the last week of the month before. So the real database has no budget in
   // that month, and this one is enough for a week, an inherited debt and a job.
   from = (365 + from_day) * day + from_time
-  var database = Running { ledger: Ledger(unlimited, from - 45 * day) }
+  var database = Running(unlimited, from - 45 * day)
   database.ledger.change_plan(plan, now: calendar.month_start(from) - 1)
   database.run(routine, from)
   first = database.ledger.balances
@@ -353,12 +369,13 @@ test "a replay shows the throttling that a budget really caused, wherever in a m
   }
 }
 
-type Level = Int where 0 <= it <= 13_000
+// Up to a little above the highest peak.
+type RealisticSpeed = Int where 0 <= it <= 13_000
 
 test "a daily load has the same shortfall and price on each size, whatever the time of day" (
   plan: Plan,
   job_seconds: TimeOfDay,
-  levels: [Level; 4],
+  levels: [RealisticSpeed; 4],
   first: TimeOfDay,
   days: Days,
   later: [TimeOfDay; 3],
@@ -366,7 +383,7 @@ test "a daily load has the same shortfall and price on each size, whatever the t
   busy = Load { cpu: levels[0], disk: levels[1] }
   otherwise = Load { cpu: levels[2], disk: levels[3] }
   routine = Routine { seconds: job_seconds, busy, otherwise }
-  var database = Running { ledger: Ledger(plan, first) }
+  var database = Running(plan, first)
   database.run(routine, first + days * day)
   expected = database.replay(Question { days }).sizes
 
@@ -390,9 +407,7 @@ test "after a long rest, a replay doesn't depend on how a database fared before 
   idle = Load { cpu: 0, disk: 0 }
   Plan { cpu_budget_cents, disk_budget_cents, .. } = plans[0]
   outcomes = plans.map(plan => {
-    var database = Running {
-      ledger: Ledger(Plan { ..plan, cpu_budget_cents, disk_budget_cents }, 0),
-    }
+    var database = Running(Plan { ..plan, cpu_budget_cents, disk_budget_cents }, 0)
 
     database.run(Routine { seconds: early_job.0, busy: early_job.1, otherwise: idle }, day)
     database.run(steady(idle), 45 * day)
@@ -410,7 +425,7 @@ test "a size has starter credits up to the last second in which it starts at the
   // With a budget, `from` has to be before April. With none, it has to be before 12 March.
   (budget, too_late) = each((some(0), 90 * day), (none, 70 * day))
   plan = Plan { size: :nano, overdraft: true, cpu_budget_cents: budget }
-  var database = Running { ledger: Ledger(plan, 62 * day + each(0, day - 1)) }
+  var database = Running(plan, 62 * day + each(0, day - 1))
   for (from, has_starter) in [(too_late - 1, true), (too_late, false)] {
     database.run(steady(Load { cpu: 100, disk: 100 }), from + day)
     nano = database.replay(Question { days: 1 }).sizes[0]
