@@ -5,7 +5,7 @@ import ./balances { Load }
 import ./history { Interval }
 import ./model { Model, ModelMeter }
 import ./trial { MeterOutcome }
-import ./workloads { Closing, Phase, Phases, Running, Twins, after_phases }
+import ./workloads { Closing, Phase, Phases, Running, Twins, after_phases, daily_job, steady }
 
 // A database that has been run, with what the model saw of it.
 data Past {
@@ -276,25 +276,6 @@ test "a quiet nano is told to stay, just if its spikes are brief, however high t
   expect (answer.recommended == :nano) == [cpu, disk].all(spike => spike.length != :a_second_more)
 }
 
-// Each day starts with `seconds` of the `busy` load.
-data Routine { seconds: Int, busy: Load, otherwise: Load }
-
-fn steady(load: Load) -> Routine { Routine { seconds: day, busy: load, otherwise: load } }
-
-fn Running.run(edit self, routine: Routine, until: Time) {
-  while @ledger.until < until {
-    start = @ledger.until
-    (load, part_ends) = if start % day < routine.seconds {
-      (routine.busy, routine.seconds)
-    } else {
-      (routine.otherwise, day)
-    }
-
-    end = min(start - start % day + part_ends, until)
-    @send(Interval { start, end, load })
-  }
-}
-
 type DayOfYear = Int where 0 <= it < 365
 type TimeOfDay = Int where 0 <= it < 86_400
 type Excess = Int where 1 <= it <= 900
@@ -342,7 +323,7 @@ test "a replay shows the throttling that a budget really caused, wherever in a m
 ) {
   quiet = Load { cpu: 20, disk: 20 }
   busy = if is_disk { Load { ..quiet, disk: 1_000 } } else { Load { ..quiet, cpu: 1_000 } }
-  routine = Routine { seconds: job_hours * 3_600, busy, otherwise: quiet }
+  routine = daily_job(job_hours * 3_600, busy, otherwise: quiet)
   credits = lasts * (900 * job_hours - 80 * (24 - job_hours)) * 3_600
   unlimited = Plan { size: :nano, overdraft: true }
   plan = if is_disk {
@@ -382,7 +363,7 @@ test "a daily load has the same shortfall and price on each size, whatever the t
 ) {
   busy = Load { cpu: levels[0], disk: levels[1] }
   otherwise = Load { cpu: levels[2], disk: levels[3] }
-  routine = Routine { seconds: job_seconds, busy, otherwise }
+  routine = daily_job(job_seconds, busy, otherwise)
   var database = Running(plan, first)
   database.run(routine, first + days * day)
   expected = database.replay(Question { days }).sizes
@@ -409,12 +390,9 @@ test "after a long rest, a replay doesn't depend on how a database fared before 
   outcomes = plans.map(plan => {
     var database = Running(Plan { ..plan, cpu_budget_cents, disk_budget_cents }, 0)
 
-    database.run(Routine { seconds: early_job.0, busy: early_job.1, otherwise: idle }, day)
+    database.run(daily_job(early_job.0, early_job.1, otherwise: idle), day)
     database.run(steady(idle), 45 * day)
-    database.run(
-      Routine { seconds: later_job.0, busy: later_job.1, otherwise: idle },
-      (45 + days) * day,
-    )
+    database.run(daily_job(later_job.0, later_job.1, otherwise: idle), (45 + days) * day)
     database.replay(Question { days, overdraft }).sizes
   })
 

@@ -1,5 +1,6 @@
 import ./balances { Load }
 import ./calendar { day }
+import ./workloads { daily_job }
 
 // Tries each size on some days that each begin with `busy` seconds at `cpu` and `disk`, and are
 // then idle.
@@ -11,19 +12,10 @@ fn outcomes(
   disk: Int = 0,
   allowed: Int = 0,
 ) -> List<Outcome> {
+  routine = daily_job(busy, Load { cpu, disk }, otherwise: Load { cpu: 0, disk: 0 })
   DatabaseSize.all.map(size => {
     var trial = Trial(Balances(Plan { size: :small, overdraft }), Plan { size, overdraft })
-    for start in 0..days * day by day {
-      trial.run(Interval { start, end: start + busy, load: Load { cpu, disk } })
-      if busy < day {
-        trial.run(Interval {
-          start: start + busy,
-          end: start + day,
-          load: Load { cpu: 0, disk: 0 },
-        })
-      }
-    }
-
+    for interval in routine.intervals(0, days * day) { trial.run(interval) }
     trial.outcome(Allowance { slow_seconds: allowed })
   })
 }

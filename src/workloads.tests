@@ -70,6 +70,30 @@ fn Asked.time(self, next: Interval) -> Time {
   }
 }
 
+// A load that's the same every day. Each part of it has the time of day when it ends.
+pub data Routine { parts: List<(Int, Load)> }
+
+// Each day starts with `seconds` of the `busy` load.
+pub fn daily_job(seconds: Int, busy: Load, otherwise: Load) -> Routine {
+  Routine { parts: [(seconds, busy), (day, otherwise)] }
+}
+
+pub fn steady(load: Load) -> Routine { Routine { parts: [(day, load)] } }
+
+pub fn Routine.intervals(self, from: Time, until: Time) -> List<Interval> {
+  var intervals = List<Interval>(), start: Time = from
+  for midnight in from - from % day..until by day {
+    for (ends, load) in @parts {
+      end = min(midnight + ends, until)
+      if end <= start { continue }
+      intervals.push(Interval { start, end, load })
+      start = end
+    }
+  }
+
+  intervals
+}
+
 // A real database's ledger and history.
 pub data Running { ledger: Ledger, past: History = History.new() }
 
@@ -85,6 +109,10 @@ pub fn Running.send(edit self, interval: Interval) {
 fn Running.send_in_parts(edit self, whole: Interval, cut: Int) {
   part = Interval { ..whole, end: min(whole.start + cut, whole.end) }
   for interval in [part, whole, part] { @send(interval) }
+}
+
+pub fn Running.run(edit self, routine: Routine, until: Time) {
+  for interval in routine.intervals(@ledger.until, until) { @send(interval) }
 }
 
 pub fn Running.replay(self, question: Question) -> Comparison {

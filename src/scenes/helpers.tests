@@ -3,9 +3,11 @@ import json
 import time
 import server/access_test { Customer }
 import server/scenarios { Reply, TestClient, anonymous, as_user, move_clock }
+import ../balances { Load }
 import ../calendar { day }
 import ../main
 import ../sizes { Plan }
+import ../workloads { Routine }
 
 with scenarios
 
@@ -133,19 +135,16 @@ pub fn report(id: Str, start: Int, end: Int, cpu: Int, disk: Int) -> Reply {
   report_all(id, [interval(start, end, cpu, disk)])
 }
 
-// The same day again and again, from `first` up to `until`. Each part of it is given as the time of
-// day when it ends, and its `cpu`.
-pub fn daily(first: Int, until: Int, parts: [(Int, Int)]) -> List<Text> {
-  var intervals = List<Text>(), start = first
-  for midnight in first..until by day {
-    for (ends, cpu) in parts {
-      end = min(midnight + ends, until)
-      if start < end { intervals.push(interval(start, end, cpu, 20)) }
-      start = end
-    }
-  }
+pub fn report_daily(id: Str, start: Int, end: Int, routine: Routine) -> Reply {
+  report_all(id, routine.intervals(origin + start, origin + end).map(part => {
+    interval(part.start - origin, part.end - origin, part.load.cpu, part.load.disk)
+  }))
+}
 
-  intervals
+pub const quiet = Load { cpu: 20, disk: 20 }
+
+pub const office_hours = Routine {
+  parts: [(9 * hour, quiet), (17 * hour, Load { ..quiet, cpu: 320 }), (day, quiet)],
 }
 
 // A nano with 30 quiet days that end at a midnight. Ten days before the end it has some spikes, one

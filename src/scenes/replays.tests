@@ -1,11 +1,14 @@
 // Replays, and the size that they recommend.
 import json
 import server/scenarios
+import ../balances { Load }
 import ../calendar { day }
 import ../sizes { Plan }
+import ../workloads { daily_job }
 import ./helpers {
-  at, borrowing_nano, daily, december, hour, interval, january, january_7, micro, nano, november,
-  quiet_month, register, report, report_all, sign_up, with_database, with_server,
+  at, borrowing_nano, december, hour, interval, january, january_7, micro, nano, november,
+  office_hours, quiet, quiet_month, register, report, report_all, report_daily, sign_up,
+  with_database, with_server,
 }
 
 with scenarios
@@ -73,11 +76,12 @@ test "a short history is replayed for its whole days, or all of it if there are 
 
 test "a nightly job is recommended the same size at midnight and just after it has run" {
   with_database(nano, on: january_7, (ann, id) => {
-    (path, nightly_job) = ("/databases/{id}/replay", [(hour, 1_000), (day, 60)])
-    _ = report_all(id, daily(november, january, nightly_job))
+    path = "/databases/{id}/replay"
+    nightly_job = daily_job(hour, Load { ..quiet, cpu: 1_000 }, Load { ..quiet, cpu: 60 })
+    _ = report_daily(id, november, january, nightly_job)
     expect ann.get(path).text_at("recommended") == "nano"
 
-    _ = report_all(id, daily(january, january + hour, nightly_job))
+    _ = report_daily(id, january, january + hour, nightly_job)
     for (query, from, allowed, cents) in [
       ("", "2026-12-02T01:00:00Z", 259, 720),
       ("?days=1", "2026-12-31T01:00:00Z", 8, 24),
@@ -175,12 +179,11 @@ test "a replay gives a larger size the savings that it would have built up" {
   with_server(() => {
     ann = sign_up("ann")
     (on_nano, on_micro) = (register(ann, nano), register(ann, micro))
-    nightly_job = List.filled_by(40, i => (i - 12) * day).flat_map(midnight => [
-      interval(midnight, midnight + 600, 1_900, 0),
-      interval(midnight + 600, midnight + day, 150, 0),
-    ])
+    nightly_job = daily_job(600, Load { cpu: 1_900, disk: 0 }, Load { cpu: 150, disk: 0 })
+    for id in [on_nano, on_micro] {
+      expect report_daily(id, -12 * day, 28 * day, nightly_job).status() == 200
+    }
 
-    for id in [on_nano, on_micro] { expect report_all(id, nightly_job).status() == 200 }
     expect ann.get("/databases/{on_micro}").int_at("cpu.slowed_seconds") == 0
 
     replayed = ann.get("/databases/{on_nano}/replay")
@@ -346,8 +349,7 @@ test "a size keeps up only if its budget would last for 32 days" {
 
 test "a size that's within its share of a budget doesn't keep up if that budget throttles it" {
   with_database(Plan { ..borrowing_nano, cpu_budget_cents: 240 }, on: january_7, (ann, id) => {
-    office_hours = [(9 * hour, 20), (17 * hour, 320), (day, 20)]
-    _ = report_all(id, daily(november, january + 6 * day, office_hours))
+    _ = report_daily(id, november, january + 6 * day, office_hours)
     expect ann.get("/databases/{id}").int_at("cpu.slowed_seconds") == 19_638
 
     shown = ann.get("/databases/{id}/replay")
@@ -360,8 +362,7 @@ test "a size that's within its share of a budget doesn't keep up if that budget 
 
 test "a budget's throttling of an uneven load doesn't show if it isn't in the days replayed" {
   with_database(Plan { ..borrowing_nano, cpu_budget_cents: 240 }, on: january_7, (ann, id) => {
-    office_hours = [(9 * hour, 20), (17 * hour, 320), (day, 20)]
-    _ = report_all(id, daily(november, december + 14 * day, office_hours))
+    _ = report_daily(id, november, december + 14 * day, office_hours)
     shown = ann.get("/databases/{id}/replay")
     expect shown.text_at("from") == "2026-11-15T00:00:00Z"
     expect shown.int_at("sizes.0.cpu.slowed_seconds") == 0
@@ -376,12 +377,11 @@ test "a budget's throttling of an uneven load doesn't show if it isn't in the da
 test "a replay tries each size with no top speed" {
   with_database(Plan { ..nano, cpu_top_speed: 400 }, on: january_7, (ann, id) => {
     free = register(ann, nano)
-    daily_job = [december, december + day].flat_map(midnight => [
-      interval(midnight, midnight + 1_800, 1_000, 20),
-      interval(midnight + 1_800, midnight + day, 20, 20),
-    ])
+    job = daily_job(1_800, Load { ..quiet, cpu: 1_000 }, otherwise: quiet)
+    for reported in [id, free] {
+      expect report_daily(reported, december, december + 2 * day, job).status() == 200
+    }
 
-    for reported in [id, free] { expect report_all(reported, daily_job).status() == 200 }
     expect ann.get("/databases/{id}").int_at("cpu.slowed_seconds") == 3_600
 
     shown = ann.get("/databases/{id}/replay")
