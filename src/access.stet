@@ -1,8 +1,10 @@
-// Who may see which database. Handlers look inside rows only through these functions.
+// Who may see which database. Handlers look inside rows only through these functions, so each
+// database that they get has its month's charges counted, however long ago it was saved.
 import error
 import server/http { SignedIn, Staff }
 import server/private_rows { Private, Reader }
 import server/saved_state { Tx }
+import ./history { History }
 import ./state { Database, State }
 
 // A signed-in customer, who sees only their own databases.
@@ -33,24 +35,50 @@ pub fn require_host(tx: Tx) {
 
 pub fn Customer.id(self) -> Str { @reader.owner }
 
-pub fn Customer.read(self, stored: Private<Database>) -> Database? {
+pub fn Customer.read(self, id: Str, stored: Private<Database>, past: History) -> Database? {
   claim (result is not none) == (stored.owner == @reader.owner)
 
-  stored.read(@reader)
+  (try stored.read(@reader)).with_month_charges_counted(id, past)
 }
 
-// Someone else's database gets 404, as if it didn't exist.
-pub fn Customer.open(self, saved: State, id: Str) -> Database {
+// The database as it's stored. Someone else's gets 404, as if it didn't exist.
+fn Customer.find(self, saved: State, id: Str) -> Database {
   claim succeeds == (saved.databases.row(id)?.owner == @reader.owner)
 
-  // It's the database that's stored, which the proofs of the store's rules build on.
+  // The proofs of the store's rules build on this.
   claim if succeeds {
     saved.databases.row(id) is some(stored)
       and stored.read(@reader) is some(found)
       and identical(found, result)
   }
 
-  error.found(@read(error.found(saved.databases.get(id))))
+  error.found(error.found(saved.databases.get(id)).read(@reader))
+}
+
+pub fn Customer.require_own(self, saved: State, id: Str) {
+  claim succeeds == (saved.databases.row(id)?.owner == @reader.owner)
+
+  _ = @find(saved, id)
+}
+
+pub fn Customer.open(self, saved: State, id: Str) -> Database {
+  claim succeeds == (saved.databases.row(id)?.owner == @reader.owner)
+
+  @find(saved, id).with_month_charges_counted(id, saved.history)
+}
+
+// Saves a change to a database, and returns what `open` would then. The change is made to the row
+// as it's stored, since only a host may alter its balances, even to add the month's charges.
+pub fn Customer.update<E>(
+  self,
+  edit saved: State,
+  id: Str,
+  change: fn(edit Database) fails E,
+) -> Database {
+  var database = @find(saved, id)
+  change(edit database)
+  saved.databases.put(id, Private(@id(), database))
+  database.with_month_charges_counted(id, saved.history)
 }
 
 type Opening = opened(Database) | refused(error.Error)
@@ -87,6 +115,12 @@ pub fn others_stay_hidden(
 
 // Hosts are the provider's own machines, and a database may move between them, so any host may see
 // any database.
-pub fn read_as_host(_host: Staff<Text>, stored: Private<Database>) -> Database {
-  stored.read(private_rows.read_as(stored.owner)) else panic("an owner can read their row")
+pub fn read_as_host(
+  _host: Staff<Text>,
+  id: Str,
+  stored: Private<Database>,
+  past: History,
+) -> Database {
+  found = stored.read(private_rows.read_as(stored.owner)) else panic("an owner can read their row")
+  found.with_month_charges_counted(id, past)
 }

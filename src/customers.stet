@@ -75,7 +75,7 @@ fn create(caller: SignedIn<Text>, request: Request, new: Choices) -> Response {
     earliest = calendar.second_of(tx.now) - max_backfill
     database = Database { name: new.name, ledger: Ledger(new.plan(), earliest) }
     state.databases.insert(id, Private(customer.id(), database))
-    Created(views.database_view(id, database, state.history)).respond()
+    Created(views.database_view(id, database)).respond()
   })
 }
 
@@ -87,7 +87,7 @@ fn list(caller: SignedIn<Text>, request: Request, wanted: PageWanted) -> Databas
     customer = access.customer(caller)
     rows = state.databases.all_with_key(it => it.customer, customer.id())
     page = rows.page(wanted.from, wanted.limit, (id, stored) => {
-      views.database_view(id, try customer.read(stored), state.history)
+      views.database_view(id, try customer.read(id, stored, state.history))
     })
 
     DatabasePage { databases: page.items, next: page.next }
@@ -96,7 +96,7 @@ fn list(caller: SignedIn<Text>, request: Request, wanted: PageWanted) -> Databas
 
 fn show(caller: SignedIn<Text>, request: Request, id: Str) -> DatabaseView {
   storage.read(request, state => {
-    views.database_view(id, access.customer(caller).open(state, id), state.history)
+    views.database_view(id, access.customer(caller).open(state, id))
   })
 }
 
@@ -136,35 +136,38 @@ fn change(
   patch: http.Patch<Choices>,
 ) -> Response {
   storage.write(request, caller, (state, tx) => {
-    customer = access.customer_in(tx)
-    var database = customer.open(state, id)
-    if database.ledger.closes_at is not none { fail error.conflict("it's closed", code: "closed") }
+    changed = access.customer_in(tx).update(edit state, id, database => {
+      if database.ledger.closes_at is not none {
+        fail error.conflict("it's closed", code: "closed")
+      }
 
-    chosen = patch.applied_to(Choices.of(database))
-    database.name = chosen.name
-    choose_plan(edit database.ledger, chosen.plan(), calendar.second_of(tx.now))
-    state.databases.put(id, Private(customer.id(), database))
-    http.json_of(200, views.database_view(id, database, state.history))
+      chosen = patch.applied_to(Choices.of(database))
+      database.name = chosen.name
+      choose_plan(edit database.ledger, chosen.plan(), calendar.second_of(tx.now))
+    })
+
+    http.json_of(200, views.database_view(id, changed))
   })
 }
 
 // The database stays listed, with its history and its charges.
 fn close(caller: SignedIn<Text>, request: Request, id: Str) -> Response {
   storage.write(request, caller, (state, tx) => {
-    customer = access.customer_in(tx)
-    var database = customer.open(state, id)
-    database.ledger.close(calendar.second_of(tx.now))
-    state.databases.put(id, Private(customer.id(), database))
-    http.json_of(200, views.database_view(id, database, state.history))
+    closed = access.customer_in(tx)
+      .update(edit state, id, database => { database.ledger.close(calendar.second_of(tx.now)) })
+
+    http.json_of(200, views.database_view(id, closed))
   })
 }
 
 fn charges(caller: SignedIn<Text>, request: Request, id: Str, wanted: PageWanted) -> ChargePage {
   // Charges aren't private rows, so only this check keeps them from other customers.
-  claim before views.charge_page(_, listed, _) { access.Customer.open(_, _, listed) returned _ }
+  claim before views.charge_page(_, listed, _) {
+    access.Customer.require_own(_, _, listed) returned _
+  }
 
   storage.read(request, state => {
-    _ = access.customer(caller).open(state, id)
+    access.customer(caller).require_own(state, id)
     views.charge_page(state.history, id, wanted)
   })
 }
@@ -172,7 +175,7 @@ fn charges(caller: SignedIn<Text>, request: Request, id: Str, wanted: PageWanted
 fn show_forecast(caller: SignedIn<Text>, request: Request, id: Str) -> Forecast {
   storage.read(request, state => {
     database = access.customer(caller).open(state, id)
-    forecast.for_database(id, database.upgraded(id, state.history), state.history)
+    forecast.for_database(id, database, state.history)
   })
 }
 

@@ -147,7 +147,7 @@ HostPage is Json { writes_null = true }
 fn list(host: Staff<Text>, request: Request, wanted: PageWanted) -> HostPage {
   storage.read(request, state => {
     page = state.databases.all().page(wanted.from, wanted.limit, (id, stored) => {
-      database = access.read_as_host(host, stored).upgraded(id, state.history)
+      database = access.read_as_host(host, id, stored, state.history)
       some(host_view(id, stored.owner, database))
     })
 
@@ -158,7 +158,7 @@ fn list(host: Staff<Text>, request: Request, wanted: PageWanted) -> HostPage {
 fn show(host: Staff<Text>, request: Request, id: Str) -> HostView {
   storage.read(request, state => {
     stored = error.found(state.databases.get(id))
-    host_view(id, stored.owner, access.read_as_host(host, stored).upgraded(id, state.history))
+    host_view(id, stored.owner, access.read_as_host(host, id, stored, state.history))
   })
 }
 
@@ -189,7 +189,7 @@ fn take_report(host: Staff<Text>, request: Request, id: Str, report: Report) -> 
   storage.write(request, host, (state, tx) => {
     access.require_host(tx)
     stored = error.found(state.databases.get(id))
-    var database = access.read_as_host(host, stored).upgraded(id, state.history)
+    var database = access.read_as_host(host, id, stored, state.history)
     intervals = report.checked(calendar.second_of(tx.now))
     reports.apply_all(edit database.ledger, edit state.history, id, intervals)
     state.databases.put(id, Private(stored.owner, database))

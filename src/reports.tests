@@ -35,7 +35,7 @@ fn expect_agreement(first: Plan, phases: [Phase], closing: Closing?) {
 
     // The month's charges are found again, if they weren't counted as they were made.
     earlier = Database { name: "shop", ledger: ledger.saved_before_budgets(twins.real.ledger) }
-    expect earlier.upgraded("db", twins.real.past).ledger == twins.real.ledger
+    expect earlier.with_month_charges_counted("db", twins.real.past).ledger == twins.real.ledger
   }
 
   expect twins.real.past.charges.all().to_list().map(((key, charge)) => (key.1, charge))

@@ -10,9 +10,8 @@ pub type Name = Text where 1 <= it.char_count() <= 100
 pub data Database { name: Name, ledger: Ledger }
 
 // A database that was saved before there were budgets has no count of this month's charges, so this
-// finds them in its history. Call it before showing or metering one. The next report saves the
-// count.
-pub fn Database.upgraded(take self, id: Str, past: History) -> Database {
+// finds them in its history. The next report saves the count.
+pub fn Database.with_month_charges_counted(take self, id: Str, past: History) -> Database {
   if @ledger.knows_month_charges { return self }
 
   (cpu, disk) = past.month_charges(id, @ledger.until)

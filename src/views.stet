@@ -64,8 +64,8 @@ pub data DatabaseView {
 
 pub DatabaseView is Json { writes_null = true }
 
-pub fn database_view(id: Str, database: Database, past: History) -> DatabaseView {
-  balances = database.upgraded(id, past).ledger.current()
+pub fn database_view(id: Str, database: Database) -> DatabaseView {
+  balances = database.ledger.current()
   DatabaseView {
     id,
     name: database.name,
