@@ -1,4 +1,6 @@
 // The stored data, and the rules that every change to it has to pass.
+part rules
+
 import server/private_rows { Private }
 import server/saved_state { Tx }
 import server/store
@@ -39,112 +41,67 @@ DatabaseIndexes is store.Indexes<Text, Private<Database>> {
 // The role of a caller who has one of HOST_TOKENS. No customer is ever given a role.
 pub const host_role = 1
 
-const max_databases = 10_000
-
-fn opened(stored: Private<Database>) -> read Database {
-  stored.read(private_rows.read_as(stored.owner)) else panic("an owner can read their row")
-}
-
-fn charged_cents(stored: Private<Database>) -> Int { opened(stored).ledger.balances.charged_cents }
-
-// Whether at most 101 changes of plan would be waiting if the overdraft were turned off now.
-fn has_room_to_stop(stored: Private<Database>) -> Bool {
-  ledger = opened(stored).ledger
-  ledger.waiting_changes() <= if ledger.current().plan.overdraft { 100 } else { 101 }
-}
-
-// Whether a closing has been brought forward, to a time that hasn't been reported.
-fn closes_sooner(ledger: Ledger, earlier: Ledger) -> Bool {
-  ledger.closes_at is some(at) and earlier.closes_at is some(was) and ledger.until < at < was
-}
-
 pub State is saved_state.Stored {
   keeps_members = true
 
+  // Each rule has a function in rules.stet.
   fn rules(before: State, after: State, edit tx: Tx) {
     // A new table won't compile until it's listed here.
-    State { databases, history: past } = after
+    State { databases: _, history: _ } = after
 
     is_host = tx.role >= host_role
 
-    keeps_owner = databases.all_changes(before.databases, (_, was, now) => {
-      was is none or now?.owner == was?.owner
-    })
-
-    kept_owner = tx.keeps_rule("a database is never removed, and never changes hands", keeps_owner)
+    kept_owner = tx.keeps_rule(
+      "a database is never removed, and never changes hands",
+      owners_stay(before, after),
+    )
     proved require kept_owner
 
-    only_own = databases.all_changes(before.databases, (_, was, now) => {
-      if is_host { was is not none } else { now?.owner == tx.user_id }
-    })
-
-    kept_only_own =
-      tx.keeps_rule("a customer changes only their own databases, and a host adds none", only_own)
+    kept_only_own = tx.keeps_rule(
+      "a customer changes only their own databases, and a host adds none",
+      only_owners_and_hosts_edit(before, after, tx.user_id, is_host),
+    )
     proved require kept_only_own
 
-    only_reports = databases.all_changes(before.databases, (_, was, now) => {
-      (some(old_row), some(new_row)) = (was, now) else return true
-      (earlier, later) = (opened(old_row), opened(new_row))
-      if is_host { return earlier.ledger.until <= later.ledger.until }
-      earlier.ledger.until == later.ledger.until
-        and earlier.ledger.balances == later.ledger.balances
-    })
-
-    kept_only_reports = tx.keeps_rule("only a host moves a ledger, and only forward", only_reports)
+    kept_only_reports = tx.keeps_rule(
+      "only a host moves a ledger, and only forward",
+      only_hosts_move_ledgers(before, after, is_host),
+    )
     proved require kept_only_reports
 
-    // A customer's request applies from the next second, so that second can't have been metered.
-    only_past = databases.all_changes(before.databases, (_, was, now) => {
-      until = opened(now else return true).ledger.until
-      until <= tx.now.seconds() or until == opened(was else return false).ledger.until
-    })
-
-    kept_only_past = tx.keeps_rule("no ledger is moved past the server's clock", only_past)
+    kept_only_past = tx.keeps_rule(
+      "no ledger is moved past the server's clock",
+      ledgers_stay_behind_the_clock(before, after, tx.now),
+    )
     proved require kept_only_past
 
-    keeps_choices = databases.all_changes(before.databases, (_, was, now) => {
-      (some(old_row), some(new_row)) = (was, now) else return true
-      (earlier, later) = (opened(old_row), opened(new_row))
-      if not is_host and earlier.ledger.closes_at is none { return true }
-      (earlier.ledger.closes_at == later.ledger.closes_at
-          or (not is_host and closes_sooner(later.ledger, earlier.ledger)))
-        and earlier.ledger.current().plan == later.ledger.current().plan
-    })
-
-    kept_choices =
-      tx.keeps_rule("only a customer chooses a plan or closes, and closing is final", keeps_choices)
+    kept_choices = tx.keeps_rule(
+      "only a customer chooses a plan or closes, and a closing only comes sooner",
+      choices_are_allowed(before, after, is_host),
+    )
     proved require kept_choices
 
-    fair_terms = databases.all_changes(before.databases, (_, was, now) => {
-      balances = opened(now else return true).ledger.balances
-      balances.may_follow(opened(was else return balances.fits_size()).ledger.balances)
-    })
-
-    kept_terms = tx.keeps_rule("a database is given only the terms of its size", fair_terms)
+    kept_terms = tx.keeps_rule(
+      "a database is given only the terms of its size",
+      terms_fit_sizes(before, after),
+    )
     proved require kept_terms
 
-    charges_stay = past.charges.all_old_rows(before.history.charges, _ => false)
-    kept_charges = tx.keeps_rule("a charge is never changed", charges_stay)
+    kept_charges = tx.keeps_rule("a charge is never changed", charges_stay(before, after))
     proved require kept_charges
 
-    listed = past.charges.total_change(before.history.charges, history.cents_of)
-    totaled = databases.total_change(before.databases, charged_cents)
-    kept_totals = tx.keeps_rule("the charges add up to the totals", listed == totaled)
+    kept_totals = tx.keeps_rule("the charges add up to the totals", charges_add_up(before, after))
     proved require kept_totals
 
-    // A proof starts from any rows at all, so this lets off one that was over the limit. None is.
-    few_waiting = databases.all_changes(before.databases, (_, was, now) => {
-      has_room_to_stop(now else return true) or not has_room_to_stop(was else return false)
-    })
-
-    kept_few_waiting =
-      tx.keeps_rule("at most 101 changes wait, with room to turn the overdraft off", few_waiting)
+    kept_few_waiting = tx.keeps_rule(
+      "at most 101 changes wait, with room to turn the overdraft off",
+      few_changes_wait(before, after),
+    )
     proved require kept_few_waiting
 
-    count = databases.count_by(it => it.customer, tx.user_id)
     tx.guard_rule(
       "a customer has at most 10,000 databases",
-      count <= max_databases,
+      has_few_databases(after, tx.user_id),
       message: "You have too many databases.",
     )
   }

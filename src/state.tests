@@ -7,15 +7,24 @@ import ./sizes { Plan }
 
 const clock = 3 * calendar.day
 
-// Whether the rules let `user_id` make this edit, when Ann has one database, whose id is "0".
-fn is_allowed(user_id: Str, make_edit: fn(edit State), overdraft: Bool = false) -> Bool {
-  var before = State {}
-  put_database(edit before, "ann", 0, overdraft: overdraft)
+// Returns the rule that `user_id` would break by making this edit to `before`.
+fn broken_rule(before: State, user_id: Str, make_edit: fn(edit State)) -> Text? {
   role = if user_id == "host" { host_role } else { 0 }
   var after = copy before, tx = saved_state.fake_tx(user_id, Moment.from_seconds(clock), role)
   make_edit(edit after)
   saved_state.run_rules(before, after, edit tx)
-  tx.broken_rule is none
+  copy Str((try tx.broken_rule).text())
+}
+
+fn is_allowed(user_id: Str, make_edit: fn(edit State), overdraft: Bool = false) -> Bool {
+  broken_rule(one_database(overdraft), user_id, make_edit) is none
+}
+
+// Ann has one database, whose id is "0".
+fn one_database(overdraft: Bool = false) -> State {
+  var state = State {}
+  put_database(edit state, "ann", 0, overdraft: overdraft)
+  state
 }
 
 fn put_database(
@@ -66,15 +75,47 @@ fn edit_ledger(edit state: State, change: fn(edit Ledger)) {
 }
 
 const borrowing = Plan { size: :nano, overdraft: true }
+const rule_on_choices = "only a customer chooses a plan or closes, and a closing only comes sooner"
 
-test "only a customer chooses a plan or closes" {
+// Ann has closed her database, from second 201.
+fn one_closed_database() -> State {
+  var state = one_database()
+  edit_ledger(edit state, ledger => ledger.close(200))
+  state
+}
+
+test "only a customer chooses a plan, and not once they have closed the database" {
+  (user_id, is_closed) = (each("ann", "host"), each(false, true))
+  before = if is_closed { one_closed_database() } else { one_database() }
+  broken = broken_rule(before, user_id, state => {
+    edit_ledger(edit state, ledger => ledger.change_plan(borrowing, each(150, 200)))
+  })
+
+  if user_id == "ann" and not is_closed {
+    expect broken is none
+  } else {
+    expect broken == rule_on_choices
+  }
+}
+
+test "only a customer closes a database" {
   user_id = each("ann", "host")
   expect is_allowed(user_id, state => edit_ledger(edit state, ledger => ledger.close(200)))
     == (user_id == "ann")
-  expect is_allowed(
-    user_id,
-    state => edit_ledger(edit state, ledger => ledger.change_plan(borrowing, 200)),
-  ) == (user_id == "ann")
+}
+
+test "a closing can't be undone" {
+  expect broken_rule(one_closed_database(), "ann", state => put_database(edit state, "ann", 0))
+    == rule_on_choices
+}
+
+test "only its customer brings a closing forward, and nobody puts it off or into reported time" {
+  (user_id, closes_at) = (each("ann", "host"), each(100, 101, 200, 201, 202))
+  broken = broken_rule(one_closed_database(), user_id, state => {
+    edit_ledger(edit state, changed => changed = ledger.closing_at(changed, closes_at))
+  })
+
+  expect (broken is none) == (closes_at == 201 or (user_id == "ann" and 100 < closes_at < 201))
 }
 
 // Leaves `count` changes waiting, each of which gives Ann's database another size.
@@ -92,35 +133,6 @@ test "at most 101 changes wait, with room to turn the overdraft off" {
   expect not is_allowed("ann", state => pile_up_changes(edit state, most + 1, overdraft))
 }
 
-test "closing is final" {
-  var before = State {}, tx = saved_state.fake_tx("ann", Moment.from_seconds(clock), 0)
-  put_database(edit before, "ann", 0)
-  edit_ledger(edit before, ledger => ledger.close(200))
-  var after = copy before
-  if each(true, false) {
-    put_database(edit after, "ann", 0)
-  } else {
-    edit_ledger(edit after, ledger => ledger.change_plan(borrowing, 150))
-  }
-
-  saved_state.run_rules(before, after, edit tx)
-  expect tx.broken_rule?.text() == "only a customer chooses a plan or closes, and closing is final"
-}
-
-test "only its customer brings a closing forward, and nobody puts it off or into reported time" {
-  (user_id, closes_at) = (each("ann", "host"), each(100, 101, 200, 201, 202))
-  role = if user_id == "host" { host_role } else { 0 }
-  var before = State {}, tx = saved_state.fake_tx(user_id, Moment.from_seconds(clock), role)
-  put_database(edit before, "ann", 0)
-  edit_ledger(edit before, changed => changed.close(200))
-  var after = copy before
-  edit_ledger(edit after, changed => changed = ledger.closing_at(changed, closes_at))
-
-  saved_state.run_rules(before, after, edit tx)
-  expect (tx.broken_rule is none)
-    == (closes_at == 201 or (user_id == "ann" and 100 < closes_at < 201))
-}
-
 test "a database is given only the terms of its size, and may keep those that it has" {
   var outdated = ledger.earlier_nano()
   outdated.begin(100)
@@ -128,12 +140,13 @@ test "a database is given only the terms of its size, and may keep those that it
   expect not is_allowed("ann", state => state.databases.put("1", row))
   expect not is_allowed("host", state => state.databases.put("0", row))
 
-  var before = State {}, tx = saved_state.fake_tx("host", Moment.from_seconds(clock), host_role)
+  var before = State {}
   before.databases.put("0", row)
-  var after = copy before
-  edit_ledger(edit after, kept => kept = kept.after_step(balances.Load { cpu: 0, disk: 0 }, 200))
-  saved_state.run_rules(before, after, edit tx)
-  expect tx.broken_rule is none
+  broken = broken_rule(before, "host", state => {
+    edit_ledger(edit state, kept => kept = kept.after_step(balances.Load { cpu: 0, disk: 0 }, 200))
+  })
+
+  expect broken is none
 }
 
 // Runs Ann's database into a charge at the second midnight, and records that if `is_listed`.
@@ -155,11 +168,10 @@ test "the charges add up to the totals" {
 }
 
 test "a charge is never changed" {
-  var before = State {}, tx = saved_state.fake_tx("host", Moment.from_seconds(clock), host_role)
+  var before = State {}
   run_into_charge(edit before, is_listed: true)
-  after = State { ..copy before, history: History.new() }
-  saved_state.run_rules(before, after, edit tx)
-  expect tx.broken_rule?.text() == "a charge is never changed"
+  expect broken_rule(before, "host", state => state.history = History.new())
+    == "a charge is never changed"
 }
 
 test "a customer has at most 10,000 databases" {
