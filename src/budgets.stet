@@ -1,5 +1,5 @@
 // When a steady load will use up a monthly budget.
-part budget_bills, budget_proofs
+part budget_limit_proofs, budget_throttle_proofs
 
 import ./balances { Load }
 import ./calendar { Time, day }

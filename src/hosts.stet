@@ -71,7 +71,7 @@ fn advice(ledger: Ledger, meter: Meter, load: Speed) -> Advice {
   }
 
   // At a steady load, the meter holds nothing back before `throttle_at`, and does from then on.
-  // With an overdraft that depends on the months, so it's proved in budget_proofs.stet.
+  // With an overdraft that depends on the months, so it's proved in budget_throttle_proofs.stet.
   claim if not meter.terms.may_borrow
       and load <= meter.terms.ceiling()
       and calendar.seconds_of(result.throttle_at) is some(at) {
