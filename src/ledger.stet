@@ -178,6 +178,7 @@ fn Ledger.next_event(self) -> Int {
 pub fn Ledger.after_step(self, load: Load, end: Time) -> Ledger {
   require @until < end, not @is_closed()
 
+  // A step always gets somewhere, and never passes the end of the report.
   claim @until < result.until <= end and result.latest_load == load
 
   // A step skips no midnight and forgets no closing, so no debt misses its deadline.
@@ -195,21 +196,16 @@ pub fn Ledger.after_step(self, load: Load, end: Time) -> Ledger {
     result.balances.has_terms_of(@balances)
   }
 
-  // Just what falls due is charged, and its price drops any part of a cent.
+  // Just what falls due is charged, and nothing before its midnight unless the database closes.
   claim if @balances.after(load, result.until - @until) returns unsettled {
     is_settled(unsettled.cpu, result.balances.cpu, result.until, result.is_closed())
       and is_settled(unsettled.disk, result.balances.disk, result.until, result.is_closed())
   }
 
+  // A charge has the listed price, less any part of a cent.
   claim result.balances.charged_cents - @balances.charged_cents
     == (result.balances.cpu.charged - @balances.cpu.charged) / sizes.cpu_credits_per_cent
       + (result.balances.disk.charged - @balances.disk.charged) / sizes.disk_credits_per_cent
-
-  // Nothing is charged before the midnight when it's due, unless the database closes.
-  claim if not result.is_closed() {
-    is_fairly_charged(@balances.cpu, result.balances.cpu, result.until)
-      and is_fairly_charged(@balances.disk, result.balances.disk, result.until)
-  }
 
   // The month's count has each of its charges, up to and including the one at its last midnight.
   claim is_counted(@balances.cpu, result.balances.cpu, result.until)

@@ -69,11 +69,7 @@ spec fn is_settled(before: Meter, after: Meter, at: Int, is_closing: Bool) -> Bo
   charge == 0 and after.due_tonight == before.due_tonight
 }
 
-spec fn is_fairly_charged(before: Meter, after: Meter, at: Int) -> Bool {
-  if at % 86_400 == 0 { return after.charged <= before.charged + before.due_tonight }
-  after.charged == before.charged and after.due_tonight <= before.due_tonight
-}
-
+// The month's count goes up by what's charged, and starts again with each month.
 spec fn is_counted(before: Meter, after: Meter, at: Time) -> Bool {
   if calendar.starts_month(at) { return after.charged_this_month == 0 }
   after.charged_this_month == before.charged_this_month + after.charged - before.charged

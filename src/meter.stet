@@ -85,6 +85,7 @@ spec fn Meter.worth(self) -> Int { @starter + @savings - @owed() - @charged }
 pub fn Meter.after(self, load: Speed, seconds: Seconds) -> Meter {
   spec served = load * seconds - (result.unserved - @unserved)
 
+  // Load alone changes no terms, and charges nothing.
   claim result.terms == @terms and result.charged == @charged
 
   // Earnings repay the overdraft, oldest first, before they build savings.
@@ -93,6 +94,8 @@ pub fn Meter.after(self, load: Speed, seconds: Seconds) -> Meter {
   }
 
   claim if result.due_tomorrow < @due_tomorrow { result.due_tonight == 0 }
+
+  // Only earnings change what's due tonight, so what's borrowed today isn't added to it.
   claim result.due_tonight == max(@due_tonight - max(@terms.baseline - load, 0) * seconds, 0)
 
   // A burst is paid for by starter credits, then by savings, and only then by borrowing.
@@ -122,9 +125,8 @@ pub fn Meter.after(self, load: Speed, seconds: Seconds) -> Meter {
   claim result.worth() == @worth() + @terms.baseline * seconds - served
     or result.savings == @terms.cap
 
-  // Only a customer who chose to may borrow, and what's borrowed today isn't due tonight.
+  // Only a customer who chose to may borrow.
   claim if not @terms.may_borrow { result.owed() <= @owed() }
-  claim result.due_tonight <= @due_tonight
 
   // No credit is borrowed that would take this month's charges, and what's owed, past the budget.
   claim result.charged_this_month == @charged_this_month
