@@ -1,10 +1,13 @@
 // Replays a database's history on every size, and recommends one.
+part replay_proofs
+
 import json { Json }
 import time { Timestamp }
 import server/http
 import ./budgets
 import ./calendar { Time, day }
 import ./history { History }
+import ./ledger { Ledger }
 import ./meter { Credits, Meter, Seconds, Speed }
 import ./sizes { Budget, DatabaseSize, Plan }
 import ./state { Database }
@@ -21,6 +24,9 @@ const lead_in = 7 * day
 // Unless the customer gives a number, one second in this many may be slow.
 const seconds_per_slow_second = 10_000
 
+// A budget may have to pay for this long, since a month can have 31 days and inherit a day's debt.
+const budget_period = 32 * day
+
 pub data Question {
   days: Days = 30,
   overdraft: Bool?? = none,  // The database's own setting, if it's left out or empty.
@@ -35,63 +41,19 @@ pub type Reason = cheapest_that_keeps_up | none_keeps_up | too_little_history
 pub data Comparison {
   id: Text,
   name: Text,
-  from: Timestamp? = none,
-  until: Timestamp? = none,
+  from: Timestamp?,
+  until: Timestamp?,
   overdraft: Bool,
   cpu_budget_cents: Budget?,
   disk_budget_cents: Budget?,
   allowed_slow_seconds: SlowSeconds,
   current: DatabaseSize,
-  recommended: DatabaseSize? = none,
-  reason: Reason = :too_little_history,
-  sizes: List<Outcome> = [],
+  recommended: DatabaseSize?,
+  reason: Reason,
+  sizes: List<Outcome>,
 }
 
 pub Comparison is Json { writes_null = true }
-
-spec fn is_best(chosen: Outcome, outcomes: [Outcome]) -> Bool {
-  chosen.keeps_up and every other in outcomes {
-    if other.keeps_up { chosen.long_run_cents <= other.long_run_cents }
-  }
-}
-
-spec fn is_within(meter: MeterOutcome, answer: Comparison) -> Bool {
-  meter.slowed_seconds <= answer.allowed_slow_seconds and (answer.overdraft or meter.shortfall == 0)
-}
-
-// Whether a balance needs no more of its monthly budget than the replay's share of 32 days.
-spec fn is_affordable(meter: MeterOutcome, budget: Budget?, per_cent: Int, seconds: Int) -> Bool {
-  cents = budget else return true
-  max(meter.charged, meter.shortfall) * 2_764_800 <= cents * per_cent * seconds
-}
-
-// If a steady load's shortfall is affordable, the budget never throttles that load in any month, on
-// a balance that starts with no debt or charges.
-pub proof fn an_affordable_load_is_never_throttled(
-  shown: MeterOutcome,
-  seconds: Seconds,
-  cents: Budget,
-  per_cent: Credits,
-  meter: Meter,
-  load: Speed,
-  start: Time,
-) {
-  require seconds > 0, shown.shortfall == meter.spending_rate(load) * seconds
-  require meter.terms.budget is some(budget) and budget == cents * per_cent, meter.committed() == 0
-
-  claim if is_affordable(shown, cents, per_cent, seconds) {
-    budgets.first_unpaid(meter, load, start) is none
-  }
-
-  rate = meter.spending_rate(load)
-  if is_affordable(shown, cents, per_cent, seconds) { prove 32 * rate * day <= cents * per_cent }
-}
-
-// A budget may have to pay for this long, since a month can have 31 days and inherit a day's debt.
-const budget_period = 32 * day
-
-// A short replay isn't given a whole month's budget to spend.
-fn share_of(budget: Credits?, seconds: Seconds) -> Int? { (try budget) * seconds / budget_period }
 
 pub fn compare_sizes(id: Str, database: Database, past: History, question: Question) -> Comparison {
   // A day of history is enough for a recommendation, and less isn't.
@@ -113,13 +75,10 @@ pub fn compare_sizes(id: Str, database: Database, past: History, question: Quest
   // The allowance is the customer's own, or else a second for each whole 10,000 that are shown.
   claim result.allowed_slow_seconds == (question.allowed_slow_seconds else shown / 10_000)
 
-  // Once the first report is over a month and a week before those days, no size is helped by
-  // credits that it couldn't earn again.
-  claim if reported - shown > 38 * day {
-    every outcome in result.sizes {
-      outcome.cpu.credits_left <= outcome.size.cpu_baseline * 86_400
-        and outcome.disk.credits_left <= outcome.size.disk_baseline * 21_600
-    }
+  // Once the first report is further back than any size starts, no size is helped by credits that
+  // it couldn't earn again.
+  claim if reported - shown > longest_lead_in {
+    every outcome in result.sizes { is_within_caps(outcome) }
   }
 
   spec latest = database.ledger.chosen_plan()
@@ -140,72 +99,104 @@ pub fn compare_sizes(id: Str, database: Database, past: History, question: Quest
         })
   }
 
-  ledger = database.ledger
-  plan = ledger.current().plan
-  overdraft = if question.overdraft is some(some(asked)) { asked } else { plan.overdraft }
-  var answer = Comparison {
+  chosen = database.ledger.current().plan
+  plan = Plan { ..chosen, overdraft: (question.overdraft else none) else chosen.overdraft }
+  period = latest_days(database.ledger, question.days)
+  seconds = period?.seconds() else 0
+  allowed = allowance(plan, seconds, question.allowed_slow_seconds)
+  trials = if period is some(replayed) { try_each_size(id, past, plan, replayed) } else { [] }
+  outcomes = trials.map(tried => tried.outcome(allowed))
+  (recommended, reason) = recommendation(outcomes, seconds)
+  Comparison {
     id,
     name: database.name,
-    overdraft,
+    from: period.map(replayed => calendar.timestamp(replayed.from)),
+    until: period.map(replayed => calendar.timestamp(replayed.until)),
+    overdraft: plan.overdraft,
     cpu_budget_cents: plan.cpu_budget_cents,
     disk_budget_cents: plan.disk_budget_cents,
-    allowed_slow_seconds: question.allowed_slow_seconds else 0,
+    allowed_slow_seconds: allowed.slow_seconds,
     current: plan.size,
+    recommended,
+    reason,
+    sizes: outcomes,
   }
+}
 
-  since = ledger.since else return answer
-  if since == ledger.until { return answer }
+// The time that a replay counts, and when the history that it's part of begins.
+data Period { first_report: Time, from: Time, until: Time }
 
-  whole_days = min(question.days, (ledger.until - since) / day)
-  from = if whole_days > 0 { ledger.until - whole_days * day } else { since }
+fn Period.seconds(self) -> Seconds { @until - @from }
 
+// Up to `days` whole days, or all that there is of the first. Returns none if there's no history.
+fn latest_days(ledger: Ledger, days: Days) -> Period? {
+  (first_report, until) = (try ledger.since, ledger.until)
+  if first_report == until { return none }
+
+  whole_days = min(days, (until - first_report) / day)
+  from = if whole_days > 0 { until - whole_days * day } else { first_report }
+  Period { first_report, from, until }
+}
+
+// When each size starts to run, ahead of the time that's counted.
+fn Period.lead_in_start(self, plan: Plan) -> Time {
   // What a budget still allows at `from` depends on all of that month's charges.
   has_budget =
-    overdraft and (plan.cpu_budget_cents is not none or plan.disk_budget_cents is not none)
-  settled_by = if has_budget { calendar.month_start(from) } else { calendar.day_start(from) }
-  start = max(since, settled_by - lead_in)
+    plan.overdraft and (plan.cpu_budget_cents is not none or plan.disk_budget_cents is not none)
+  settled_by = if has_budget { calendar.month_start(@from) } else { calendar.day_start(@from) }
+  max(@first_report, settled_by - lead_in)
+}
+
+// Takes each size through its lead-in and then through the period, on the rest of `plan`.
+fn try_each_size(id: Str, past: History, plan: Plan, period: Period) -> List<Trial> {
+  spec starts_later = period.lead_in_start(plan) != period.first_report
+  claim every tried in result { tried.plan().overdraft == plan.overdraft }
+  claim every tried in result {
+    if starts_later { tried.starter() == 0 }
+  }
 
   // Starter credits come once, so any that are left over would make a size look big enough.
+  start = period.lead_in_start(plan)
   real = past.opening(id, start)
-  opening = if start == since { real } else { real.without_starter() }
-  var trials = DatabaseSize.all.map(size => Trial(opening, Plan { ..plan, size, overdraft }))
-  past.each_interval(id, start, from, interval => {
-    invariant every tried in trials { tried.plan().overdraft == overdraft }
-    invariant every tried in trials { start == since or tried.starter() == 0 }
+  opening = if start == period.first_report { real } else { real.without_starter() }
+  var trials = DatabaseSize.all.map(size => Trial(opening, Plan { ..plan, size }))
 
-    for edit each_size in trials { each_size.run(interval) }
-  })
+  // The count starts again after the lead-in, so an outcome has only the period itself.
+  for (from, until) in [(start, period.from), (period.from, period.until)] {
+    for edit tried in trials { tried.count_from_here() }
+    past.each_interval(id, from, until, interval => {
+      invariant every tried in trials { tried.plan().overdraft == plan.overdraft }
+      invariant every tried in trials {
+        if starts_later { tried.starter() == 0 }
+      }
 
-  for edit each_size in trials { each_size.count_from_here() }
-  past.each_interval(id, from, ledger.until, interval => {
-    invariant every tried in trials { tried.plan().overdraft == overdraft }
-    invariant every tried in trials { start == since or tried.starter() == 0 }
-
-    for edit each_size in trials { each_size.run(interval) }
-  })
-
-  answer.from = calendar.timestamp(from)
-  answer.until = calendar.timestamp(ledger.until)
-  seconds = ledger.until - from
-  answer.allowed_slow_seconds = question.allowed_slow_seconds else seconds / seconds_per_slow_second
-  var allowed = Allowance { slow_seconds: answer.allowed_slow_seconds }
-  if overdraft {
-    allowed.cpu_credits = share_of(plan.cpu_terms().budget, seconds)
-    allowed.disk_credits = share_of(plan.disk_terms().budget, seconds)
+      for edit tried in trials { tried.run(interval) }
+    })
   }
 
-  answer.sizes = trials.map(tried => tried.outcome(allowed))
+  trials
+}
 
+// What a size may go through in these seconds, and still keep up.
+fn allowance(plan: Plan, seconds: Seconds, asked_for: SlowSeconds?) -> Allowance {
+  slow_seconds = asked_for else seconds / seconds_per_slow_second
+  if not plan.overdraft { return Allowance { slow_seconds } }
+
+  Allowance {
+    slow_seconds,
+    cpu_credits: share_of(plan.cpu_terms().budget, seconds),
+    disk_credits: share_of(plan.disk_terms().budget, seconds),
+  }
+}
+
+// A short replay isn't given a whole month's budget to spend.
+fn share_of(budget: Credits?, seconds: Seconds) -> Int? { (try budget) * seconds / budget_period }
+
+fn recommendation(outcomes: [Outcome], seconds: Seconds) -> (DatabaseSize?, Reason) {
   // Less than a day may have missed the busy hours.
-  if seconds < day { return answer }
+  if seconds < day { return (none, :too_little_history) }
 
-  if trial.cheapest_that_keeps_up(answer.sizes) is some(best) {
-    answer.recommended = best.size
-    answer.reason = :cheapest_that_keeps_up
-  } else {
-    answer.recommended = DatabaseSize.all.last()
-    answer.reason = :none_keeps_up
-  }
-
-  answer
+  best =
+    trial.cheapest_that_keeps_up(outcomes) else return (DatabaseSize.all.last(), :none_keeps_up)
+  (best.size, :cheapest_that_keeps_up)
 }

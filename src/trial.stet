@@ -124,14 +124,16 @@ pub fn Trial.outcome(self, allowed: Allowance) -> Outcome {
   spec disk_short = max(@disk_wanted - tried.disk_baseline * @seconds, 0)
   claim result.size == tried
   claim result.cpu.shortfall == cpu_short and result.disk.shortfall == disk_short
-  claim result.cpu.credits_left <= tried.cpu_baseline * 86_400 + @starter()
-  claim result.disk.credits_left <= tried.disk_baseline * 21_600 + @starter()
   claim if max(result.cpu.slowed_seconds, result.disk.slowed_seconds) <= allowed.slow_seconds {
     result.keeps_up
       == ((may_borrow or cpu_short + disk_short == 0)
         and result.cpu.fits(allowed.cpu_credits)
         and result.disk.fits(allowed.disk_credits))
   }
+
+  // Savings hold up to a day of processor earnings, and six hours of disk earnings.
+  claim result.cpu.credits_left <= tried.cpu_baseline * 86_400 + @starter()
+  claim result.disk.credits_left <= tried.disk_baseline * 21_600 + @starter()
 
   // A size costs its hourly price, and its charges or what it would have to borrow, if that's more.
   spec extra = result.long_run_cents - result.size_cents
