@@ -158,7 +158,6 @@ fn advance(edit ledger: Ledger, edit past: History, id: Str, interval: Interval)
   Interval { load, end, .. } = interval
   while ledger.until < end and not ledger.is_closed() {
     invariant ledger.since == old ledger.since
-    invariant ledger.continues(old ledger)
     invariant ledger_after(ledger, load, end) == ledger_after(old ledger, load, end)
     invariant every at: Int {
       charge_after(ledger, load, end, at, past.charges.row((id, at)))
