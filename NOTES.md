@@ -79,11 +79,13 @@ These are the ones that neither SPEC.md nor README.md gives.
   and either budget, a week before the month that `from` is in. It starts with the real savings and
   debts, as if the database had been resized, and with no starter credits. If the first report is no
   earlier than that, it starts there instead, and has them. Time before `from` isn't in its outcome.
-- Each size has the budgets that were chosen last, and its count of the month's charges starts from
-  zero where it starts and with each month, but not at `from`. Other changes of plan are left out,
-  and so are a closing and its charge. Debt at the end shows only as `overdraft_left`.
-- The `allowed_slow_seconds` that's shown is the customer's value, even 0, or else one for each whole
-  10,000 seconds between `from` and `until`, and 0 with no history.
+- A replay shows the budgets that were chosen last, and with an overdraft it holds every size to
+  them. A size's count of the month's charges is zero where it starts, and starts again with each
+  month, but not at `from`.
+- Changes of plan during a replay are left out, and so are a closing and its charge. Debt at the end
+  shows only as `overdraft_left`.
+- The `allowed_slow_seconds` that's shown is the customer's value, even 0, or else one for each
+  whole 10,000 seconds between `from` and `until`, and 0 with no history.
 - A size keeps up if neither balance is slowed for more than that, and, with no overdraft, neither
   has a `shortfall`, which is load that its baseline couldn't earn back. With an overdraft and a
   budget, neither that balance's `charged` nor its `shortfall` may be more than the budget's credits

@@ -1,9 +1,9 @@
 # Database Burst Credits
 
 A cloud provider's cheapest databases save up credits while they're idle, and spend them to run
-faster when they're busy. This HTTP service keeps count of those credits. The provider's hosts report
-each database's load, and are told when to throttle it. Customers see their balances and charges,
-when their credits will run out, and which size would suit their workload best.
+faster when they're busy. This HTTP service keeps count of those credits. The provider's hosts
+report each database's load, and are told when to throttle it. Customers see their balances and
+charges, when their credits will run out, and which size would suit their workload best.
 
 ## Run it
 Build the server, and start it with a token for one host:
@@ -74,9 +74,10 @@ page's `next`. An error is `{"error": code, "message": text}`.
 | `GET /host/databases`, `/host/databases/:id` | Shows the same advice, with `reported_until`. |
 | `GET /host/databases/:id/charges` | Lists the charges, for the provider's billing. |
 
-The advice for `cpu` and for `disk` has the `limit` to enforce now, and `throttle` says whether that's
-below the size's peak. Between reports, a host drops to `baseline` once `credits` and `can_borrow` are
-both spent, which at the latest load is at `throttle_at`. A null `can_borrow` has no limit.
+The advice for `cpu` and for `disk` has the `limit` to enforce now, and `throttle` says whether
+that's below the size's peak. Between reports, a host drops to `baseline` once `credits` and
+`can_borrow` are both spent, which at the latest load is at `throttle_at`. A null `can_borrow` has
+no limit.
 
 ## Limits and warnings
 ### For customers
@@ -90,11 +91,11 @@ both spent, which at the latest load is at `throttle_at`. A null `can_borrow` ha
   once the clock is put right, and borrowing until then can be charged. `plan_applies_at` and
   `closed_at` show those times. To bring one forward, send it again with a new `Idempotency-Key` or
   none.
-- A replay recommends nothing from less than a day of history, and tries each size with no top speed.
-  It gives each size at least a week to save up, so a job that saves for longer can make a size look
-  worse than it is. Savings that a top speed made earlier can make one look better.
-- A replay shows that a budget throttles an uneven load only if that happens in the days replayed. So
-  a size that keeps up with a daily burst may still be throttled at the end of a longer month.
+- A replay recommends nothing from less than a day of history, and tries each size with no top
+  speed. It gives each size at least a week to save up, so a job that saves for longer can make a
+  size look worse than it is. Savings that a top speed made earlier can make one look better.
+- A replay shows that a budget throttles an uneven load only if that happens in the days replayed.
+  So a size that keeps up with a daily burst may still be throttled at the end of a longer month.
 
 ### For hosts
 - **A wrong report can't be taken back,** and nor can the charges that it leads to.
@@ -121,28 +122,28 @@ both spent, which at the latest load is at `throttle_at`. A null `can_borrow` ha
 ## What's proved
 `stet prove` shows that these hold for every input, unless a total overflows 64 bits, which fails the
 request. The proofs go by the server's clock, and trust the store to read back what it saved and
-hosts to follow their advice. All but the last two are about the code that the routes call.
+hosts to follow their advice. All but the last are about the code that the routes call.
 
 - **Balances.** Earnings repay an overdraft before they build savings, and savings never pass their
   cap. A database is never throttled below its baseline, borrows nothing with its overdraft off, and
   spends nothing to pass its top speed.
 - **Reports.** Cutting a steady interval in two leaves the same balances and charges. All of an
   accepted interval is counted, up to any closing, and no time is counted twice.
-- **Changes.** Each second is metered on the plan that was chosen for it, however late it's reported.
-  The limit on waiting changes never stops a customer from turning the overdraft off.
-- **Charges.** A debt is charged once, at the listed price, and only when it falls due or the
-  database closes.
+- **Changes.** Each second is metered on the plan that was chosen for it, however late it's
+  reported. The limit on waiting changes never refuses one that only turns the overdraft off.
+- **Charges.** A debt is charged once, at the listed price less any part of a cent, and only when it
+  falls due or the database closes.
 - **Budgets.** No borrowing takes the month's charges and debts past a budget. A database that has
   always had the same two budgets is never charged more than their sum in a month.
 - **Advice and forecasts.** A host's `limit` is just what the balance would serve. With nothing
   waiting, `runs_out_at` and `throttle_at` are exact for a steady load up to the ceiling.
-- **Replays.** They cover the latest whole days, and an interval moves each size's balances as a real
-  report would. If any size keeps up over a day or more, the recommended one does, and no other that
-  does costs less.
+- **Replays.** An interval moves each size's balances as a real report would. Given a day of
+  history, the time shown is the latest whole days, and if any size keeps up, the cheapest of those
+  is recommended.
 - **Privacy.** A customer can look up only their own databases by id, and list only their charges.
-- **Every route,** including any that's added, keeps the store's rules, which are also checked on
-  each change. A customer changes only their own databases. Only a host moves saved balances, and
-  only a customer chooses a plan or closes. No closing is put off or undone, and no charge is changed.
+- **Every route,** including any that's added, keeps these rules, which are also checked on each
+  change. A customer changes only their own databases. Only a host moves saved balances, and only a
+  customer chooses a plan or closes. No closing is put off or undone, and no charge is changed.
 
 ## What's only tested
 `stet test --scripts` checks these, partly against a slow model that goes a second at a time.
@@ -152,7 +153,8 @@ hosts to follow their advice. All but the last two are about the code that the r
 - An acknowledged report survives crashes, power loss and disk faults, and requests that arrive
   together each count once.
 - A repeated report is told from one with a different load. A customer's request between two parts
-  of an interval makes no difference, unless the server's clock has been set back behind the reports.
+  of an interval makes no difference, unless the server's clock has been set back behind the
+  reports.
 - The history of load is saved and read back, and a forecast finds its average there. Slowed seconds
   are counted, and so are the month's charges in data from before there were budgets.
 - A replay tries every size with the right overdraft and budgets, starts each at the right time with
