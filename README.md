@@ -120,8 +120,8 @@ no limit.
   four-core machine, and the server peaked at 110 MB.
 
 ## What's proved
-`stet prove` shows that these hold for every input, unless a total overflows 64 bits, which fails the
-request. The proofs go by the server's clock, and trust the store to read back what it saved and
+`stet prove` shows that these hold for every input, unless a total overflows 64 bits, which fails
+the request. The proofs go by the server's clock, and trust the store to read back what it saved and
 hosts to follow their advice. All but the last are about the code that the routes call.
 
 - **Balances.** Earnings repay an overdraft before they build savings, and savings never pass their
